@@ -1,0 +1,49 @@
+part of shorthand
+
+// A mistake in a declaration. `name` is the field or the shorthand that has it.
+pub data SchemaError { name: Text, mistake: Mistake }
+
+pub type Mistake = declared_twice | bad_default
+
+SchemaError is Shown {
+  fn text(self) -> Text {
+    reason: Text = match @mistake {
+      :declared_twice => "is declared twice"
+      :bad_default => "has a default of the wrong kind"
+    }
+
+    "{@name} {reason}"
+  }
+}
+
+// Why a record was refused. `path` says where, as in "services.web.ports[0]". It's empty for the
+// record itself, and begins with "(base)" if the fault is in a layer's base.
+pub data Error { path: Text, problem: Problem }
+
+pub type Problem =
+  | not_a_record
+  | unknown_name
+  | missing
+  // Holds a description of the kind that the value should have been.
+  | wrong_kind(Text)
+
+Error is Shown {
+  fn text(self) -> Text {
+    reason: Text = match @problem {
+      :not_a_record => "expected a record"
+      :unknown_name => "no field or shorthand has this name"
+      :missing => "a value is required"
+      :wrong_kind(expected) => "expected {expected}"
+    }
+
+    if @path.is_empty() { reason } else { "{@path}: {reason}" }
+  }
+}
+
+// An unusual name is quoted, so that it can't pass for several names or for another line.
+fn member_path(path: Str, name: Str) -> Text {
+  is_plain =
+    not name.is_empty() and name.bytes.all(c => c.is_letter() or c.is_digit() or c is '_' | '-')
+  step: Text = if is_plain { name } else { json.quote(name) }
+  if path.is_empty() { step } else { "{path}.{step}" }
+}

@@ -1,0 +1,17 @@
+import json { Tree }
+import shorthand { Schema }
+
+pub fn tree(source: Str) -> Tree {
+  json.parse(source).tree() catch e { panic("bad JSON: {e}") }
+}
+
+// Returns the full record as JSON, or else the message that refuses it.
+pub fn expanded(schema: Schema, written: Str) -> Text {
+  schema.expand(tree(written)).json() catch e { "{e}" }
+}
+
+pub fn expanded_over(schema: Schema, written: Str, base: Str) -> Text {
+  schema.expand_over(tree(written), tree(base)).json() catch e { "{e}" }
+}
+
+pub fn is_color(value: Tree) -> Bool { value is :text(text) and text.starts_with("#") }
