@@ -3,13 +3,22 @@ part of shorthand
 // A mistake in a declaration. `name` is the field or the shorthand that has it.
 pub data SchemaError { name: Text, mistake: Mistake }
 
-pub type Mistake = declared_twice | bad_default
+pub type Mistake =
+  | declared_twice
+  | bad_default
+  | fills_nothing
+  // Each of these holds the name of a field that the shorthand mentions.
+  | unknown_field(Text)
+  | fills_twice(Text)
 
 SchemaError is Shown {
   fn text(self) -> Text {
     reason: Text = match @mistake {
       :declared_twice => "is declared twice"
       :bad_default => "has a default of the wrong kind"
+      :fills_nothing => "has no parts, or a part that fills no field"
+      :unknown_field(name) => "fills {name}, which isn't a field"
+      :fills_twice(name) => "fills {name} twice"
     }
 
     "{@name} {reason}"
@@ -26,6 +35,12 @@ pub type Problem =
   | missing
   // Holds a description of the kind that the value should have been.
   | wrong_kind(Text)
+  // Holds a description of the parts that the shorthand takes.
+  | parts_do_not_fit(Text)
+  // Holds two of the ways in which a shorthand's parts could be assigned.
+  | ambiguous(Text, Text)
+  // Holds the names of two shorthands that disagree about a field, where neither is narrower.
+  | conflict(Text, Text)
 
 Error is Shown {
   fn text(self) -> Text {
@@ -33,7 +48,9 @@ Error is Shown {
       :not_a_record => "expected a record"
       :unknown_name => "no field or shorthand has this name"
       :missing => "a value is required"
-      :wrong_kind(expected) => "expected {expected}"
+      :wrong_kind(expected) | :parts_do_not_fit(expected) => "expected {expected}"
+      :ambiguous(first, second) => "ambiguous: could mean ({first}) or ({second})"
+      :conflict(first, second) => "{first} and {second} disagree, so write this field explicitly"
     }
 
     if @path.is_empty() { reason } else { "{@path}: {reason}" }

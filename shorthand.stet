@@ -4,13 +4,15 @@ pub module
 
 import json { Tree }
 
-part kinds, fields, errors, expansion
+part kinds, fields, shorthands, errors, reading, overlaps, expansion
 
 // A record's fields, and the shorter ways in which they may be written.
-pub type Schema { fields: Map<Text, Field> }
+pub type Schema { fields: Map<Text, Field>, rules: Map<Text, Rule> }
 
-pub fn Schema.new(fields: [Field]) -> Schema fails SchemaError {
-  Schema { fields: check_fields(fields) }
+pub fn Schema.new(fields: [Field], shorthands: [Shorthand] = []) -> Schema fails SchemaError {
+  by_name = check_fields(fields)
+  rules = check_shorthands(shorthands, by_name)
+  Schema { fields: by_name, rules }
 }
 
 // Returns the full record, which has every field in the order that they were declared.

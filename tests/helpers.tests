@@ -1,5 +1,5 @@
 import json { Tree }
-import shorthand { Schema }
+import shorthand { Field, Schema, field }
 
 pub fn tree(source: Str) -> Tree {
   json.parse(source).tree() catch e { panic("bad JSON: {e}") }
@@ -15,3 +15,8 @@ pub fn expanded_over(schema: Schema, written: Str, base: Str) -> Text {
 }
 
 pub fn is_color(value: Tree) -> Bool { value is :text(text) and text.starts_with("#") }
+
+// An integer field for each word, whose default is 0.
+pub fn integers(names: Str) -> List<Field> {
+  names.words().map(name => field(name, :integer, tree("0")))
+}

@@ -1,0 +1,53 @@
+part of shorthand
+
+// Returns the value that a written shorthand offers to each field, before overlaps are resolved.
+fn Rule.read(self, schema: Schema, written: Tree) -> Map<Text, Tree> fails Problem {
+  values: List<Tree> = if written is :list(items) { items } else { [written] }
+  parts = match @form {
+    :positional(patterns) => matching_pattern(schema, patterns, values)
+  }
+
+  var offered = Map<Text, Tree>()
+  for at, part in parts {
+    for name in part.fields { offered[name] = values[at] }
+  }
+
+  offered
+}
+
+fn Part.accepts(self, schema: Schema, value: Tree) -> Bool {
+  @fields.all(name => schema.fields[name].kind.accepts(value))
+}
+
+fn matching_pattern(schema: Schema, patterns: [List<Part>], values: [Tree]) -> List<Part>
+    fails Problem {
+  matching = patterns.filter(pattern => pattern_accepts(schema, pattern, values))
+  match matching {
+    [] => fail :parts_do_not_fit(patterns.map(pattern => usage(schema, pattern)).join(" or "))
+    [only] => only
+    [first, second, ..] => fail :ambiguous(reading(first, values), reading(second, values))
+  }
+}
+
+fn pattern_accepts(schema: Schema, pattern: [Part], values: [Tree]) -> Bool {
+  if pattern.size != values.size { return false }
+  for at, part in pattern {
+    if not part.accepts(schema, values[at]) { return false }
+  }
+
+  true
+}
+
+// Describes some parts for a message, as in "[a number, text]".
+fn usage(schema: Schema, parts: [Part]) -> Text {
+  "[{parts.map(part => part.description(schema)).join(", ")}]"
+}
+
+fn Part.description(self, schema: Schema) -> Text {
+  Set.of(@fields.map(name => schema.fields[name].kind.description())).keys().join(" and ")
+}
+
+// Describes where each value would go, as in "top/bottom = 1, right/left = 2".
+fn reading(parts: [Part], values: [Tree]) -> Text {
+  List.filled_by(parts.size, at => "{parts[at].fields.join("/")} = {values[at].json()}").join(", ")
+}

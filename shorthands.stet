@@ -1,0 +1,73 @@
+part of shorthand
+
+// A name that stands for several fields of a record. Its value is a list of parts, and a single
+// part needs no brackets unless it's a list itself.
+pub type Shorthand { name: Text, form: Form }
+
+type Form = positional(List<List<Part>>)
+
+// A place for one value, which goes to each of these fields.
+data Part { fields: List<Text> }
+
+// Each pattern lists, for each position, the fields that it fills. Patterns of the same length are
+// told apart by the kinds of their fields.
+pub fn positional(name: Str, patterns: List<List<List<Text>>>) -> Shorthand {
+  form = Form.positional(patterns.map(pattern => pattern.map(fields => Part { fields })))
+  Shorthand { name, form }
+}
+
+// Takes one to four values, as a margin does in CSS.
+pub fn four_sides(name: Str, top: Str, right: Str, bottom: Str, left: Str) -> Shorthand {
+  positional(name, [
+    [[top, right, bottom, left]],
+    [[top, bottom], [right, left]],
+    [[top], [right, left], [bottom]],
+    [[top], [right], [bottom], [left]],
+  ])
+}
+
+fn Form.patterns(self) -> List<List<Part>> {
+  match self {
+    :positional(patterns) => patterns
+  }
+}
+
+// A shorthand that has been checked against its schema's fields.
+type Rule { name: Text, form: Form, covered: Set<Text> }
+
+fn check_shorthands(shorthands: [Shorthand], fields: Map<Text, Field>) -> Map<Text, Rule> {
+  var rules = Map<Text, Rule>()
+  for declared in shorthands {
+    name = declared.name
+    if fields.has(name) or rules.has(name) { fail SchemaError { name, mistake: :declared_twice } }
+    rules[name] = check_shorthand(declared, fields) catch mistake {
+      fail SchemaError { name, mistake }
+    }
+  }
+
+  rules
+}
+
+fn check_shorthand(declared: Shorthand, fields: Map<Text, Field>) -> Rule fails Mistake {
+  patterns = declared.form.patterns()
+  var covered = Set<Text>()
+  for pattern in patterns { covered.add_all(check_pattern(pattern, fields)) }
+  if covered.is_empty() { fail :fills_nothing }
+
+  Rule { name: declared.name, form: declared.form, covered }
+}
+
+// Returns the fields that the pattern fills.
+fn check_pattern(pattern: [Part], fields: Map<Text, Field>) -> Set<Text> fails Mistake {
+  var filled = Set<Text>()
+  for part in pattern {
+    if part.fields.is_empty() { fail :fills_nothing }
+    for name in part.fields {
+      if not fields.has(name) { fail :unknown_field(name) }
+      if filled.has(name) { fail :fills_twice(name) }
+      filled.add(name)
+    }
+  }
+
+  filled
+}

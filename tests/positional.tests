@@ -1,0 +1,59 @@
+import shorthand { Schema, Shorthand, field, four_sides, positional }
+import ./helpers { expanded, integers, tree }
+
+fn box() -> Schema {
+  Schema(integers("t r b l"), [four_sides("margin", "t", "r", "b", "l")])
+}
+
+test "one to four values fill four sides" {
+  expect expanded(box(), `{"margin":1}`) == `{"t":1,"r":1,"b":1,"l":1}`
+  expect expanded(box(), `{"margin":[1]}`) == `{"t":1,"r":1,"b":1,"l":1}`
+  expect expanded(box(), `{"margin":[1,2]}`) == `{"t":1,"r":2,"b":1,"l":2}`
+  expect expanded(box(), `{"margin":[1,2,3]}`) == `{"t":1,"r":2,"b":3,"l":2}`
+  expect expanded(box(), `{"margin":[1,2,3,4]}`) == `{"t":1,"r":2,"b":3,"l":4}`
+}
+
+test "an explicit field beats a shorthand, before it or after it" {
+  written = each(`{"margin":1,"l":0}`, `{"l":0,"margin":1}`)
+  expect expanded(box(), written) == `{"t":1,"r":1,"b":1,"l":0}`
+}
+
+fn amount() -> Schema {
+  Schema(
+    [field("count", :integer, tree("0")), field("share", :number, tree("0"))],
+    [positional("amount", [[["count"]], [["share"]]])],
+  )
+}
+
+test "patterns of one length are told apart by kind, or else are ambiguous" {
+  expect expanded(amount(), `{"amount":0.5}`) == `{"count":0,"share":0.5}`
+  written = each(`{"amount":2}`, `{"amount":2,"count":1,"share":1}`)
+  expect expanded(amount(), written) == "amount: ambiguous: could mean (count = 2) or (share = 2)"
+}
+
+test "parts that fit no pattern are refused" {
+  written = each(`{"amount":"a"}`, `{"amount":[]}`, `{"amount":[1,2]}`)
+  expect expanded(amount(), written) == "amount: expected [an integer] or [a number]"
+}
+
+test "a part that is a list goes inside the list of parts" {
+  schema = Schema([field("a", :list(:integer))], [positional("s", [[["a"]]])])
+  expect expanded(schema, `{"s":[[1,2]]}`) == `{"a":[1,2]}`
+  expect expanded(schema, `{"s":[1,2]}`) == "s: expected [a list (each item an integer)]"
+}
+
+fn mistake_in(shorthands: [Shorthand]) -> Text {
+  _ = Schema(integers("a b"), shorthands) catch e { return "{e}" }
+  "none"
+}
+
+test "mistakes in a shorthand are refused" {
+  expect mistake_in([positional("a", [[["b"]]])]) == "a is declared twice"
+  expect mistake_in([positional("s", [[["a"]]]), positional("s", [[["b"]]])])
+    == "s is declared twice"
+  expect mistake_in([positional("s", [[["c"]]])]) == "s fills c, which isn't a field"
+  expect mistake_in([positional("s", [[["a"], ["a"]]])]) == "s fills a twice"
+  expect mistake_in([positional("s", [])]) == "s has no parts, or a part that fills no field"
+  expect mistake_in([positional("s", [[["a"], []]])])
+    == "s has no parts, or a part that fills no field"
+}
