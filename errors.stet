@@ -10,6 +10,7 @@ pub type Mistake =
   // Each of these holds the name of a field that the shorthand mentions.
   | unknown_field(Text)
   | fills_twice(Text)
+  | no_default_to_reset_to(Text)
 
 SchemaError is Shown {
   fn text(self) -> Text {
@@ -19,6 +20,7 @@ SchemaError is Shown {
       :fills_nothing => "has no parts, or a part that fills no field"
       :unknown_field(name) => "fills {name}, which isn't a field"
       :fills_twice(name) => "fills {name} twice"
+      :no_default_to_reset_to(name) => "resets {name}, which has no default"
     }
 
     "{@name} {reason}"

@@ -7,7 +7,7 @@ fn Rule.read(self, schema: Schema, written: Tree) -> Map<Text, Tree> fails Probl
     :positional(patterns) => matching_pattern(schema, patterns, values)
   }
 
-  var offered = Map<Text, Tree>()
+  var offered = @resets
   for at, part in parts {
     for name in part.fields { offered[name] = values[at] }
   }

@@ -2,7 +2,11 @@ part of shorthand
 
 // A name that stands for several fields of a record. Its value is a list of parts, and a single
 // part needs no brackets unless it's a list itself.
-pub type Shorthand { name: Text, form: Form }
+pub type Shorthand { name: Text, form: Form, omitted: Omitted }
+
+// What happens to a field that a shorthand covers when its part is left out. With :keep, the
+// shorthand says nothing about it. With :reset, the shorthand gives it its default.
+pub type Omitted = keep | reset
 
 type Form = positional(List<List<Part>>)
 
@@ -11,9 +15,25 @@ data Part { fields: List<Text> }
 
 // Each pattern lists, for each position, the fields that it fills. Patterns of the same length are
 // told apart by the kinds of their fields.
-pub fn positional(name: Str, patterns: List<List<List<Text>>>) -> Shorthand {
+pub fn positional(
+  name: Str,
+  patterns: List<List<List<Text>>>,
+  omitted: Omitted = :keep,
+) -> Shorthand {
   form = Form.positional(patterns.map(pattern => pattern.map(fields => Part { fields })))
-  Shorthand { name, form }
+  Shorthand { name, form, omitted }
+}
+
+// Takes a value for each field in turn. Those after the first `required` may be left out.
+pub fn in_order(
+  name: Str,
+  fields: List<Text>,
+  required: Size = 1,
+  omitted: Omitted = :keep,
+) -> Shorthand {
+  var patterns = List<List<List<Text>>>()
+  for count in required..=fields.size { patterns.push(fields[..count].map(filled => [filled])) }
+  positional(name, patterns, omitted)
 }
 
 // Takes one to four values, as a margin does in CSS.
@@ -32,8 +52,15 @@ fn Form.patterns(self) -> List<List<Part>> {
   }
 }
 
-// A shorthand that has been checked against its schema's fields.
-type Rule { name: Text, form: Form, covered: Set<Text> }
+fn Form.can_omit(self, name: Str) -> Bool {
+  match self {
+    :positional(patterns) => not patterns.all(parts => parts.any(part => part.fields.has(name)))
+  }
+}
+
+// A shorthand that has been checked against its schema's fields. `resets` has the default of each
+// field that's reset if its part is left out.
+type Rule { name: Text, form: Form, covered: Set<Text>, resets: Map<Text, Tree> }
 
 fn check_shorthands(shorthands: [Shorthand], fields: Map<Text, Field>) -> Map<Text, Rule> {
   var rules = Map<Text, Rule>()
@@ -54,7 +81,14 @@ fn check_shorthand(declared: Shorthand, fields: Map<Text, Field>) -> Rule fails 
   for pattern in patterns { covered.add_all(check_pattern(pattern, fields)) }
   if covered.is_empty() { fail :fills_nothing }
 
-  Rule { name: declared.name, form: declared.form, covered }
+  var resets = Map<Text, Tree>()
+  for name in covered {
+    if declared.omitted is :reset and declared.form.can_omit(name) {
+      resets[name] = fields[name].default else fail :no_default_to_reset_to(name)
+    }
+  }
+
+  Rule { name: declared.name, form: declared.form, covered, resets }
 }
 
 // Returns the fields that the pattern fills.
