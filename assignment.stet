@@ -1,0 +1,99 @@
+// Decides which part each value of a shorthand belongs to, when they may come in any order. Each
+// value needs a part of its own that it fits, and each required part needs a value.
+//
+// An assignment is a list of each value's part.
+import graph { Network }
+
+// `fits[value][part]` says whether that value is of that part's kind.
+pub data Puzzle { fits: List<List<Bool>>, is_required: List<Bool> }
+  where fits.all(row => row.size == is_required.size)
+
+pub type Outcome = impossible | one(List<Size>) | several(List<Size>, List<Size>)
+
+pub fn Puzzle.solve(self) -> Outcome {
+  if @deduce() is some(only) { return :one(only) }
+
+  // The shorthand is refused either way, so the rest only finds out why.
+  first = @find_assignment(none) else return :impossible
+  for value, part in first {
+    if @find_assignment(Move { value, part }) is some(second) { return :several(first, second) }
+  }
+
+  panic("an assignment that's the only one can always be deduced")
+}
+
+data Move { value: Size, part: Size }
+
+// Makes only the moves that every assignment has to make, so if it finishes there's no other.
+//
+// It also finishes whenever there's just one. If no move is forced, each remaining value could
+// leave for another part, and each required part could be refilled. Following those moves gives a
+// cycle, or a path from an optional part to an empty one, and so a second assignment.
+fn Puzzle.deduce(self) -> List<Size>? {
+  var placed: List<Size?> = List.filled(@fits.size, none)
+  while @forced_move(placed) is some(move) {
+    decreases placed.count(part => part is none)
+
+    placed[move.value] = move.part
+  }
+
+  var parts = List<Size>()
+  for part in placed { parts.push(try part) }
+  for part, is_required in @is_required {
+    if is_required and not parts.has(part) { return none }
+  }
+
+  parts
+}
+
+// Finds a value with only one part left, or a required part with only one value left.
+fn Puzzle.forced_move(self, placed: [Size?]) -> Move? {
+  require placed.size == @fits.size
+
+  for value in 0..@fits.size {
+    if placed[value] is not none { continue }
+    only = find_only(@is_required.size, part => @fits[value][part] and not placed.has(part))
+    if only is some(part) { return Move { value, part } }
+  }
+
+  for part in 0..@is_required.size {
+    if not @is_required[part] or placed.has(part) { continue }
+    only = find_only(@fits.size, value => @fits[value][part] and placed[value] is none)
+    if only is some(value) { return Move { value, part } }
+  }
+
+  none
+}
+
+// Returns none unless exactly one index matches.
+fn find_only(count: Size, matches: fn(Size) -> Bool) -> Size? {
+  var found: Size? = none
+  for at in 0..count {
+    if not matches(at) { continue }
+    if found is not none { return none }
+    found = at
+  }
+
+  found
+}
+
+// Looks for a perfect matching, after making up the number of values with blanks, which fit any
+// part that isn't required.
+fn Puzzle.find_assignment(self, forbidden: Move?) -> List<Size>? {
+  count = @is_required.size
+  if @fits.size > count { return none }
+
+  var edges = List<(Int, Int)>()
+  for value in 0..count {
+    for part in 0..count {
+      fits = if value < @fits.size { @fits[value][part] } else { not @is_required[part] }
+      if fits and forbidden != Move { value, part } { edges.push((part, count + value)) }
+    }
+  }
+
+  network = Network.undirected(2 * count, edges) else panic("each edge joins a part and a value")
+  var parts = List<Size>()
+  for partner in network.maximum_matching()[count..] { parts.push(Int(try partner)) }
+  parts.truncate(@fits.size)
+  parts
+}
