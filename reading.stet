@@ -5,6 +5,7 @@ fn Rule.read(self, schema: Schema, written: Tree) -> Map<Text, Tree> fails Probl
   values: List<Tree> = if written is :list(items) { items } else { [written] }
   parts = match @form {
     :positional(patterns) => matching_pattern(schema, patterns, values)
+    :any_order(choices) => recognized_parts(schema, choices, values)
   }
 
   var offered = @resets
@@ -38,13 +39,33 @@ fn pattern_accepts(schema: Schema, pattern: [Part], values: [Tree]) -> Bool {
   true
 }
 
+// Returns each value's part.
+fn recognized_parts(schema: Schema, parts: [Part], values: [Tree]) -> List<Part> fails Problem {
+  match puzzle_of(schema, parts, values).solve() {
+    :one(only) => only.map(at => parts[at])
+    :impossible => fail :parts_do_not_fit("{usage(schema, parts)} in any order")
+    :several(first, second) => fail :ambiguous(
+      reading(first.map(at => parts[at]), values),
+      reading(second.map(at => parts[at]), values),
+    )
+  }
+}
+
+fn puzzle_of(schema: Schema, parts: [Part], values: [Tree]) -> Puzzle {
+  Puzzle {
+    fits: values.map(value => parts.map(part => part.accepts(schema, value))),
+    is_required: parts.map(part => part.is_required),
+  }
+}
+
 // Describes some parts for a message, as in "[a number, text]".
 fn usage(schema: Schema, parts: [Part]) -> Text {
   "[{parts.map(part => part.description(schema)).join(", ")}]"
 }
 
 fn Part.description(self, schema: Schema) -> Text {
-  Set.of(@fields.map(name => schema.fields[name].kind.description())).keys().join(" and ")
+  kinds = Set.of(@fields.map(name => schema.fields[name].kind.description())).keys().join(" and ")
+  if @is_required { kinds } else { "optionally {kinds}" }
 }
 
 // Describes where each value would go, as in "top/bottom = 1, right/left = 2".

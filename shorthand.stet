@@ -3,6 +3,7 @@
 pub module
 
 import json { Tree }
+import ./assignment { Puzzle }
 
 part kinds, fields, shorthands, errors, reading, overlaps, expansion
 

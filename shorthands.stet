@@ -8,10 +8,13 @@ pub type Shorthand { name: Text, form: Form, omitted: Omitted }
 // shorthand says nothing about it. With :reset, the shorthand gives it its default.
 pub type Omitted = keep | reset
 
-type Form = positional(List<List<Part>>)
+type Form = positional(List<List<Part>>) | any_order(List<Part>)
 
 // A place for one value, which goes to each of these fields.
-data Part { fields: List<Text> }
+pub type Part { fields: List<Text>, is_required: Bool }
+
+pub fn required(take fields: List<Text>) -> Part { Part { fields, is_required: true } }
+pub fn optional(take fields: List<Text>) -> Part { Part { fields, is_required: false } }
 
 // Each pattern lists, for each position, the fields that it fills. Patterns of the same length are
 // told apart by the kinds of their fields.
@@ -20,19 +23,21 @@ pub fn positional(
   patterns: List<List<List<Text>>>,
   omitted: Omitted = :keep,
 ) -> Shorthand {
-  form = Form.positional(patterns.map(pattern => pattern.map(fields => Part { fields })))
+  form = Form.positional(patterns.map(pattern => pattern.map(fields => required(fields))))
   Shorthand { name, form, omitted }
 }
 
-// Takes a value for each field in turn. Those after the first `required` may be left out.
+// Takes a value for each field in turn. Those after the first `at_least` may be left out.
 pub fn in_order(
   name: Str,
   fields: List<Text>,
-  required: Size = 1,
+  at_least: Size = 1,
   omitted: Omitted = :keep,
 ) -> Shorthand {
+  require at_least <= fields.size
+
   var patterns = List<List<List<Text>>>()
-  for count in required..=fields.size { patterns.push(fields[..count].map(filled => [filled])) }
+  for count in at_least..=fields.size { patterns.push(fields[..count].map(filled => [filled])) }
   positional(name, patterns, omitted)
 }
 
@@ -46,15 +51,22 @@ pub fn four_sides(name: Str, top: Str, right: Str, bottom: Str, left: Str) -> Sh
   ])
 }
 
+// Takes its parts in any order, and recognizes each by the kind of its fields.
+pub fn any_order(name: Str, take parts: List<Part>, omitted: Omitted = :keep) -> Shorthand {
+  Shorthand { name, form: :any_order(parts), omitted }
+}
+
 fn Form.patterns(self) -> List<List<Part>> {
   match self {
     :positional(patterns) => patterns
+    :any_order(parts) => [parts]
   }
 }
 
 fn Form.can_omit(self, name: Str) -> Bool {
   match self {
     :positional(patterns) => not patterns.all(parts => parts.any(part => part.fields.has(name)))
+    :any_order(parts) => not parts.any(part => part.is_required and part.fields.has(name))
   }
 }
 

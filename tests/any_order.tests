@@ -1,0 +1,52 @@
+import shorthand { Omitted, Schema, any_order, field, optional, required }
+import ./helpers { expanded, expanded_over, integers, is_color, tree }
+
+fn line(omitted: Omitted = :keep) -> Schema {
+  Schema(
+    [
+      field("width", :number, tree("1")),
+      field("style", :word(["solid", "dashed"]), :text("solid")),
+      field("color", :custom("a color", is_color), :text("#000")),
+    ],
+    [any_order("line", [optional(["width"]), optional(["style"]), optional(["color"])], omitted)],
+  )
+}
+
+test "parts are recognized by kind, in any order" {
+  parts = each(`[2,"dashed","#f00"]`, `["#f00",2,"dashed"]`, `["dashed","#f00",2]`)
+  expect expanded(line(), `{"line":` + parts + `}`) == `{"width":2,"style":"dashed","color":"#f00"}`
+}
+
+test "omitted parts are kept or reset, as declared" {
+  base = `{"line":[2,"dashed","#f00"]}`
+  expect expanded_over(line(:keep), `{"line":3}`, base)
+    == `{"width":3,"style":"dashed","color":"#f00"}`
+  expect expanded_over(line(:reset), `{"line":3}`, base)
+    == `{"width":3,"style":"solid","color":"#000"}`
+  expect expanded_over(line(:reset), `{"line":[]}`, base) == expanded(line(), `{}`)
+}
+
+test "a stray or repeated part is refused" {
+  expect expanded(line(), each(`{"line":"wavy"}`, `{"line":[1,2]}`))
+    == `line: expected [optionally a number, optionally "solid" or "dashed", `
+      + "optionally a color] in any order"
+}
+
+test "parts that could be assigned in two ways are refused" {
+  schema = Schema(integers("a b"), [any_order("s", [optional(["a"]), optional(["b"])])])
+  expect expanded(schema, `{"s":1}`) == "s: ambiguous: could mean (a = 1) or (b = 1)"
+  expect expanded(schema, each(`{"s":[1,2]}`, `{"s":[1,1]}`)).starts_with("s: ambiguous")
+}
+
+test "a value that fits two parts is accepted if another value needs one of them" {
+  fields = integers("count") + [field("scale", :number, tree("1"))]
+  schema = Schema(fields, [any_order("s", [optional(["scale"]), optional(["count"])])])
+  expect expanded(schema, `{"s":[2,0.5]}`) == `{"count":2,"scale":0.5}`
+}
+
+test "a value that fits two parts is accepted if a required part needs it" {
+  schema = Schema(integers("a b"), [any_order("s", [optional(["a"]), required(["b"])])])
+  expect expanded(schema, `{"s":7}`) == `{"a":0,"b":7}`
+  expect expanded(schema, `{"s":[]}`)
+    == "s: expected [optionally an integer, an integer] in any order"
+}
