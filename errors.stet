@@ -10,6 +10,7 @@ pub type Mistake =
   // Each of these holds the name of a field that the shorthand mentions.
   | unknown_field(Text)
   | fills_twice(Text)
+  | fills_section(Text)
   | no_default_to_reset_to(Text)
 
 SchemaError is Shown {
@@ -20,6 +21,7 @@ SchemaError is Shown {
       :fills_nothing => "has no parts, or a part that fills no field"
       :unknown_field(name) => "fills {name}, which isn't a field"
       :fills_twice(name) => "fills {name} twice"
+      :fills_section(name) => "fills {name}, which is a section"
       :no_default_to_reset_to(name) => "resets {name}, which has no default"
     }
 

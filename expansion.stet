@@ -1,13 +1,13 @@
 part of shorthand
 
-// `base` is a full record of the same schema, if there is one.
+// `base` is a full record of the same schema. If it's none or null, nothing is inherited.
 fn expand_record(schema: Schema, written: Tree, base: read Tree?, path: Str) -> Tree fails Error {
   offers = read_shorthands(schema, written, path)
   var full = json.from_members([])
   for name, declared in schema.fields {
     here = member_path(path, name)
     value = match written.get(name) {
-      some(explicit) => expand_explicit(declared, explicit, here)
+      some(explicit) => expand_explicit(declared.content, explicit, base?.get(name), here)
       none => implied_value(declared, offers.get(name) else [], base?.get(name), here)
     }
 
@@ -38,12 +38,37 @@ fn read_shorthands(schema: Schema, written: Tree, path: Str) -> Map<Text, List<O
   offers
 }
 
-fn expand_explicit(declared: Field, value: Tree, path: Str) -> Tree fails Error {
-  if not declared.kind.accepts(value) {
-    fail Error { path, problem: :wrong_kind(declared.kind.description()) }
+fn expand_explicit(content: Content, written: Tree, inherited: read Tree?, path: Str) -> Tree
+    fails Error {
+  match content {
+    :value(kind) if kind.accepts(written) => written
+    :value(kind) => fail Error { path, problem: :wrong_kind(kind.description()) }
+    :optional_section(_) if written is :null => written
+    :section(schema) | :optional_section(schema) => expand_record(schema, written, inherited, path)
+    :section_list(schema) =>
+      map_items(written, path, (item, here) => expand_record(schema, item, none, here))
+    :section_map(schema) =>
+      map_members(written, path, (item, here) => expand_record(schema, item, none, here))
+  }
+}
+
+fn map_items(list: Tree, path: Str, convert: fn(Tree, Str) -> Tree fails Error) -> Tree
+    fails Error {
+  :list(items) = list else fail Error { path, problem: :wrong_kind("a list") }
+  var converted = List<Tree>()
+  for at, item in items { converted.push(convert(item, "{path}[{at}]")) }
+  :list(converted)
+}
+
+fn map_members(object: Tree, path: Str, convert: fn(Tree, Str) -> Tree fails Error) -> Tree
+    fails Error {
+  :object(members) = object else fail Error { path, problem: :not_a_record }
+  var converted = json.from_members([])
+  for at, name in members.names {
+    _ = converted.put(name, convert(members.values[at], member_path(path, name)))
   }
 
-  value
+  converted
 }
 
 // What a field holds when it isn't written explicitly.

@@ -1,11 +1,51 @@
 part of shorthand
 
 // One member of a full record.
-pub type Field { name: Text, kind: Kind, default: Tree? }
+pub type Field { name: Text, content: Content, default: Tree? }
+
+type Content =
+  | value(Kind)
+  | section(Schema)
+  | optional_section(Schema)
+  | section_list(Schema)
+  | section_map(Schema)
 
 // A field with no default has to be given.
 pub fn field(name: Str, take kind: Kind, take default: Tree? = none) -> Field {
-  Field { name, kind, default }
+  Field { name, content: :value(kind), default }
+}
+
+// A record inside a record. It may be left out if all of its own fields may. A layer changes only
+// those of its fields that it writes.
+pub fn section(name: Str, take schema: Schema) -> Field {
+  default = schema.default_record()
+  Field { name, content: :section(schema), default }
+}
+
+// A section that's null until it's written. A layer can write null to remove it.
+pub fn optional_section(name: Str, take schema: Schema) -> Field {
+  Field { name, content: :optional_section(schema), default: Tree.null }
+}
+
+// A list of sections, which is empty by default. A layer replaces the whole list.
+pub fn section_list(name: Str, take schema: Schema) -> Field {
+  Field { name, content: :section_list(schema), default: Tree.list([]) }
+}
+
+// Sections under names that the author chooses, with none by default. A layer replaces them all.
+pub fn section_map(name: Str, take schema: Schema) -> Field {
+  Field { name, content: :section_map(schema), default: json.from_members([]) }
+}
+
+fn Schema.default_record(self) -> Tree? {
+  var record = json.from_members([])
+  for name, declared in @fields { _ = record.put(name, try declared.default) }
+  record
+}
+
+fn Schema.kind_of(self, covered: Str) -> read Kind {
+  :value(kind) = @fields[covered].content else panic("a shorthand never covers a section")
+  kind
 }
 
 fn check_fields(fields: [Field]) -> Map<Text, Field> {
@@ -13,7 +53,9 @@ fn check_fields(fields: [Field]) -> Map<Text, Field> {
   for declared in fields {
     name = declared.name
     if by_name.has(name) { fail SchemaError { name, mistake: :declared_twice } }
-    if declared.default is some(value) and not declared.kind.accepts(value) {
+    if declared.content is :value(kind)
+        and declared.default is some(value)
+        and not kind.accepts(value) {
       fail SchemaError { name, mistake: :bad_default }
     }
 

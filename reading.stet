@@ -17,7 +17,7 @@ fn Rule.read(self, schema: Schema, written: Tree) -> Map<Text, Tree> fails Probl
 }
 
 fn Part.accepts(self, schema: Schema, value: Tree) -> Bool {
-  @fields.all(name => schema.fields[name].kind.accepts(value))
+  @fields.all(name => schema.kind_of(name).accepts(value))
 }
 
 fn matching_pattern(schema: Schema, patterns: [List<Part>], values: [Tree]) -> List<Part>
@@ -64,7 +64,7 @@ fn usage(schema: Schema, parts: [Part]) -> Text {
 }
 
 fn Part.description(self, schema: Schema) -> Text {
-  kinds = Set.of(@fields.map(name => schema.fields[name].kind.description())).keys().join(" and ")
+  kinds = Set.of(@fields.map(name => schema.kind_of(name).description())).keys().join(" and ")
   if @is_required { kinds } else { "optionally {kinds}" }
 }
 

@@ -109,7 +109,8 @@ fn check_pattern(pattern: [Part], fields: Map<Text, Field>) -> Set<Text> fails M
   for part in pattern {
     if part.fields.is_empty() { fail :fills_nothing }
     for name in part.fields {
-      if not fields.has(name) { fail :unknown_field(name) }
+      declared = fields.get(name) else fail :unknown_field(name)
+      if declared.content is not :value(_) { fail :fills_section(name) }
       if filled.has(name) { fail :fills_twice(name) }
       filled.add(name)
     }

@@ -1,0 +1,52 @@
+import shorthand {
+  Schema, SchemaError, field, in_order, optional_section, section, section_list, section_map,
+}
+import ./helpers { expanded, expanded_over, integers }
+
+fn point() -> Schema { Schema(integers("x y"), [in_order("at", ["x", "y"])]) }
+
+test "a section has its own shorthands and defaults, and is merged over its base" {
+  schema = Schema([section("p", point())])
+  expect expanded(schema, `{}`) == `{"p":{"x":0,"y":0}}`
+  expect expanded_over(schema, `{"p":{"y":3}}`, `{"p":{"at":[1,2]}}`) == `{"p":{"x":1,"y":3}}`
+  expect expanded(schema, `{"p":null}`) == "p: expected a record"
+}
+
+test "a section with a required field is required" {
+  schema = Schema([section("p", Schema([field("name", :text)]))])
+  expect expanded(schema, `{}`) == "p: a value is required"
+  expect expanded(schema, `{"p":{}}`) == "p.name: a value is required"
+}
+
+test "a layer can add, change or remove an optional section" {
+  schema = Schema([optional_section("p", point())])
+  expect expanded(schema, `{}`) == `{"p":null}`
+  expect expanded_over(schema, `{"p":{}}`, `{}`) == `{"p":{"x":0,"y":0}}`
+  expect expanded_over(schema, `{"p":{"y":2}}`, `{"p":{"x":1}}`) == `{"p":{"x":1,"y":2}}`
+  expect expanded_over(schema, `{"p":null}`, `{"p":{"x":1}}`) == `{"p":null}`
+}
+
+test "each section in a list is expanded, and inherits nothing" {
+  schema = Schema([section_list("ps", point())])
+  expect expanded(schema, `{}`) == `{"ps":[]}`
+  expect expanded_over(schema, `{"ps":[{"at":1}]}`, `{"ps":[{"y":2},{}]}`)
+    == `{"ps":[{"x":1,"y":0}]}`
+  expect expanded(schema, `{"ps":[{},{"y":""}]}`) == "ps[1].y: expected an integer"
+  expect expanded(schema, `{"ps":{}}`) == "ps: expected a list"
+}
+
+test "each section in a map is expanded, and inherits nothing" {
+  schema = Schema([section_map("ps", point())])
+  expect expanded(schema, `{}`) == `{"ps":{}}`
+  expect expanded_over(schema, `{"ps":{"a":{"at":1}}}`, `{"ps":{"a":{"y":2},"b":{}}}`)
+    == `{"ps":{"a":{"x":1,"y":0}}}`
+  expect expanded(schema, `{"ps":{"a":{"y":""}}}`) == "ps.a.y: expected an integer"
+  expect expanded(schema, `{"ps":[]}`) == "ps: expected a record"
+}
+
+test "a shorthand can't fill a section" {
+  expect Schema([section("p", point())], [in_order("s", ["p"])]) fails SchemaError {
+    name: "s",
+    mistake: :fills_section("p"),
+  }
+}
