@@ -6,6 +6,7 @@ pub data SchemaError { name: Text, mistake: Mistake }
 pub type Mistake =
   | declared_twice
   | bad_default
+  | cannot_be_bare
   | fills_nothing
   // Each of these holds the name of a field that the shorthand mentions.
   | unknown_field(Text)
@@ -18,6 +19,7 @@ SchemaError is Shown {
     reason: Text = match @mistake {
       :declared_twice => "is declared twice"
       :bad_default => "has a default of the wrong kind"
+      :cannot_be_bare => "can't be bare, as it isn't a shorthand, a plain field or a section list"
       :fills_nothing => "has no parts, or a part that fills no field"
       :unknown_field(name) => "fills {name}, which isn't a field"
       :fills_twice(name) => "fills {name} twice"

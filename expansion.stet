@@ -2,6 +2,17 @@ part of shorthand
 
 // `base` is a full record of the same schema. If it's none or null, nothing is inherited.
 fn expand_record(schema: Schema, written: Tree, base: read Tree?, path: Str) -> Tree fails Error {
+  if schema.bare is some(name) and is_bare_value(written) {
+    expand_members(schema, json.from_members([(name, written)]), base, path)
+  } else {
+    expand_members(schema, written, base, path)
+  }
+}
+
+// An object is always the record itself, and null always means that there's no record.
+fn is_bare_value(written: Tree) -> Bool { written is not :object(_) | :null }
+
+fn expand_members(schema: Schema, written: Tree, base: read Tree?, path: Str) -> Tree fails Error {
   offers = read_shorthands(schema, written, path)
   var full = json.from_members([])
   for name, declared in schema.fields {

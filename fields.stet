@@ -43,6 +43,9 @@ fn Schema.default_record(self) -> Tree? {
   record
 }
 
+// The other kinds of section are written as objects, which would be taken for the record itself.
+fn Field.can_be_bare(self) -> Bool { @content is :value(_) | :section_list(_) }
+
 fn Schema.kind_of(self, covered: Str) -> read Kind {
   :value(kind) = @fields[covered].content else panic("a shorthand never covers a section")
   kind

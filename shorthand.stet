@@ -8,12 +8,19 @@ import ./assignment { Puzzle }
 part kinds, fields, shorthands, errors, reading, overlaps, expansion
 
 // A record's fields, and the shorter ways in which they may be written.
-pub type Schema { fields: Map<Text, Field>, rules: Map<Text, Rule> }
+pub type Schema { fields: Map<Text, Field>, rules: Map<Text, Rule>, bare: Text? }
 
-pub fn Schema.new(fields: [Field], shorthands: [Shorthand] = []) -> Schema fails SchemaError {
+// If `bare` names a field or a shorthand, its value alone may be written in place of the whole
+// record. So with `bare: "image"`, "nginx" stands for {"image": "nginx"}.
+pub fn Schema.new(fields: [Field], shorthands: [Shorthand] = [], take bare: Text? = none) -> Schema
+    fails SchemaError {
   by_name = check_fields(fields)
   rules = check_shorthands(shorthands, by_name)
-  Schema { fields: by_name, rules }
+  if bare is some(name) and not rules.has(name) and by_name.get(name)?.can_be_bare() != true {
+    fail SchemaError { name, mistake: :cannot_be_bare }
+  }
+
+  Schema { fields: by_name, rules, bare }
 }
 
 // Returns the full record, which has every field in the order that they were declared.

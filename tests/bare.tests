@@ -1,0 +1,34 @@
+import shorthand { Schema, SchemaError, field, four_sides, section, section_list }
+import ./helpers { expanded, expanded_over, integers }
+
+fn plugin() -> Schema {
+  Schema([field("name", :anything)] + integers("level"), bare: "name")
+}
+
+test "a bare name stands for a whole section" {
+  schema = Schema([section_list("plugins", plugin())], bare: "plugins")
+  expect expanded(schema, `["lint",{"name":"test","level":2}]`)
+    == `{"plugins":[{"name":"lint","level":0},{"name":"test","level":2}]}`
+}
+
+test "a bare value can be a shorthand's" {
+  sides = Schema(integers("t r b l"), [four_sides("all", "t", "r", "b", "l")], bare: "all")
+  expect expanded(Schema([section("margin", sides)]), `{"margin":[1,2]}`)
+    == `{"margin":{"t":1,"r":2,"b":1,"l":2}}`
+}
+
+test "a bare name in a layer leaves the other fields alone" {
+  expect expanded_over(plugin(), `"b"`, `{"name":"a","level":2}`) == `{"name":"b","level":2}`
+}
+
+test "an object or null is never a bare value" {
+  expect expanded(plugin(), `{"level":1}`) == "name: a value is required"
+  expect expanded(plugin(), "null") == "expected a record"
+}
+
+test "an unknown name or a section can't be bare" {
+  expect Schema([section("p", plugin())], bare: each("p", "q")) fails SchemaError {
+    mistake: :cannot_be_bare,
+    ..,
+  }
+}
