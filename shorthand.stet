@@ -1,11 +1,12 @@
-// Expands compact ways of writing a record into its full form. Records are `json.Tree` values.
+// Expands compact ways of writing a record into its full form, and contracts a record to the
+// shortest way of writing it. Records are `json.Tree` values.
 
 pub module
 
 import json { Tree }
 import ./assignment { Puzzle }
 
-part kinds, fields, shorthands, errors, reading, overlaps, expansion
+part kinds, fields, shorthands, errors, reading, overlaps, expansion, contraction
 
 // A record's fields, and the shorter ways in which they may be written.
 pub type Schema { fields: Map<Text, Field>, rules: Map<Text, Rule>, bare: Text? }
@@ -32,6 +33,17 @@ pub fn Schema.expand(self, written: Tree) -> Tree fails Error {
 // which is a record that `expand` accepts.
 pub fn Schema.expand_over(self, written: Tree, base: Tree) -> Tree fails Error {
   expand_record(self, written, @expand_base(base), "")
+}
+
+// Returns the shortest way to write a record, counted in bytes of JSON with no spaces. The record
+// may be full, or written in any other way that `expand` accepts.
+pub fn Schema.contract(self, record: Tree) -> Tree fails Error {
+  contract_checked(self, @expand(record), none)
+}
+
+// Returns the shortest layer that means the same over `base` as `record` does.
+pub fn Schema.contract_over(self, record: Tree, base: Tree) -> Tree fails Error {
+  contract_checked(self, @expand_over(record, base), @expand_base(base))
 }
 
 fn Schema.expand_base(self, base: Tree) -> Tree { expand_record(self, base, none, "(base)") }
