@@ -1,0 +1,144 @@
+// Chooses which shorthands to write, and how, so that they and the explicit fields that are still
+// needed cost the least. Fields and shorthands are known here only by their positions.
+//
+// This includes set cover, so no exact method is always fast. It decides one shorthand at a time,
+// and keeps the cheapest plan for each set of wrong values that later shorthands could still mend.
+// The work grows with how many overlapping choices are open at once.
+
+// `is_changed` says that the field is wrong unless something is written for it.
+pub data Longhand { cost: Size, is_changed: Bool }
+
+// One way to write a shorthand, with the fields to which it gives a right or a wrong value.
+pub data Option { cost: Size, right: Set<Size>, wrong: Set<Size> }
+
+// A shorthand. `wider` has the ones that it beats, which cover all of its fields and more.
+pub data Choice { fields: List<Size>, wider: List<Size>, options: List<Option> }
+
+// Returns the option to write for each choice, or none to leave that shorthand out.
+pub fn cheapest(longhands: [Longhand], choices: [Choice]) -> List<Size?> {
+  steps = steps_for(longhands.size, choices)
+  var plans = Map<List<Flaw>, Plan>(), history = List<List<Plan>>()
+  plans[List<Flaw>()] = Plan { cost: 0, previous: 0, option: none }
+  for step in steps {
+    plans = advance(plans, step, choices[step.choice], longhands)
+    history.push(plans.values())
+  }
+
+  // Every field is closed by now, so there's one plan left.
+  var picks: List<Size?> = List.filled(choices.size, none), position = 0
+  for at, step in reverse steps {
+    plan = history[at][position]
+    picks[step.choice] = plan.option
+    position = plan.previous
+  }
+
+  picks
+}
+
+// A wrong value that nothing beats yet. It comes from a choice, or else from the field's fallback.
+data Flaw { field: Size, source: Size? }
+
+// `previous` is the position of the plan that this extends, among those of the step before.
+data Plan { cost: Int, previous: Size, option: Size? }
+
+// A field is opened by the first step that covers it, and closed by the last.
+data Step { choice: Size, opened: List<Size>, closed: Set<Size> }
+
+fn advance(
+  plans: Map<List<Flaw>, Plan>,
+  step: Step,
+  choice: Choice,
+  longhands: [Longhand],
+) -> Map<List<Flaw>, Plan> {
+  new_flaws = step.opened
+    .filter(field => longhands[field].is_changed)
+    .map(field => Flaw { field, source: none })
+  var next = Map<List<Flaw>, Plan>(), previous = 0
+  for old_flaws, plan in plans {
+    flaws = old_flaws + new_flaws
+    keep_if_cheapest(
+      edit next,
+      flaws,
+      Plan { cost: plan.cost, previous, option: none },
+      step,
+      longhands,
+    )
+    for at, option in choice.options {
+      left = flaws_after(flaws, option, step.choice, choice.wider)
+      extended = Plan { cost: plan.cost + option.cost, previous, option: at }
+      keep_if_cheapest(edit next, left, extended, step, longhands)
+    }
+
+    previous += 1
+  }
+
+  next
+}
+
+fn flaws_after(flaws: [Flaw], option: Option, source: Size, wider: [Size]) -> List<Flaw> {
+  var left = flaws.filter(flaw => {
+    is_written = option.right.has(flaw.field) or option.wrong.has(flaw.field)
+    not is_written or (flaw.source is some(other) and not wider.has(other))
+  })
+
+  for field in option.wrong { left.push(Flaw { field, source }) }
+  left
+}
+
+// First charges the plan for writing explicitly each flawed field that this step closes.
+fn keep_if_cheapest(
+  edit plans: Map<List<Flaw>, Plan>,
+  take flaws: List<Flaw>,
+  take plan: Plan,
+  step: Step,
+  longhands: [Longhand],
+) {
+  var explicit = Set<Size>()
+  for flaw in flaws {
+    if step.closed.has(flaw.field) { explicit.add(flaw.field) }
+  }
+
+  for field in explicit { plan.cost += longhands[field].cost }
+  flaws.retain(flaw => not explicit.has(flaw.field))
+  if plans.get(flaws) is some(rival) and rival.cost <= plan.cost { return }
+  plans[flaws] = plan
+}
+
+// A choice has to come after those that it beats, since only their flaws are remembered. Apart from
+// that, this goes depth first through the overlaps, so that fields are closed soon.
+fn decision_order(covering: [List<Size>], choices: [Choice]) -> List<Size> {
+  var order = Set<Size>(), pending = List<Size>()
+  for at in reverse 0..choices.size { pending.push(at) }
+  while pending.pop() is some(at) {
+    if order.has(at) { continue }
+    if choices[at].wider.first_where(other => not order.has(other)) is some(other) {
+      pending.extend([at, other])
+      continue
+    }
+
+    order.add(at)
+    for field in choices[at].fields { pending.extend(covering[field]) }
+  }
+
+  order.keys()
+}
+
+fn steps_for(field_count: Size, choices: [Choice]) -> List<Step> {
+  var covering = List.filled(field_count, List<Size>())
+  for at, choice in choices {
+    for field in choice.fields { covering[field].push(at) }
+  }
+
+  var steps = List<Step>(), visits = List.filled(field_count, 0)
+  for choice in decision_order(covering, choices) {
+    fields = choices[choice].fields
+    for field in fields { visits[field] += 1 }
+    steps.push(Step {
+      choice,
+      opened: fields.filter(field => visits[field] == 1),
+      closed: Set.of(fields.filter(field => visits[field] == covering[field].size)),
+    })
+  }
+
+  steps
+}
