@@ -12,8 +12,11 @@ fn contract_checked(schema: Schema, full: Tree, base: read Tree?) -> Tree {
 
 fn contract_record(schema: Schema, full: Tree, base: read Tree?) -> Tree {
   goals = goals_of(schema, full, base)
-  object = shortest_object(goals)
-  if shortest_bare(schema, goals) is some(bare) and length(bare) < length(object) {
+  var writings = Map<Text, List<Writing>>()
+  for name, rule in schema.rules { writings[name] = rule.writings(schema, goals) }
+
+  object = shortest_object(schema, goals, writings)
+  if shortest_bare(schema, goals, writings) is some(bare) and length(bare) < length(object) {
     bare
   } else {
     object
@@ -23,13 +26,19 @@ fn contract_record(schema: Schema, full: Tree, base: read Tree?) -> Tree {
 // This is what "shortest" measures.
 fn length(written: Tree) -> Size { written.json().size }
 
+fn member_cost(name: Str, value: Tree) -> Size { json.quote(name).size + ":,".size + length(value) }
+
 // What a contraction has to achieve for one field.
 data Goal {
+  position: Size,
   value: read Tree,
   // Whether the field would have another value if nothing were written for it.
   is_changed: Bool,
   // The shortest way to write the value explicitly.
   explicit: Tree,
+  explicit_cost: Size,
+  // Whether the best way to write one shorthand for it can depend on another.
+  is_contested: Bool = false,
 }
 
 fn goals_of(schema: Schema, full: Tree, base: read Tree?) -> Map<Text, Goal> {
@@ -37,13 +46,17 @@ fn goals_of(schema: Schema, full: Tree, base: read Tree?) -> Map<Text, Goal> {
   for name, declared in schema.fields {
     value = full.get(name) else panic("a full record has every field")
     inherited = base?.get(name)
+    explicit = contract_explicit(declared.content, value, inherited)
     goals[name] = Goal {
+      position: goals.size,
       value,
       is_changed: declared.fallback(inherited) != value,
-      explicit: contract_explicit(declared.content, value, inherited),
+      explicit_cost: member_cost(name, explicit),
+      explicit,
     }
   }
 
+  for name in contested_fields(schema, goals) { goals[name].is_contested = true }
   goals
 }
 
@@ -71,19 +84,106 @@ fn contract_each(schema: Schema, records: Tree) -> Tree {
   }
 }
 
-fn shortest_object(goals: Map<Text, Goal>) -> Tree {
+// One way to write a shorthand, and what it does to the goals.
+data Writing { value: Tree, option: Option }
+
+fn Rule.writings(self, schema: Schema, goals: Map<Text, Goal>) -> List<Writing> {
+  @candidates(schema, goals).filter_map(parts => {
+    value: Tree = if parts is [only] and only is not :list(_) { only } else { :list(parts) }
+
+    // What expansion would refuse isn't permitted.
+    offered = @read(schema, value) catch _ { return none }
+    var option = Option { cost: member_cost(@name, value), right: Set(), wrong: Set() }
+    for name, given in offered {
+      goal = goals[name]
+      if given == goal.value {
+        option.right.add(goal.position)
+      } else {
+        option.wrong.add(goal.position)
+      }
+    }
+
+    some(Writing { value, option })
+  })
+}
+
+fn shortest_object(
+  schema: Schema,
+  goals: Map<Text, Goal>,
+  writings: Map<Text, List<Writing>>,
+) -> Tree {
+  chosen = choose_shorthands(schema, goals, writings)
+  offers = read_shorthands(schema, chosen, "") catch _ {
+    panic("each writing has been read before")
+  }
+
+  // Each shorthand goes before the first field that it fills.
   var object = json.from_members([])
   for name, goal in goals {
-    if goal.is_changed { _ = object.put(name, goal.explicit) }
+    own_offers: [Offer] = offers.get(name) else []
+    for offer in own_offers {
+      if object.get(offer.rule.name) is none and chosen.get(offer.rule.name) is some(value) {
+        _ = object.put(offer.rule.name, value)
+      }
+    }
+
+    if not goal.is_met_by(own_offers) { _ = object.put(name, goal.explicit) }
   }
 
   object
 }
 
+fn Goal.is_met_by(self, offers: [Offer]) -> Bool {
+  winner = winning_offer(offers) catch _ { return false }
+  if winner is some(value) { value == @value } else { not @is_changed }
+}
+
+// Returns an object of just the shorthands to write.
+fn choose_shorthands(
+  schema: Schema,
+  goals: Map<Text, Goal>,
+  writings: Map<Text, List<Writing>>,
+) -> Tree {
+  longhands =
+    goals.map((_, goal) => Longhand { cost: goal.explicit_cost, is_changed: goal.is_changed })
+  choices = schema.rules.map((name, rule) => Choice {
+    fields: rule.covered.map(covered => goals[covered].position),
+    wider: rule.wider,
+    options: writings[name].map(writing => writing.option),
+  })
+
+  picks = planning.cheapest(longhands, choices)
+  var chosen = json.from_members([])
+  for at, name in schema.rules.keys() {
+    if picks[at] is some(pick) { _ = chosen.put(name, writings[name][pick].value) }
+  }
+
+  chosen
+}
+
 // Returns none if no bare value means this record.
-fn shortest_bare(schema: Schema, goals: Map<Text, Goal>) -> Tree? {
+fn shortest_bare(
+  schema: Schema,
+  goals: Map<Text, Goal>,
+  writings: Map<Text, List<Writing>>,
+) -> Tree? {
   bare = try schema.bare
-  goal = try goals.get(bare)
-  is_enough = goals.all((name, other) => name == bare or not other.is_changed)
-  if is_enough and is_bare_value(goal.explicit) { goal.explicit } else { none }
+  if goals.get(bare) is some(goal) {
+    is_enough = goals.all((name, other) => name == bare or not other.is_changed)
+    return if is_enough and is_bare_value(goal.explicit) { goal.explicit } else { none }
+  }
+
+  values =
+    writings[bare].filter(writing => writing.meets_all(goals)).map(writing => writing.bare_value())
+  values.min_by(value => length(value))
+}
+
+fn Writing.meets_all(self, goals: Map<Text, Goal>) -> Bool {
+  @option.wrong.is_empty()
+    and goals.all((_, goal) => not goal.is_changed or @option.right.has(goal.position))
+}
+
+// A lone part gets its brackets back if it couldn't be bare without them.
+fn Writing.bare_value(self) -> Tree {
+  if is_bare_value(@value) { @value } else { :list([@value]) }
 }

@@ -5,8 +5,9 @@ pub module
 
 import json { Tree }
 import ./assignment { Puzzle }
+import ./planning { Choice, Longhand, Option }
 
-part kinds, fields, shorthands, errors, reading, overlaps, expansion, contraction
+part kinds, fields, shorthands, errors, reading, overlaps, expansion, contraction, writings
 
 // A record's fields, and the shorter ways in which they may be written.
 pub type Schema { fields: Map<Text, Field>, rules: Map<Text, Rule>, bare: Text? }

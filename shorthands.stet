@@ -70,9 +70,16 @@ fn Form.can_omit(self, name: Str) -> Bool {
   }
 }
 
-// A shorthand that has been checked against its schema's fields. `resets` has the default of each
-// field that's reset if its part is left out.
-type Rule { name: Text, form: Form, covered: Set<Text>, resets: Map<Text, Tree> }
+// A shorthand that has been checked against its schema's fields.
+type Rule {
+  name: Text,
+  form: Form,
+  covered: Set<Text>,
+  // The default of each field that's reset if its part is left out.
+  resets: Map<Text, Tree>,
+  // The positions, among the schema's rules, of those that this one beats.
+  wider: List<Size> = [],
+}
 
 fn check_shorthands(shorthands: [Shorthand], fields: Map<Text, Field>) -> Map<Text, Rule> {
   var rules = Map<Text, Rule>()
@@ -81,6 +88,12 @@ fn check_shorthands(shorthands: [Shorthand], fields: Map<Text, Field>) -> Map<Te
     if fields.has(name) or rules.has(name) { fail SchemaError { name, mistake: :declared_twice } }
     rules[name] = check_shorthand(declared, fields) catch mistake {
       fail SchemaError { name, mistake }
+    }
+  }
+
+  for at, other in rules.values() {
+    for _, edit rule in rules {
+      if rule.is_narrower_than(other) { rule.wider.push(at) }
     }
   }
 

@@ -1,5 +1,5 @@
 import json
-import shorthand { Schema, field, optional_section, section, section_list, section_map }
+import shorthand { Schema, field, in_order, optional_section, section, section_list, section_map }
 import ./helpers { contracted, contracted_over, integers, tree }
 
 fn plugin() -> Schema {
@@ -25,6 +25,17 @@ test "a bare value is used if it says everything" {
   record = each(`{"name":"a","level":1}`, `{"name":null}`, `{"name":{"name":1}}`)
   expect contracted(plugin(), record) == record
   expect contracted_over(plugin(), `"a"`, `"a"`) == `{}`
+}
+
+test "a bare shorthand is used if it says everything" {
+  schema =
+    Schema([field("a", :anything)] + integers("b c"), [in_order("ab", ["a", "b"])], bare: "ab")
+  expect contracted(schema, `{"a":1}`) == `1`
+  expect contracted(schema, `{"a":1,"b":2}`) == `[1,2]`
+  expect contracted(schema, `{"a":1,"c":2}`) == `{"a":1,"c":2}`
+
+  awkward = each(`null`, `{}`, `[1,2]`)
+  expect contracted(schema, `{"a":` + awkward + `}`) == "[{awkward}]"
 }
 
 test "sections are contracted too" {

@@ -1,5 +1,5 @@
 import shorthand { Schema, positional }
-import ./helpers { expanded, integers }
+import ./helpers { contracted, expanded, integers }
 
 fn row() -> Schema {
   Schema(integers("a b c"), [
@@ -24,4 +24,13 @@ test "shorthands that cross have to agree" {
 test "an explicit field or a narrower shorthand settles a disagreement" {
   written = each(`{"ab":1,"bc":2,"b":3}`, `{"ab":1,"bc":2,"middle":3}`)
   expect expanded(row(), written) == `{"a":1,"b":3,"c":2}`
+}
+
+test "a contraction can mend a wide shorthand with a narrow one" {
+  schema = Schema(integers("one two three four"), [
+    positional("all", [[["one", "two", "three", "four"]]]),
+    positional("end", [[["three", "four"]]]),
+  ])
+
+  expect contracted(schema, `{"one":1,"two":1,"three":2,"four":2}`) == `{"all":1,"end":2}`
 }

@@ -1,5 +1,5 @@
 import shorthand { Schema, Shorthand, field, four_sides, positional }
-import ./helpers { expanded, integers, tree }
+import ./helpers { contracted, contracted_over, expanded, integers, tree }
 
 fn box() -> Schema {
   Schema(integers("t r b l"), [four_sides("margin", "t", "r", "b", "l")])
@@ -16,6 +16,16 @@ test "one to four values fill four sides" {
 test "an explicit field beats a shorthand, before it or after it" {
   written = each(`{"margin":1,"l":0}`, `{"l":0,"margin":1}`)
   expect expanded(box(), written) == `{"t":1,"r":1,"b":1,"l":0}`
+}
+
+test "four sides contract to the fewest bytes" {
+  expect contracted(box(), `{"t":1,"r":1,"b":1,"l":1}`) == `{"margin":1}`
+  expect contracted(box(), `{"t":1,"r":2,"b":1,"l":2}`) == `{"margin":[1,2]}`
+  expect contracted(box(), `{"t":1,"r":2,"b":3,"l":2}`) == `{"margin":[1,2,3]}`
+  expect contracted(box(), `{"t":1,"r":2,"b":3,"l":4}`) == `{"margin":[1,2,3,4]}`
+  expect contracted(box(), `{"margin":[100,100,100,0]}`) == `{"margin":100,"l":0}`
+  expect contracted(box(), `{"margin":[0,0,0,1]}`) == `{"l":1}`
+  expect contracted_over(box(), `{"margin":[0,0]}`, `{"margin":1}`) == `{"margin":0}`
 }
 
 fn amount() -> Schema {
