@@ -15,7 +15,7 @@ fn Rule.candidates(self, schema: Schema, goals: Map<Text, Goal>) -> List<List<Tr
       has_rival = patterns.count(other => other.size == pattern.size) > 1
       @positional_drafts(schema, goals, pattern, has_rival)
     })
-    :any_order(parts) => []
+    :any_order(parts) => @any_order_drafts(schema, goals, parts)
   }
 
   var candidates = drafts.map(draft => draft.filter_map(pick => pick))
@@ -47,6 +47,75 @@ fn Rule.positional_drafts(
   }
 
   drafts
+}
+
+// An optional part is independent if it isn't contested and no other part's value fits it. Writing
+// it can make a draft ambiguous, but can't cure that or change what another such part may be. So
+// those parts are added last, each in the cheapest way that can still be read.
+fn Rule.any_order_drafts(
+  self,
+  schema: Schema,
+  goals: Map<Text, Goal>,
+  parts: [Part],
+) -> List<Draft> {
+  var picks = parts.map(part => @picks(schema, goals, part)), confusable = Set<Size>()
+  for at, part in parts {
+    // A value that fits no other part never adds a reading, so nothing dearer is worth trying.
+    clear = picks[at].find_where(
+      pick => pick is not none and also_fits(schema, parts, at, pick).is_empty()
+    )
+    if clear is some(last) and not part.is_contested(goals) { picks[at].truncate(last + 1) }
+    for pick in picks[at] { confusable.extend(also_fits(schema, parts, at, pick)) }
+  }
+
+  var drafts: List<Draft> = [List.filled(parts.size, none)], independent = Set<Size>()
+  for at, part in parts {
+    if part.is_required or part.is_contested(goals) or confusable.has(at) {
+      drafts = drafts.flat_map(draft => variations(draft, at, picks[at]))
+      drafts.retain(draft => not has_loose_value(schema, parts[..=at], draft[..=at]))
+    } else {
+      independent.add(at)
+    }
+  }
+
+  drafts.retain(draft => is_readable(schema, parts, draft))
+  for edit draft in drafts {
+    for at in independent {
+      for pick in picks[at] {
+        draft[at] = pick
+        if also_fits(schema, parts, at, pick).is_empty() or is_readable(schema, parts, draft) {
+          break
+        }
+      }
+    }
+  }
+
+  drafts
+}
+
+// Returns the other parts that a pick for the part `own` could be taken for.
+fn also_fits(schema: Schema, parts: [Part], own: Size, pick: Tree?) -> List<Size> {
+  value = pick else return []
+  var others = List<Size>()
+  for at, part in parts {
+    if at != own and part.accepts(schema, value) { others.push(at) }
+  }
+
+  others
+}
+
+// A value that could leave an optional part for an empty one is ambiguous, whatever is added later.
+fn has_loose_value(schema: Schema, parts: [Part], draft: [Tree?]) -> Bool {
+  for at, pick in draft {
+    if parts[at].is_required { continue }
+    if also_fits(schema, parts, at, pick).any(other => draft[other] is none) { return true }
+  }
+
+  false
+}
+
+fn is_readable(schema: Schema, parts: [Part], draft: Draft) -> Bool {
+  puzzle_of(schema, parts, draft.filter_map(pick => pick)).solve() is :one(_)
 }
 
 fn variations(draft: Draft, at: Size, picks: [Tree?]) -> List<Draft> {

@@ -1,5 +1,5 @@
 import shorthand { Omitted, Schema, any_order, field, optional, required }
-import ./helpers { expanded, expanded_over, integers, is_color, tree }
+import ./helpers { contracted, contracted_over, expanded, expanded_over, integers, is_color, tree }
 
 fn line(omitted: Omitted = :keep) -> Schema {
   Schema(
@@ -49,4 +49,20 @@ test "a value that fits two parts is accepted if a required part needs it" {
   expect expanded(schema, `{"s":7}`) == `{"a":0,"b":7}`
   expect expanded(schema, `{"s":[]}`)
     == "s: expected [optionally an integer, an integer] in any order"
+}
+
+test "a contraction writes only the parts that are needed" {
+  expect contracted(line(), `{"color":"#f00","width":2}`) == `{"line":[2,"#f00"]}`
+  base = `{"line":[2,"dashed","#f00"]}`
+  record = `{"width":3,"style":"solid","color":"#000"}`
+  expect contracted_over(line(:reset), record, base) == `{"line":3}`
+  expect contracted_over(line(:keep), record, base) == `{"line":[3,"solid","#000"]}`
+  expect contracted_over(line(:reset), `{"width":3}`, base) == `{"width":3}`
+}
+
+test "a contraction avoids an ambiguity, or adds a part that settles it" {
+  fields = integers("count") + [field("scale", :number, tree("0.5"))]
+  schema = Schema(fields, [any_order("s", [optional(["scale"]), optional(["count"])])], bare: "s")
+  expect contracted(schema, `{"count":2}`) == `[0.5,2]`
+  expect contracted(schema, `{"count":2,"scale":3}`) == `{"count":2,"scale":3}`
 }
