@@ -10,7 +10,29 @@ pub data Puzzle { fits: List<List<Bool>>, is_required: List<Bool> }
 
 pub type Outcome = impossible | one(List<Size>) | several(List<Size>, List<Size>)
 
+pub spec fn Puzzle.allows(self, parts: [Size]) -> Bool {
+  parts.size == @fits.size
+    and (every value, part in parts { part < @is_required.size and @fits[value][part] })
+    and (every value, part in parts {
+      every other in 0..parts.size { other == value or parts[other] != part }
+    })
+    and every part, is_required in @is_required { not is_required or parts.has(part) }
+}
+
+// The assignment puts each value that has been placed where it was placed.
+spec fn completes(parts: [Size], placed: [Size?]) -> Bool {
+  parts.size == placed.size and every value, part in placed { part is none or part == parts[value] }
+}
+
 pub fn Puzzle.solve(self) -> Outcome {
+  claim if result is :one(only) {
+    every other: List<Size> {
+      if @allows(other) { other == only }
+    }
+  }
+
+  claim if result is :one(only) { @allows(only) }
+
   if @deduce() is some(only) { return :one(only) }
 
   // The shorthand is refused either way, so the rest only finds out why.
@@ -30,8 +52,28 @@ data Move { value: Size, part: Size }
 // leave for another part, and each required part could be refilled. Following those moves gives a
 // cycle, or a path from an optional part to an empty one, and so a second assignment.
 fn Puzzle.deduce(self) -> List<Size>? {
+  claim if result is some(only) { @allows(only) }
+  claim if result is some(only) {
+    every other: List<Size> {
+      if @allows(other) { other == only }
+    }
+  }
+
   var placed: List<Size?> = List.filled(@fits.size, none)
   while @forced_move(placed) is some(move) {
+    invariant placed.size == @fits.size
+    invariant every value, place in placed {
+      if place is some(part) { part < @is_required.size and @fits[value][part] }
+    }
+
+    invariant every value, place in placed {
+      every other in 0..placed.size { other == value or place is none or placed[other] != place }
+    }
+
+    invariant every other: List<Size> {
+      if @allows(other) { completes(other, placed) }
+    }
+
     decreases placed.count(part => part is none)
 
     placed[move.value] = move.part
@@ -50,6 +92,20 @@ fn Puzzle.deduce(self) -> List<Size>? {
 fn Puzzle.forced_move(self, placed: [Size?]) -> Move? {
   require placed.size == @fits.size
 
+  claim if result is some(move) {
+    move.value < @fits.size
+      and move.part < @is_required.size
+      and @fits[move.value][move.part]
+      and placed[move.value] is none
+      and not placed.has(move.part)
+  }
+
+  claim if result is some(move) {
+    every other: List<Size> {
+      if @allows(other) and completes(other, placed) { other[move.value] == move.part }
+    }
+  }
+
   for value in 0..@fits.size {
     if placed[value] is not none { continue }
     only = find_only(@is_required.size, part => @fits[value][part] and not placed.has(part))
@@ -66,9 +122,16 @@ fn Puzzle.forced_move(self, placed: [Size?]) -> Move? {
 }
 
 // Returns none unless exactly one index matches.
-fn find_only(count: Size, matches: fn(Size) -> Bool) -> Size? {
+fn find_only(count: Size, matches: pure fn(Size) -> Bool) -> Size? {
+  claim if result is some(only) {
+    only < count and every at in 0..count { matches(at) == (at == only) }
+  }
+
   var found: Size? = none
   for at in 0..count {
+    invariant if found is some(only) { only < at }
+    invariant every earlier in 0..at { matches(earlier) == (found == earlier) }
+
     if not matches(at) { continue }
     if found is not none { return none }
     found = at

@@ -55,7 +55,7 @@ fn advance(
     .map(field => Flaw { field, source: none })
   var next = Map<List<Flaw>, Plan>(), previous = 0
   for old_flaws, plan in plans {
-    flaws = old_flaws + new_flaws
+    flaws = old_flaws + copy new_flaws
     keep_if_cheapest(
       edit next,
       flaws,

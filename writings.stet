@@ -22,8 +22,10 @@ fn Rule.candidates(self, schema: Schema, goals: Map<Text, Goal>) -> List<List<Tr
 
   // A lone part saves the brackets, which the cost of each part by itself doesn't show.
   for pattern in @form.patterns() {
-    if @form is :positional(_) and pattern.size != 1 { continue }
+    required_count = pattern.count(part => part.is_required)
     for part in pattern {
+      can_be_alone = required_count == (if part.is_required { 1 } else { 0 })
+      if not can_be_alone { continue }
       for value in part.values(schema, goals) { candidates.push([value]) }
     }
   }

@@ -1,4 +1,4 @@
-import shorthand { Omitted, Schema, any_order, field, optional, required }
+import shorthand { Omitted, Schema, any_order, field, in_order, optional, required }
 import ./helpers { contracted, contracted_over, expanded, expanded_over, integers, is_color, tree }
 
 fn line(omitted: Omitted = :keep) -> Schema {
@@ -65,4 +65,18 @@ test "a contraction avoids an ambiguity, or adds a part that settles it" {
   schema = Schema(fields, [any_order("s", [optional(["scale"]), optional(["count"])])], bare: "s")
   expect contracted(schema, `{"count":2}`) == `[0.5,2]`
   expect contracted(schema, `{"count":2,"scale":3}`) == `{"count":2,"scale":3}`
+}
+
+test "a contraction never writes a filler, though 0 would be shorter for s here" {
+  schema = Schema(integers("first_field second_field a_field_to_reset"), [
+    any_order(
+      "s",
+      [required(["first_field", "second_field"]), optional(["a_field_to_reset"])],
+      :reset,
+    ),
+    in_order("t", ["first_field", "second_field"], at_least: 2),
+  ])
+
+  expect contracted_over(schema, `{"s":0,"t":[100,2000]}`, `{"a_field_to_reset":1}`)
+    == `{"s":100,"t":[100,2000]}`
 }

@@ -1,0 +1,100 @@
+// Contracts records that are large or have tangled shorthands, and prints how long each takes. A
+// search that tried every combination wouldn't finish.
+import json { Tree }
+import shorthand {
+  Field, Schema, Shorthand, any_order, field, four_sides, optional, positional, section_list,
+}
+
+const sides: List<Text> = ["top", "right", "bottom", "left"]
+const aspects: List<Text> = ["width", "style", "color"]
+
+fn round_trip(title: Str, schema: Schema, record: Tree) {
+  full = schema.expand(record)
+  start = Clock.monotonic()
+  short = schema.contract(full)
+  elapsed = Clock.monotonic() - start
+  if schema.expand(short) != full { panic("the record changed") }
+  Console.print("{title}: {full.json().size} bytes to {short.json().size}, in {elapsed}")
+}
+
+fn record_of(names: [Text], value_at: fn(Int, Str) -> Tree) -> Tree {
+  var record = json.from_members([])
+  for at, name in names { _ = record.put(name, value_at(at, name)) }
+  record
+}
+
+fn has_prefix(value: Tree, prefix: Str) -> Bool {
+  value is :text(text) and text.starts_with(prefix)
+}
+
+fn sides_of(name: Str) -> Shorthand {
+  four_sides(name, "{name}_top", "{name}_right", "{name}_bottom", "{name}_left")
+}
+
+fn integers(names: [Text]) -> List<Field> {
+  names.map(name => field(name, :integer, json.from_int(0)))
+}
+
+// Twelve fields that all differ, under CSS's eight crossing shorthands.
+fn borders() {
+  var fields = List<Field>(), record = json.from_members([])
+  for aspect in aspects {
+    for at, side in sides {
+      fields.push(field("{aspect}_{side}", :custom(aspect, has_prefix(_, aspect)), :text(aspect)))
+      _ = record.put("{aspect}_{side}", :text("{aspect}{at}"))
+    }
+  }
+
+  whole = any_order(
+    "border",
+    aspects.map(aspect => optional(sides.map(side => "{aspect}_{side}"))),
+    :reset,
+  )
+  by_side =
+    sides.map(side => any_order(side, aspects.map(aspect => optional(["{aspect}_{side}"])), :reset))
+  round_trip(
+    "borders",
+    Schema(fields, [whole] + by_side + aspects.map(aspect => sides_of(aspect))),
+    record,
+  )
+}
+
+// Every part also accepts "normal", so each could be confused with all of the others.
+fn flags(count: Size) {
+  names = List.filled_by(count, at => "flag{at}")
+  fields = names.map(name => field(name, :word([name, "normal"]), :text("normal")))
+  schema = Schema(fields, [any_order("flags", names.map(name => optional([name])), :reset)])
+  record = record_of(names, (at, name) => :text(if at % 3 == 0 { "normal" } else { name }))
+  round_trip("{count} flags", schema, record)
+}
+
+// Two names for one shorthand, so that every part could go in either.
+fn aliases(count: Size) {
+  names = List.filled_by(count, at => "flag{at}")
+  fields = names.map(name => field(name, :word([name, "no_{name}"]), :text("no_{name}")))
+  parts = names.map(name => optional([name]))
+  schema = Schema(fields, [any_order("flags", parts), any_order("f", parts)])
+  round_trip("{count} aliased flags", schema, record_of(names, (_, name) => :text(name)))
+}
+
+fn boxes(count: Size) {
+  groups = List.filled_by(count, at => "box{at}")
+  names = groups.flat_map(group => sides.map(side => "{group}_{side}"))
+  schema =
+    Schema(integers(names), groups.map(group => sides_of(group)) + [positional("all", [[names]])])
+  round_trip("{count} boxes", schema, record_of(names, (at, _) => json.from_int(at / 6 % 7)))
+}
+
+fn long_list(count: Size) {
+  box = Schema(integers(sides), [four_sides("all", "top", "right", "bottom", "left")], bare: "all")
+  items = List.filled_by(count, item => record_of(sides, (at, _) => json.from_int(item * at % 4)))
+  round_trip("{count} sections", Schema([section_list("boxes", box)], bare: "boxes"), :list(items))
+}
+
+fn main() {
+  borders()
+  flags(100)
+  aliases(11)
+  boxes(500)
+  long_list(100_000)
+}

@@ -1,0 +1,145 @@
+// Compares the package with the model, on small schemas whose kinds and shorthands often overlap.
+import json { Tree }
+import random { Rng }
+import shorthand { Omitted, Schema }
+import ./helpers { tree }
+import ./model { Field, Model, Part, Record, Shorthand, Written, object_of }
+
+const values: List<Text> = [`1`, `22`, `"quite long"`, `null`, `[3]`]
+const field_names: List<Text> = ["a", "bb", "third", "the_fourth", "the_fifth_field"]
+const shorthand_names: List<Text> = ["s", "t", "uuuu"]
+
+fn pick(edit rng: Rng, items: [Text]) -> Text { items[rng.below(items.size)] }
+
+fn random_pattern(edit rng: Rng, is_any_order: Bool) -> List<Part> {
+  var parts = List<Part>()
+  for name in rng.sample(field_names, rng.between(1, field_names.size)) {
+    if parts.is_empty() or rng.chance(0.6) {
+      parts.push(Part { fields: [], is_required: not is_any_order or rng.chance(0.25) })
+    }
+
+    parts[parts.size - 1].fields.push(name)
+  }
+
+  parts
+}
+
+fn random_model(edit rng: Rng) -> Model {
+  fields = field_names.map(name => {
+    allowed = rng.sample(values, rng.between(1, 4))
+    Field { name, default: if rng.chance(0.9) { pick(edit rng, allowed) } else { none }, allowed }
+  })
+
+  shorthands = shorthand_names[..rng.between(1, 3)].map(name => {
+    is_any_order = rng.chance(0.5)
+    count = if is_any_order { 1 } else { rng.between(1, 3) }
+    patterns = List.filled_by(count, _ => random_pattern(edit rng, is_any_order))
+    resets = rng.chance(0.6) and fields.all(field => field.default is not none)
+    Shorthand { name, patterns, is_any_order, resets }
+  })
+
+  Model {
+    fields,
+    shorthands,
+    bare: if rng.chance(0.4) { pick(edit rng, ["a", "s"]) } else { none },
+  }
+}
+
+fn schema_of(model: Model) -> Schema {
+  fields = model.fields.map(field => {
+    shorthand.field(
+      field.name,
+      :custom("allowed", is_among(_, field.allowed)),
+      field.default.map(value => tree(value)),
+    )
+  })
+
+  Schema(fields, model.shorthands.map(short => declaration_of(short)), model.bare)
+}
+
+fn is_among(value: Tree, allowed: List<Text>) -> Bool { allowed.has(value.json()) }
+
+fn declaration_of(short: Shorthand) -> shorthand.Shorthand {
+  omitted: Omitted = if short.resets { :reset } else { :keep }
+  if not short.is_any_order {
+    patterns = short.patterns.map(parts => parts.map(part => part.fields))
+    return shorthand.positional(short.name, patterns, omitted)
+  }
+
+  parts = short.patterns[0].map(part => {
+    if part.is_required { shorthand.required(part.fields) } else { shorthand.optional(part.fields) }
+  })
+
+  shorthand.any_order(short.name, parts, omitted)
+}
+
+fn random_record(edit rng: Rng, model: Model) -> Record {
+  Map.of(model.fields, field => (field.name, pick(edit rng, field.allowed)))
+}
+
+fn random_written(edit rng: Rng, model: Model) -> Written {
+  var written = Written { explicit: random_record(edit rng, model), shorthands: Map() }
+  written.explicit.retain((_, _) => rng.chance(0.3))
+  for short in model.shorthands {
+    if rng.chance(0.3) { continue }
+    source = random_record(edit rng, model)
+    pattern = short.patterns[rng.below(short.patterns.size)]
+    var parts = pattern.filter(part => part.is_required or rng.chance(0.6))
+    if short.is_any_order { rng.shuffle(edit parts) }
+    written.shorthands[short.name] = parts.map(part => source[part.fields[0]])
+  }
+
+  written
+}
+
+fn shuffled(edit rng: Rng, object: Tree) -> Tree {
+  :object(members) = object else panic("expected an object")
+  var pairs = List.filled_by(members.names.size, at => (members.names[at][..], members.values[at]))
+  rng.shuffle(edit pairs)
+  json.from_members(pairs)
+}
+
+fn record_of(full: Tree) -> Record { Map.of(field_names, name => (name, full.at(name).json())) }
+
+test "expansion agrees with the model, whatever the order of the members" {
+  set_time_limit(120s)
+  var accepted = 0
+  for seed in 0..10_000 {
+    var rng = random.new(seed)
+    model = random_model(edit rng)
+    schema = schema_of(model)
+    written = random_written(edit rng, model)
+    input = shuffled(edit rng, tree(written.json()))
+    alone: Record? = some(record_of(schema.expand(input))) catch _ { none }
+    expect (seed, alone) == (seed, model.expand(written, Record()))
+
+    base = random_record(edit rng, model)
+    layered: Record? = some(record_of(schema.expand_over(input, tree(object_of(base))))) catch _ {
+      none
+    }
+
+    expect (seed, layered) == (seed, model.expand(written, base))
+    if layered is not none and not written.shorthands.is_empty() { accepted += 1 }
+  }
+
+  expect accepted > 2_000
+}
+
+test "a contraction expands to its record, and is as short as any that the model can write" {
+  set_time_limit(120s)
+  for seed in 0..5_000 {
+    var rng = random.new(seed)
+    model = random_model(edit rng)
+    schema = schema_of(model)
+    record = random_record(edit rng, model)
+    full = tree(object_of(record))
+    short = schema.contract(shuffled(edit rng, full))
+    expect (seed, schema.expand(short)) == (seed, full)
+    expect (seed, short.json().size) == (seed, model.shortest_length(record, Record()))
+
+    base = random_record(edit rng, model)
+    layer = schema.contract_over(full, tree(object_of(base)))
+    expect (seed, schema.expand_over(layer, tree(object_of(base)))) == (seed, full)
+    expect (seed, layer.json().size) == (seed, model.shortest_length(record, base))
+  }
+}
