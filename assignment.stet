@@ -19,6 +19,12 @@ pub spec fn Puzzle.allows(self, parts: [Size]) -> Bool {
     and every part, is_required in @is_required { not is_required or parts.has(part) }
 }
 
+pub spec fn Puzzle.is_unambiguous(self) -> Bool {
+  every a: List<Size> {
+    every b: List<Size> { not (@allows(a) and @allows(b)) or a == b }
+  }
+}
+
 // The assignment puts each value that has been placed where it was placed.
 spec fn completes(parts: [Size], placed: [Size?]) -> Bool {
   parts.size == placed.size and every value, part in placed { part is none or part == parts[value] }

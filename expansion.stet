@@ -1,7 +1,18 @@
 part of shorthand
 
+// Each plain field that was written by its own name has that value, whatever else was written.
+spec fn keeps_explicit_fields(schema: Schema, written: Tree, full: Tree) -> Bool {
+  every name, declared in schema.fields {
+    if declared.content is :value(_) and written.member_named(name) is some(value) {
+      full.has_member(name, value)
+    }
+  }
+}
+
 // `base` is a full record of the same schema. If it's none or null, nothing is inherited.
 fn expand_record(schema: Schema, written: Tree, base: read Tree?, path: Str) -> Tree fails Error {
+  claim if succeeds { keeps_explicit_fields(schema, written, result) }
+
   if schema.bare is some(name) and is_bare_value(written) {
     expand_members(schema, json.from_members([(name, written)]), base, path)
   } else {
@@ -13,19 +24,31 @@ fn expand_record(schema: Schema, written: Tree, base: read Tree?, path: Str) -> 
 fn is_bare_value(written: Tree) -> Bool { written is not :object(_) | :null }
 
 fn expand_members(schema: Schema, written: Tree, base: read Tree?, path: Str) -> Tree fails Error {
+  claim if succeeds { keeps_explicit_fields(schema, written, result) }
+
   offers = read_shorthands(schema, written, path)
-  var full = json.from_members([])
-  for name, declared in schema.fields {
+  names = schema.fields.keys()
+  var members = List<(Str, Tree)>()
+  for at, name in names {
+    invariant members.size == at and every done in 0..at { members[done].0 == names[done] }
+    invariant every done in 0..at {
+      if schema.fields[names[done]].content is :value(_)
+          and written.member_named(names[done]) is some(explicit) {
+        identical(members[done].1, explicit)
+      }
+    }
+
+    declared = schema.fields[name]
     here = member_path(path, name)
     value = match written.get(name) {
       some(explicit) => expand_explicit(declared.content, explicit, base?.get(name), here)
       none => implied_value(declared, offers.get(name) else [], base?.get(name), here)
     }
 
-    _ = full.put(name, value)
+    members.push((name, value))
   }
 
-  full
+  json.from_members(members)
 }
 
 // Returns the offers for each field. A shorthand has to make sense even if all of its fields are
@@ -51,6 +74,8 @@ fn read_shorthands(schema: Schema, written: Tree, path: Str) -> Map<Text, List<O
 
 fn expand_explicit(content: Content, written: Tree, inherited: read Tree?, path: Str) -> Tree
     fails Error {
+  claim if succeeds and content is :value(_) { identical(result, written) }
+
   match content {
     :value(kind) if kind.accepts(written) => written
     :value(kind) => fail Error { path, problem: :wrong_kind(kind.description()) }

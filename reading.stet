@@ -2,7 +2,9 @@ part of shorthand
 
 // Returns the value that a written shorthand offers to each field, before overlaps are resolved.
 fn Rule.read(self, schema: Schema, written: Tree) -> Map<Text, Tree> fails Problem {
-  values: List<Tree> = if written is :list(items) { items } else { [written] }
+  claim if succeeds { @form.is_unambiguous(schema, parts_in(written)) }
+
+  values = parts_in(written)
   parts = match @form {
     :positional(patterns) => matching_pattern(schema, patterns, values)
     :any_order(choices) => recognized_parts(schema, choices, values)
@@ -16,12 +18,26 @@ fn Rule.read(self, schema: Schema, written: Tree) -> Map<Text, Tree> fails Probl
   offered
 }
 
+fn parts_in(written: Tree) -> List<Tree> {
+  if written is :list(items) { items } else { [written] }
+}
+
+spec fn Form.is_unambiguous(self, schema: Schema, values: [Tree]) -> Bool {
+  match self {
+    :positional(patterns) =>
+      patterns.count(pattern => pattern_accepts(schema, pattern, values)) == 1
+    :any_order(parts) => puzzle_of(schema, parts, values).is_unambiguous()
+  }
+}
+
 fn Part.accepts(self, schema: Schema, value: Tree) -> Bool {
   @fields.all(name => schema.kind_of(name).accepts(value))
 }
 
 fn matching_pattern(schema: Schema, patterns: [List<Part>], values: [Tree]) -> List<Part>
     fails Problem {
+  claim succeeds == (patterns.count(pattern => pattern_accepts(schema, pattern, values)) == 1)
+
   matching = patterns.filter(pattern => pattern_accepts(schema, pattern, values))
   match matching {
     [] => fail :parts_do_not_fit(patterns.map(pattern => usage(schema, pattern)).join(" or "))
@@ -41,6 +57,8 @@ fn pattern_accepts(schema: Schema, pattern: [Part], values: [Tree]) -> Bool {
 
 // Returns each value's part.
 fn recognized_parts(schema: Schema, parts: [Part], values: [Tree]) -> List<Part> fails Problem {
+  claim if succeeds { puzzle_of(schema, parts, values).is_unambiguous() }
+
   match puzzle_of(schema, parts, values).solve() {
     :one(only) => only.map(at => parts[at])
     :impossible => fail :parts_do_not_fit("{usage(schema, parts)} in any order")

@@ -27,23 +27,31 @@ pub fn Schema.new(fields: [Field], shorthands: [Shorthand] = [], take bare: Text
 
 // Returns the full record, which has every field in the order that they were declared.
 pub fn Schema.expand(self, written: Tree) -> Tree fails Error {
+  claim if succeeds { keeps_explicit_fields(self, written, result) }
+
   expand_record(self, written, none, "")
 }
 
 // Expands a layer, such as a user's settings over a theme. What it leaves out comes from `base`,
 // which is a record that `expand` accepts.
 pub fn Schema.expand_over(self, written: Tree, base: Tree) -> Tree fails Error {
+  claim if succeeds { keeps_explicit_fields(self, written, result) }
+
   expand_record(self, written, @expand_base(base), "")
 }
 
 // Returns the shortest way to write a record, counted in bytes of JSON with no spaces. The record
 // may be full, or written in any other way that `expand` accepts.
 pub fn Schema.contract(self, record: Tree) -> Tree fails Error {
+  claim if succeeds { @expand(result) == @expand(record) }
+
   contract_checked(self, @expand(record), none)
 }
 
 // Returns the shortest layer that means the same over `base` as `record` does.
 pub fn Schema.contract_over(self, record: Tree, base: Tree) -> Tree fails Error {
+  claim if succeeds { @expand_over(result, base) == @expand_over(record, base) }
+
   contract_checked(self, @expand_over(record, base), @expand_base(base))
 }
 
