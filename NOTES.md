@@ -13,3 +13,11 @@
 4. No permitted way of writing a record is shorter than its contraction.
 5. A part that I leave out is reset only if the shorthand was declared to reset it.
 6. The order in which I write a record's members never changes what it means.
+
+## Other rules
+- A name that's neither a field nor a shorthand is refused.
+- A shorthand that's ambiguous or doesn't fit is refused even if explicit fields override all of it.
+- Null is an ordinary value of a plain field, and never means "use the default".
+- Plain values are compared as they're written, so 1 isn't 1.0, and the order of an object's members counts inside one.
+- A base has to expand by itself, so it can't leave a required field for its layer to give.
+- A contraction lists members in the order of the fields, with each shorthand before the first field that it fills. Which of several equally short writings it returns isn't promised, but the same call always returns the same one.
