@@ -67,7 +67,6 @@ fn Puzzle.deduce(self) -> List<Size>? {
 
   var placed: List<Size?> = List.filled(@fits.size, none)
   while @forced_move(placed) is some(move) {
-    invariant placed.size == @fits.size
     invariant every value, place in placed {
       if place is some(part) { part < @is_required.size and @fits[value][part] }
     }
