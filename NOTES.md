@@ -17,6 +17,7 @@
 ## Other rules
 - A name that's neither a field nor a shorthand is refused.
 - A shorthand that's ambiguous or doesn't fit is refused even if explicit fields override all of it.
+- A record with several faults is refused for just one. An unknown name, or a shorthand that's ambiguous or doesn't fit, is reported before any fault in that record's fields or sections.
 - Null is an ordinary value of a plain field, and never means "use the default".
 - Plain values are compared as they're written, so 1 isn't 1.0, and the order of an object's members counts inside one.
 - A base has to expand by itself, so it can't leave a required field for its layer to give.

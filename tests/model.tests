@@ -1,5 +1,6 @@
 // A slow, plain account of what a written record means and of how short it can be, which shares no
 // code with the package. Values are JSON texts, and a field lists the ones that it allows.
+import ./helpers { tree }
 
 pub data Field { name: Text, allowed: List<Text>, default: Text? }
 pub data Part { fields: List<Text>, is_required: Bool }
@@ -10,6 +11,24 @@ pub data Model { fields: List<Field>, shorthands: List<Shorthand>, bare: Text? }
 
 pub type Record = Map<Text, Text>
 pub data Written { explicit: Record, shorthands: Map<Text, List<Text>> }
+
+pub type Reason =
+  | not_a_record
+  | unknown_name
+  | missing
+  | wrong_kind
+  | parts_do_not_fit
+  | ambiguous
+  | conflict
+
+pub data Fault { path: Text, reason: Reason }
+
+// The package may report any one of these.
+pub data Refusal { faults: List<Fault> }
+
+fn inside(path: Str, name: Str) -> Text {
+  if path.is_empty() { name } else { "{path}.{name}" }
+}
 
 pub fn Shorthand.covered(self) -> Set<Text> {
   Set.of(@patterns.flat_map(pattern => pattern.flat_map(part => part.fields)))
@@ -58,39 +77,77 @@ fn Model.readings(self, shorthand: Shorthand, values: [Text]) -> List<Record> {
   readings
 }
 
-// The fields that have a value before explicit ones are added. It's none if a shorthand is refused.
-fn Model.implied(self, shorthands: Map<Text, List<Text>>, base: Record) -> Record? {
-  var given = List<(Set<Text>, Record)>()
-  for shorthand in @shorthands {
-    values = shorthands.get(shorthand.name) else continue
-    [only] = @readings(shorthand, values) else return none
-    given.push((shorthand.covered(), only))
+// Sorts a record's members into fields and shorthands, each of which has just one reading.
+fn Model.parse(self, source: Str, path: Str) -> Written fails Refusal {
+  members: Record = if source.starts_with(`{`) {
+    members_of(source)
+  } else if @bare is some(bare) and source != "null" {
+    Map.of_pairs([(bare, source)])
+  } else {
+    fail Refusal { faults: [Fault { path, reason: :not_a_record }] }
   }
 
-  var implied = Record()
-  for field in @fields {
-    givers = given.filter(giver => giver.1.has(field.name))
-    narrowest = givers.filter(a => givers.all(b => a.0 == b.0 or not a.0.has_all(b.0)))
-    match Set.of(narrowest.map(giver => giver.1[field.name])).keys() {
-      [] => if (base.get(field.name) else field.default) is some(value) {
-        implied[field.name] = value
-      }
-      [agreed] => implied[field.name] = agreed
-      else => {}
+  var written = Written { explicit: Record(), shorthands: Map() }, faults = List<Fault>()
+  for name, value in members {
+    here = inside(path, name)
+    if @fields.any(field => field.name == name) {
+      written.explicit[name] = value
+    } else if @shorthands.first_where(shorthand => shorthand.name == name) is some(shorthand) {
+      written.shorthands[name] = items_of(value) else [value]
+      count = @readings(shorthand, written.shorthands[name]).size
+      if count == 0 { faults.push(Fault { path: here, reason: :parts_do_not_fit }) }
+      if count > 1 { faults.push(Fault { path: here, reason: :ambiguous }) }
+    } else {
+      faults.push(Fault { path: here, reason: :unknown_name })
     }
   }
 
-  implied
+  if not faults.is_empty() { fail Refusal { faults } }
+  written
 }
 
-pub fn Model.expand(self, written: Written, base: Record) -> Record? {
-  var full = try @implied(written.shorthands, base)
-  for name, value in written.explicit {
-    if not @allows(name, value) { return none }
-    full[name] = value
+// The values that compete for each field, unless it's written explicitly.
+fn Model.implied(self, shorthands: Map<Text, List<Text>>, base: Record) -> Map<Text, List<Text>> {
+  var given = List<(Set<Text>, Record)>()
+  for shorthand in @shorthands {
+    values = shorthands.get(shorthand.name) else continue
+    [only] = @readings(shorthand, values) else panic("each list of parts is readable")
+    given.push((shorthand.covered(), only))
   }
 
-  if full.size == @fields.size { full } else { none }
+  Map.of(@fields, field => {
+    givers = given.filter(giver => giver.1.has(field.name))
+    narrowest = givers.filter(a => givers.all(b => a.0 == b.0 or not a.0.has_all(b.0)))
+    var values = Set.of(narrowest.map(giver => giver.1[field.name])).keys()
+    if values.is_empty() and (base.get(field.name) else field.default) is some(value) {
+      values.push(value)
+    }
+
+    (field.name, values)
+  })
+}
+
+pub fn Model.expand(self, source: Str, base: Record, path: Str = "") -> Text fails Refusal {
+  written = @parse(source, path)
+  implied = @implied(written.shorthands, base)
+  var full = Record(), faults = List<Fault>()
+  for field in @fields {
+    here = inside(path, field.name)
+    if written.explicit.get(field.name) is some(value) {
+      if not field.allowed.has(value) { faults.push(Fault { path: here, reason: :wrong_kind }) }
+      full[field.name] = value
+      continue
+    }
+
+    match implied[field.name] {
+      [] => faults.push(Fault { path: here, reason: :missing })
+      [agreed] => full[field.name] = agreed
+      else => faults.push(Fault { path: here, reason: :conflict })
+    }
+  }
+
+  if not faults.is_empty() { fail Refusal { faults } }
+  object_of(full)
 }
 
 // Every readable list of parts in which each is the value of a field that it fills.
@@ -128,18 +185,18 @@ pub fn Model.shortest_length(self, full: Record, base: Record) -> Size {
 
   var shortest = object_of(full).size
   for shorthands in combinations {
-    implied = @implied(shorthands, base) else panic("each list of parts is readable")
+    implied = @implied(shorthands, base)
     var explicit = copy full
-    explicit.retain((name, value) => implied.get(name) != value)
+    explicit.retain((name, value) => implied[name] != [value])
     shortest = min(shortest, Written { explicit, shorthands }.json().size)
     if @bare is some(bare) and explicit.is_empty() and shorthands.keys() == [bare] {
       shortest = min(shortest, value_of(shorthands[bare], is_bare: true).size)
     }
   }
 
-  if @bare is some(bare) and full.get(bare) is some(value) and value != "null" {
-    written = Written { explicit: Map.of_pairs([(bare, value)]), shorthands: Map() }
-    if @expand(written, base) == full { shortest = min(shortest, value.size) }
+  if @bare is some(bare) and full.get(bare) is some(value) and not value.starts_with(`{`) {
+    is_enough = (@expand(value, base) == object_of(full)) catch _ { false }
+    if is_enough { shortest = min(shortest, value.size) }
   }
 
   shortest
@@ -161,4 +218,16 @@ fn value_of(parts: [Text], is_bare: Bool) -> Text {
 
 pub fn object_of(members: Record) -> Text {
   `{` + members.map((name, value) => "\"{name}\":{value}").join(",") + `}`
+}
+
+// Anything but an object has no members.
+pub fn members_of(source: Str) -> Record {
+  :object(members) = tree(source) else return Record()
+  Map.of_pairs(
+    List.filled_by(members.names.size, at => (members.names[at], members.values[at].json()))
+  )
+}
+
+fn items_of(source: Str) -> List<Text>? {
+  if tree(source) is :list(items) { items.map(item => item.json()) } else { none }
 }

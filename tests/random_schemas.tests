@@ -1,9 +1,9 @@
 // Compares the package with the model, on small schemas whose kinds and shorthands often overlap.
 import json { Tree }
 import random { Rng }
-import shorthand { Omitted, Schema }
+import shorthand { Error, Omitted, Schema }
 import ./helpers { tree }
-import ./model { Field, Model, Part, Record, Shorthand, Written, object_of }
+import ./model { Fault, Field, Model, Part, Reason, Record, Shorthand, Written, object_of }
 
 const values: List<Text> = [`1`, `22`, `"quite long"`, `null`, `[3]`]
 const field_names: List<Text> = ["a", "bb", "third", "the_fourth", "the_fifth_field"]
@@ -99,30 +99,61 @@ fn shuffled(edit rng: Rng, object: Tree) -> Tree {
   json.from_members(pairs)
 }
 
-fn record_of(full: Tree) -> Record { Map.of(field_names, name => (name, full.at(name).json())) }
+fn fault_of(error: Error) -> Fault {
+  reason: Reason = match error.problem {
+    :not_a_record => :not_a_record
+    :unknown_name => :unknown_name
+    :missing => :missing
+    :wrong_kind(_) => :wrong_kind
+    :parts_do_not_fit(_) => :parts_do_not_fit
+    :ambiguous(_, _) => :ambiguous
+    :conflict(_, _) => :conflict
+  }
 
-test "expansion agrees with the model, whatever the order of the members" {
+  Fault { path: error.path, reason }
+}
+
+fn expand(schema: Schema, written: Tree, base: Record?) -> Tree {
+  if base is some(record) {
+    schema.expand_over(written, tree(object_of(record)))
+  } else {
+    schema.expand(written)
+  }
+}
+
+// Returns why the record was refused, if it was.
+fn check_expansion(seed: Int, model: Model, written: Tree, base: Record?) -> Fault? {
+  schema = schema_of(model)
+  expected = model.expand(written.json(), base else Record()) catch refusal {
+    full = expand(schema, written, base) catch error {
+      fault = fault_of(error)
+      expect (seed, refusal.faults.filter(other => other == fault)) == (seed, [fault])
+      return fault
+    }
+
+    panic("seed {seed}: expected {refusal}, but got {full.json()}")
+  }
+
+  expect (seed, expand(schema, written, base).json() catch error { "{error}" }) == (seed, expected)
+  none
+}
+
+test "expansion gives the model's record or refusal, whatever the order of the members" {
   set_time_limit(120s)
-  var accepted = 0
+  var accepted = 0, ambiguous = 0
   for seed in 0..10_000 {
     var rng = random.new(seed)
     model = random_model(edit rng)
-    schema = schema_of(model)
     written = random_written(edit rng, model)
     input = shuffled(edit rng, tree(written.json()))
-    alone: Record? = some(record_of(schema.expand(input))) catch _ { none }
-    expect (seed, alone) == (seed, model.expand(written, Record()))
-
-    base = random_record(edit rng, model)
-    layered: Record? = some(record_of(schema.expand_over(input, tree(object_of(base))))) catch _ {
-      none
-    }
-
-    expect (seed, layered) == (seed, model.expand(written, base))
-    if layered is not none and not written.shorthands.is_empty() { accepted += 1 }
+    _ = check_expansion(seed, model, input, none)
+    fault = check_expansion(seed, model, input, random_record(edit rng, model))
+    if fault is none and not written.shorthands.is_empty() { accepted += 1 }
+    if fault?.reason == :ambiguous { ambiguous += 1 }
   }
 
   expect accepted > 2_000
+  expect ambiguous > 1_000
 }
 
 test "a contraction expands to its record, and is as short as any that the model can write" {
