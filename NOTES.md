@@ -21,4 +21,4 @@
 - Null is an ordinary value of a plain field, and never means "use the default".
 - Plain values are compared as they're written, so 1 isn't 1.0, and the order of an object's members counts inside one.
 - A base has to expand by itself, so it can't leave a required field for its layer to give.
-- A contraction lists members in the order of the fields, with each shorthand before the first field that it fills. Which of several equally short writings it returns isn't promised, but the same call always returns the same one.
+- A contraction lists members in the order of the fields, with each shorthand before the first field that it fills or resets. Which of several equally short writings it returns isn't promised, but the same call always returns the same one.

@@ -202,6 +202,30 @@ pub fn Model.shortest_length(self, full: Record, base: Record) -> Size {
   shortest
 }
 
+// What's wrong with how a contraction is written, whatever its meaning and length.
+pub fn Model.flaws(self, short: Str, full: Record) -> List<Text> {
+  written = @parse(short, "")
+  var flaws = List<Text>(), given = Map<Text, Record>()
+  for shorthand in @shorthands {
+    values = written.shorthands.get(shorthand.name) else continue
+    parts = if shorthand.is_any_order { values.sorted() } else { values }
+    if not @part_lists(shorthand, full).has(parts) {
+      flaws.push("{shorthand.name} has a filler in {short}")
+    }
+
+    given[shorthand.name] = @readings(shorthand, values)[0]
+  }
+
+  // A shorthand goes just before the place of the first field that it fills or resets.
+  places = members_of(short).keys().map(name => match given.get(name) {
+    some(reading) => (@fields.find_where(field => reading.has(field.name)) else -1, 0)
+    none => (@fields.find_where(field => field.name == name) else -1, 1)
+  })
+
+  if not places.is_sorted() { flaws.push("{short} is out of order") }
+  flaws
+}
+
 pub fn Written.json(self) -> Text {
   var members = copy @explicit
   for name, values in @shorthands { members[name] = value_of(values, is_bare: false) }

@@ -3,7 +3,9 @@ import json { Tree }
 import random { Rng }
 import shorthand { Error, Omitted, Schema }
 import ./helpers { tree }
-import ./model { Fault, Field, Model, Part, Reason, Record, Shorthand, Written, object_of }
+import ./model {
+  Fault, Field, Model, Part, Reason, Record, Shorthand, Written, members_of, object_of,
+}
 
 const values: List<Text> = [`1`, `22`, `"quite long"`, `null`, `[3]`]
 const field_names: List<Text> = ["a", "bb", "third", "the_fourth", "the_fifth_field"]
@@ -128,6 +130,7 @@ fn check_expansion(seed: Int, model: Model, written: Tree, base: Record?) -> Fau
     full = expand(schema, written, base) catch error {
       fault = fault_of(error)
       expect (seed, refusal.faults.filter(other => other == fault)) == (seed, [fault])
+      expect contract(schema, written, base) fails error
       return fault
     }
 
@@ -156,21 +159,32 @@ test "expansion gives the model's record or refusal, whatever the order of the m
   expect ambiguous > 1_000
 }
 
-test "a contraction expands to its record, and is as short as any that the model can write" {
+fn contract(schema: Schema, written: Tree, base: Record?) -> Tree {
+  if base is some(record) {
+    schema.contract_over(written, tree(object_of(record)))
+  } else {
+    schema.contract(written)
+  }
+}
+
+fn check_contraction(seed: Int, model: Model, written: Tree, base: Record?) {
+  schema = schema_of(model)
+  inherited = base else Record()
+  full = model.expand(written.json(), inherited)
+  short = contract(schema, written, base).json()
+  expect (seed, expand(schema, tree(short), base).json()) == (seed, full)
+  expect (seed, model.expand(short, inherited)) == (seed, full)
+  expect (seed, short.size) == (seed, model.shortest_length(members_of(full), inherited))
+  expect (seed, model.flaws(short, members_of(full))) == (seed, [])
+}
+
+test "a contraction means its record, is the shortest, is in order and has no filler" {
   set_time_limit(120s)
   for seed in 0..5_000 {
     var rng = random.new(seed)
     model = random_model(edit rng)
-    schema = schema_of(model)
-    record = random_record(edit rng, model)
-    full = tree(object_of(record))
-    short = schema.contract(shuffled(edit rng, full))
-    expect (seed, schema.expand(short)) == (seed, full)
-    expect (seed, short.json().size) == (seed, model.shortest_length(record, Record()))
-
-    base = random_record(edit rng, model)
-    layer = schema.contract_over(full, tree(object_of(base)))
-    expect (seed, schema.expand_over(layer, tree(object_of(base)))) == (seed, full)
-    expect (seed, layer.json().size) == (seed, model.shortest_length(record, base))
+    full = tree(object_of(random_record(edit rng, model)))
+    check_contraction(seed, model, shuffled(edit rng, full), none)
+    check_contraction(seed, model, full, random_record(edit rng, model))
   }
 }
