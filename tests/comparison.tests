@@ -1,0 +1,92 @@
+// Makes the same calls on the package and on the model. Each check reports its seed if it fails.
+import json { Tree }
+import shorthand { Error, Omitted, Schema }
+import ./helpers { tree }
+import ./model { Fault, Model, Reason, Record, Shorthand, members_of, object_of }
+
+fn schema_of(model: Model) -> Schema {
+  fields = model.fields.map(field => {
+    shorthand.field(
+      field.name,
+      :custom("allowed", is_among(_, field.allowed)),
+      field.default.map(value => tree(value)),
+    )
+  })
+
+  Schema(fields, model.shorthands.map(short => declaration_of(short)), model.bare)
+}
+
+fn is_among(value: Tree, allowed: List<Text>) -> Bool { allowed.has(value.json()) }
+
+fn declaration_of(short: Shorthand) -> shorthand.Shorthand {
+  omitted: Omitted = if short.resets { :reset } else { :keep }
+  if not short.is_any_order {
+    patterns = short.patterns.map(parts => parts.map(part => part.fields))
+    return shorthand.positional(short.name, patterns, omitted)
+  }
+
+  parts = short.patterns[0].map(part => {
+    if part.is_required { shorthand.required(part.fields) } else { shorthand.optional(part.fields) }
+  })
+
+  shorthand.any_order(short.name, parts, omitted)
+}
+
+fn fault_of(error: Error) -> Fault {
+  reason: Reason = match error.problem {
+    :not_a_record => :not_a_record
+    :unknown_name => :unknown_name
+    :missing => :missing
+    :wrong_kind(_) => :wrong_kind
+    :parts_do_not_fit(_) => :parts_do_not_fit
+    :ambiguous(_, _) => :ambiguous
+    :conflict(_, _) => :conflict
+  }
+
+  Fault { path: error.path, reason }
+}
+
+fn expand(schema: Schema, written: Tree, base: Record?) -> Tree {
+  if base is some(record) {
+    schema.expand_over(written, tree(object_of(record)))
+  } else {
+    schema.expand(written)
+  }
+}
+
+fn contract(schema: Schema, written: Tree, base: Record?) -> Tree {
+  if base is some(record) {
+    schema.contract_over(written, tree(object_of(record)))
+  } else {
+    schema.contract(written)
+  }
+}
+
+// Returns why the record was refused, if it was.
+pub fn check_expansion(seed: Int, model: Model, written: Tree, base: Record?) -> Fault? {
+  schema = schema_of(model)
+  expected = model.expand(written.json(), base else Record()) catch refusal {
+    full = expand(schema, written, base) catch error {
+      fault = fault_of(error)
+      expect (seed, refusal.faults.filter(other => other == fault)) == (seed, [fault])
+      expect contract(schema, written, base) fails error
+      return fault
+    }
+
+    panic("seed {seed}: expected {refusal}, but got {full.json()}")
+  }
+
+  expect (seed, expand(schema, written, base).json() catch error { "{error}" }) == (seed, expected)
+  none
+}
+
+pub fn check_contraction(seed: Int, model: Model, written: Tree, base: Record?) {
+  schema = schema_of(model)
+  inherited = base else Record()
+  full = model.expand(written.json(), inherited)
+  short = contract(schema, written, base).json()
+  expect (seed, expand(schema, tree(short), base).json()) == (seed, full)
+  expect (seed, model.expand(short, inherited)) == (seed, full)
+  expect (seed, short.size) == (seed, model.shortest_length(members_of(full), inherited))
+  expect (seed, model.flaws(short, members_of(full))) == (seed, [])
+}
