@@ -1,19 +1,21 @@
 // Makes the same calls on the package and on the model. Each check reports its seed if it fails.
 import json { Tree }
-import shorthand { Error, Omitted, Schema }
+import shorthand { Error, Kind, Omitted, Schema }
+import ./drawing { built_in_kinds }
 import ./helpers { tree }
 import ./model { Fault, Model, Reason, Record, Shorthand, members_of, object_of }
 
 fn schema_of(model: Model) -> Schema {
   fields = model.fields.map(field => {
-    shorthand.field(
-      field.name,
-      :custom("allowed", is_among(_, field.allowed)),
-      field.default.map(value => tree(value)),
-    )
+    shorthand.field(field.name, kind_of(field.allowed), field.default.map(value => tree(value)))
   })
 
   Schema(fields, model.shorthands.map(short => declaration_of(short)), model.bare)
+}
+
+fn kind_of(allowed: List<Text>) -> Kind {
+  if built_in_kinds().first_where(row => row.1 == allowed) is some(row) { return row.0 }
+  :custom("allowed", is_among(_, allowed))
 }
 
 fn is_among(value: Tree, allowed: List<Text>) -> Bool { allowed.has(value.json()) }

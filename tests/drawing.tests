@@ -1,9 +1,31 @@
 // Draws small schemas whose kinds and shorthands often overlap, and records for them.
 import json { Tree }
 import random { Rng }
+import shorthand { Kind }
 import ./model { Field, Model, Part, Record, Shorthand, Written }
 
 const values: List<Text> = [`1`, `22`, `"quite long"`, `null`, `[3]`]
+
+// Whatever is inside one of these is among them too, since it may be read as a part or a member.
+const all_values: List<Text> =
+  values + [`3`, `1.0`, `true`, `"é\n"`, `[]`, `[[3]]`, `{}`, `{"a":1}`]
+
+// Each built-in kind, with those of `all_values` that it should accept.
+pub fn built_in_kinds() -> List<(Kind, List<Text>)> {
+  [
+    (:anything, all_values),
+    (:null, [`null`]),
+    (:bool, [`true`]),
+    (:integer, [`1`, `22`, `3`]),
+    (:number, [`1`, `22`, `3`, `1.0`]),
+    (:text, [`"quite long"`, `"é\n"`]),
+    (:word(["1", "é\n"]), [`"é\n"`]),
+    (:list(:integer), [`[]`, `[3]`]),
+    (:list(:list(:anything)), [`[]`, `[[3]]`]),
+    (:either([:null, :bool, :text]), [`null`, `true`, `"quite long"`, `"é\n"`]),
+  ]
+}
+
 const field_names: List<Text> = ["a", "bb", "third", "the_fourth", "the_fifth_field"]
 const shorthand_names: List<Text> = ["s", "t", "uuuu"]
 
@@ -28,6 +50,20 @@ pub fn random_model(edit rng: Rng) -> Model {
     Field { name, default: if rng.chance(0.9) { pick(edit rng, allowed) } else { none }, allowed }
   })
 
+  with_shorthands(edit rng, fields)
+}
+
+fn built_in_field(edit rng: Rng, name: Str) -> Field {
+  kinds = built_in_kinds()
+  allowed = kinds[rng.below(kinds.size)].1
+  Field { name, default: if rng.chance(0.9) { pick(edit rng, allowed) } else { none }, allowed }
+}
+
+pub fn built_in_model(edit rng: Rng) -> Model {
+  with_shorthands(edit rng, field_names.map(name => built_in_field(edit rng, name)))
+}
+
+fn with_shorthands(edit rng: Rng, fields: List<Field>) -> Model {
   shorthands = shorthand_names[..rng.between(1, 3)].map(name => {
     is_any_order = rng.chance(0.5)
     count = if is_any_order { 1 } else { rng.between(1, 3) }

@@ -233,7 +233,9 @@ pub fn Written.json(self) -> Text {
 }
 
 fn value_of(parts: [Text], is_bare: Bool) -> Text {
-  if parts is [only] and not only.starts_with("[") and not (is_bare and only == "null") {
+  if parts is [only]
+      and not only.starts_with("[")
+      and not (is_bare and (only == "null" or only.starts_with(`{`))) {
     return only
   }
 

@@ -1,7 +1,7 @@
 // Compares the package with the model, on small schemas whose kinds and shorthands often overlap.
 import random
 import ./comparison { check_contraction, check_expansion }
-import ./drawing { random_model, random_record, random_written, shuffled }
+import ./drawing { built_in_model, random_model, random_record, random_written, shuffled }
 import ./helpers { tree }
 import ./model { object_of }
 
@@ -31,5 +31,16 @@ test "a contraction means its record, is the shortest, is in order and has no fi
     full = tree(object_of(random_record(edit rng, model)))
     check_contraction(seed, model, shuffled(edit rng, full), none)
     check_contraction(seed, model, full, random_record(edit rng, model))
+  }
+}
+
+test "the built-in kinds agree with the model, with objects and lists among their values" {
+  set_time_limit(120s)
+  for seed in 0..3_000 {
+    var rng = random.new(seed)
+    model = built_in_model(edit rng)
+    base = if rng.chance(0.5) { some(random_record(edit rng, model)) } else { none }
+    _ = check_expansion(seed, model, tree(random_written(edit rng, model).json()), base)
+    check_contraction(seed, model, tree(object_of(random_record(edit rng, model))), base)
   }
 }
