@@ -6,8 +6,13 @@ import ./helpers { tree }
 import ./model { Fault, Model, Reason, Record, Shorthand, members_of, object_of }
 
 fn schema_of(model: Model) -> Schema {
-  fields = model.fields.map(field => {
-    shorthand.field(field.name, kind_of(field.allowed), field.default.map(value => tree(value)))
+  fields = model.fields.map(field => match field.content {
+    :plain(allowed) =>
+      shorthand.field(field.name, kind_of(allowed), field.default.map(value => tree(value)))
+    :section(inner) => shorthand.section(field.name, schema_of(inner))
+    :optional_section(inner) => shorthand.optional_section(field.name, schema_of(inner))
+    :list(inner) => shorthand.section_list(field.name, schema_of(inner))
+    :map(inner) => shorthand.section_map(field.name, schema_of(inner))
   })
 
   Schema(fields, model.shorthands.map(short => declaration_of(short)), model.bare)
@@ -89,6 +94,6 @@ pub fn check_contraction(seed: Int, model: Model, written: Tree, base: Record?) 
   short = contract(schema, written, base).json()
   expect (seed, expand(schema, tree(short), base).json()) == (seed, full)
   expect (seed, model.expand(short, inherited)) == (seed, full)
-  expect (seed, short.size) == (seed, model.shortest_length(members_of(full), inherited))
+  expect (seed, short.size) == (seed, model.shortest(members_of(full), inherited).size)
   expect (seed, model.flaws(short, members_of(full))) == (seed, [])
 }

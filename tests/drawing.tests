@@ -2,7 +2,8 @@
 import json { Tree }
 import random { Rng }
 import shorthand { Kind }
-import ./model { Field, Model, Part, Record, Shorthand, Written }
+import ./helpers { tree }
+import ./model { Content, Field, Model, Part, Record, Shorthand, Written, list_of, object_of }
 
 const values: List<Text> = [`1`, `22`, `"quite long"`, `null`, `[3]`]
 
@@ -31,9 +32,9 @@ const shorthand_names: List<Text> = ["s", "t", "uuuu"]
 
 fn pick(edit rng: Rng, items: [Text]) -> Text { items[rng.below(items.size)] }
 
-fn random_pattern(edit rng: Rng, is_any_order: Bool) -> List<Part> {
+fn random_pattern(edit rng: Rng, names: [Text], is_any_order: Bool) -> List<Part> {
   var parts = List<Part>()
-  for name in rng.sample(field_names, rng.between(1, field_names.size)) {
+  for name in rng.sample(names, rng.between(1, names.size)) {
     if parts.is_empty() or rng.chance(0.6) {
       parts.push(Part { fields: [], is_required: not is_any_order or rng.chance(0.25) })
     }
@@ -44,10 +45,18 @@ fn random_pattern(edit rng: Rng, is_any_order: Bool) -> List<Part> {
   parts
 }
 
+fn plain_field(edit rng: Rng, name: Str, allowed: List<Text>) -> Field {
+  Field {
+    name,
+    content: :plain(allowed),
+    default: if rng.chance(0.9) { pick(edit rng, allowed) } else { none },
+  }
+}
+
 pub fn random_model(edit rng: Rng) -> Model {
   fields = field_names.map(name => {
     allowed = rng.sample(values, rng.between(1, 4))
-    Field { name, default: if rng.chance(0.9) { pick(edit rng, allowed) } else { none }, allowed }
+    plain_field(edit rng, name, allowed)
   })
 
   with_shorthands(edit rng, fields)
@@ -56,31 +65,90 @@ pub fn random_model(edit rng: Rng) -> Model {
 fn built_in_field(edit rng: Rng, name: Str) -> Field {
   kinds = built_in_kinds()
   allowed = kinds[rng.below(kinds.size)].1
-  Field { name, default: if rng.chance(0.9) { pick(edit rng, allowed) } else { none }, allowed }
+  plain_field(edit rng, name, allowed)
 }
 
 pub fn built_in_model(edit rng: Rng) -> Model {
   with_shorthands(edit rng, field_names.map(name => built_in_field(edit rng, name)))
 }
 
+// Has sections of every sort, down to `depth` levels below the record itself.
+pub fn nested_model(edit rng: Rng, depth: Int) -> Model {
+  fields = field_names[..rng.between(1, 4)].map(name => {
+    if depth == 0 or rng.chance(0.5) { return built_in_field(edit rng, name) }
+    inner = nested_model(edit rng, depth - 1)
+    defaults: Text? = some(inner.expand(`{}`, Record())) catch _ { none }
+    match rng.below(4) {
+      0 => Field { name, content: :section(inner), default: defaults }
+      1 => Field { name, content: :optional_section(inner), default: `null` }
+      2 => Field { name, content: :list(inner), default: `[]` }
+      else => Field { name, content: :map(inner), default: `{}` }
+    }
+  })
+
+  with_shorthands(edit rng, fields)
+}
+
 fn with_shorthands(edit rng: Rng, fields: List<Field>) -> Model {
-  shorthands = shorthand_names[..rng.between(1, 3)].map(name => {
+  names = fields.filter(field => field.content is :plain(_)).map(field => field.name)
+  shorthand_count = if names.is_empty() { 0 } else { rng.between(1, 3) }
+  shorthands = shorthand_names[..shorthand_count].map(name => {
     is_any_order = rng.chance(0.5)
     count = if is_any_order { 1 } else { rng.between(1, 3) }
-    patterns = List.filled_by(count, _ => random_pattern(edit rng, is_any_order))
+    patterns = List.filled_by(count, _ => random_pattern(edit rng, names, is_any_order))
     resets = rng.chance(0.6) and fields.all(field => field.default is not none)
     Shorthand { name, patterns, is_any_order, resets }
   })
 
-  Model {
-    fields,
-    shorthands,
-    bare: if rng.chance(0.4) { pick(edit rng, ["a", "s"]) } else { none },
+  var can_be_bare: List<Text> = if fields[0].content is :plain(_) | :list(_) { ["a"] } else { [] }
+  if shorthand_count > 0 { can_be_bare.push("s") }
+  Model { fields, shorthands, bare: if rng.chance(0.4) { rng.choice(can_be_bare) } else { none } }
+}
+
+// `record` draws each record that's in a section.
+fn random_value(edit rng: Rng, content: Content, record: fn(edit Rng, Model) -> Text) -> Text {
+  match content {
+    :plain(allowed) => pick(edit rng, allowed)
+    :section(inner) => record(edit rng, inner)
+    :optional_section(inner) => if rng.chance(0.3) { `null` } else { record(edit rng, inner) }
+    :list(inner) => list_of(List.filled_by(rng.below(3), _ => record(edit rng, inner)))
+    :map(inner) => {
+      // A map's own names mustn't be taken for fields or shorthands.
+      names: List<Text> = ["a", "s", "key"]
+      object_of(Map.of(rng.sample(names, rng.below(3)), name => (name, record(edit rng, inner))))
+    }
   }
 }
 
+// Returns a full record.
 pub fn random_record(edit rng: Rng, model: Model) -> Record {
-  Map.of(model.fields, field => (field.name, pick(edit rng, field.allowed)))
+  Map.of(model.fields, field => (field.name, random_value(edit rng, field.content, random_full)))
+}
+
+fn random_full(edit rng: Rng, model: Model) -> Text { object_of(random_record(edit rng, model)) }
+
+// Writes a record as an author might, with shorthands, bare values and a few slips at every level.
+pub fn random_source(edit rng: Rng, model: Model) -> Text {
+  if rng.chance(0.02) { return pick(edit rng, all_values) }
+  var written = random_written(edit rng, model)
+  written.shorthands.retain((_, _) => rng.chance(0.6))
+  for field in model.fields {
+    if field.content is not :plain(_) and rng.chance(0.7) {
+      written.explicit[field.name] = random_value(edit rng, field.content, random_source)
+    }
+  }
+
+  if rng.chance(0.05) {
+    name = pick(edit rng, field_names)
+    written.explicit[name] = pick(edit rng, all_values)
+  }
+
+  object = shuffled(edit rng, tree(written.json()))
+  if model.bare is some(bare) and object.get(bare) is some(value) and rng.chance(0.6) {
+    return value.json()
+  }
+
+  object.json()
 }
 
 pub fn random_written(edit rng: Rng, model: Model) -> Written {

@@ -1,8 +1,15 @@
 // A slow, plain account of what a written record means and of how short it can be, which shares no
-// code with the package. Values are JSON texts, and a field lists the ones that it allows.
+// code with the package. Values are JSON texts, and a plain field lists the ones that it allows.
 import ./helpers { tree }
 
-pub data Field { name: Text, allowed: List<Text>, default: Text? }
+pub type Content =
+  | plain(List<Text>)
+  | section(Model)
+  | optional_section(Model)
+  | list(Model)
+  | map(Model)
+
+pub data Field { name: Text, content: Content, default: Text? }
 pub data Part { fields: List<Text>, is_required: Bool }
 
 // A shorthand in any order has one pattern.
@@ -51,7 +58,9 @@ fn Shorthand.layouts(self) -> List<List<Part>> {
 }
 
 fn Model.allows(self, name: Str, value: Str) -> Bool {
-  @fields.any(field => field.name == name and field.allowed.has(value))
+  @fields.any(
+    field => field.name == name and field.content is :plain(allowed) and allowed.has(value)
+  )
 }
 
 fn Model.readings(self, shorthand: Shorthand, values: [Text]) -> List<Record> {
@@ -134,8 +143,11 @@ pub fn Model.expand(self, source: Str, base: Record, path: Str = "") -> Text fai
   for field in @fields {
     here = inside(path, field.name)
     if written.explicit.get(field.name) is some(value) {
-      if not field.allowed.has(value) { faults.push(Fault { path: here, reason: :wrong_kind }) }
-      full[field.name] = value
+      full[field.name] = field.expand(value, base, here) catch refusal {
+        faults.extend(refusal.faults)
+        continue
+      }
+
       continue
     }
 
@@ -148,6 +160,26 @@ pub fn Model.expand(self, source: Str, base: Record, path: Str = "") -> Text fai
 
   if not faults.is_empty() { fail Refusal { faults } }
   object_of(full)
+}
+
+fn Field.inherited(self, base: Record) -> Record { members_of(base.get(@name) else "null") }
+
+fn Field.expand(self, source: Str, base: Record, path: Str) -> Text fails Refusal {
+  match @content {
+    :plain(allowed) if allowed.has(source) => source
+    :optional_section(_) if source == "null" => source
+    :section(inner) | :optional_section(inner) => inner.expand(source, @inherited(base), path)
+    :list(inner) if items_of(source) is some(items) =>
+      list_of(List.filled_by(items.size, at => inner.expand(items[at], Record(), "{path}[{at}]")))
+    :map(inner) if source.starts_with(`{`) => object_of(
+      Map.of_pairs(
+        members_of(source)
+          .map((name, item) => (name, inner.expand(item, Record(), inside(path, name))))
+      )
+    )
+    :plain(_) | :list(_) => fail Refusal { faults: [Fault { path, reason: :wrong_kind }] }
+    :map(_) => fail Refusal { faults: [Fault { path, reason: :not_a_record }] }
+  }
 }
 
 // Every readable list of parts in which each is the value of a field that it fills.
@@ -170,7 +202,25 @@ fn Model.part_lists(self, shorthand: Shorthand, full: Record) -> List<List<Text>
   found.keys().filter(values => @readings(shorthand, values).size == 1)
 }
 
-pub fn Model.shortest_length(self, full: Record, base: Record) -> Size {
+fn Field.shortest(self, value: Str, base: Record) -> Text {
+  match @content {
+    :plain(_) => value
+    :optional_section(_) if value == "null" => value
+    :section(inner) | :optional_section(inner) =>
+      inner.shortest(members_of(value), @inherited(base))
+    :list(inner) => {
+      items = items_of(value) else panic("a full record has a list here")
+      list_of(items.map(item => inner.shortest(members_of(item), Record())))
+    }
+    :map(inner) => object_of(
+      Map.of_pairs(
+        members_of(value).map((name, item) => (name, inner.shortest(members_of(item), Record())))
+      )
+    )
+  }
+}
+
+pub fn Model.shortest(self, full: Record, base: Record) -> Text {
   var combinations: List<Map<Text, List<Text>>> = [Map()]
   for shorthand in @shorthands {
     lists = @part_lists(shorthand, full)
@@ -183,23 +233,24 @@ pub fn Model.shortest_length(self, full: Record, base: Record) -> Size {
     }
   }
 
-  var shortest = object_of(full).size
+  longhands = Map.of(@fields, field => (field.name, field.shortest(full[field.name], base)))
+  var writings = List<Text>()
   for shorthands in combinations {
     implied = @implied(shorthands, base)
-    var explicit = copy full
-    explicit.retain((name, value) => implied[name] != [value])
-    shortest = min(shortest, Written { explicit, shorthands }.json().size)
+    var explicit = copy longhands
+    explicit.retain((name, _) => implied[name] != [full[name]])
+    writings.push(Written { explicit, shorthands }.json())
     if @bare is some(bare) and explicit.is_empty() and shorthands.keys() == [bare] {
-      shortest = min(shortest, value_of(shorthands[bare], is_bare: true).size)
+      writings.push(value_of(shorthands[bare], is_bare: true))
     }
   }
 
-  if @bare is some(bare) and full.get(bare) is some(value) and not value.starts_with(`{`) {
+  if @bare is some(bare) and longhands.get(bare) is some(value) and not value.starts_with(`{`) {
     is_enough = (@expand(value, base) == object_of(full)) catch _ { false }
-    if is_enough { shortest = min(shortest, value.size) }
+    if is_enough { writings.push(value) }
   }
 
-  shortest
+  writings.min_by(writing => writing.size) else panic("a record can be written with no shorthands")
 }
 
 // What's wrong with how a contraction is written, whatever its meaning and length.
@@ -223,7 +274,28 @@ pub fn Model.flaws(self, short: Str, full: Record) -> List<Text> {
   })
 
   if not places.is_sorted() { flaws.push("{short} is out of order") }
+  for field in @fields {
+    if written.explicit.get(field.name) is some(value) {
+      flaws += field.flaws(value, full[field.name])
+    }
+  }
+
   flaws
+}
+
+fn Field.flaws(self, short: Str, full: Str) -> List<Text> fails Refusal {
+  match @content {
+    :plain(_) => []
+    :optional_section(_) if short == "null" => []
+    :section(inner) | :optional_section(inner) => inner.flaws(short, members_of(full))
+    :list(inner) | :map(inner) => {
+      shorts = items_of(short) else members_of(short).values()
+      fulls = items_of(full) else members_of(full).values()
+      var flaws = List<Text>()
+      for at, item in shorts { flaws += inner.flaws(item, members_of(fulls[at])) }
+      flaws
+    }
+  }
 }
 
 pub fn Written.json(self) -> Text {
@@ -239,8 +311,10 @@ fn value_of(parts: [Text], is_bare: Bool) -> Text {
     return only
   }
 
-  "[{parts.join(",")}]"
+  list_of(parts)
 }
+
+pub fn list_of(items: [Text]) -> Text { "[{items.join(",")}]" }
 
 pub fn object_of(members: Record) -> Text {
   `{` + members.map((name, value) => "\"{name}\":{value}").join(",") + `}`
