@@ -4,6 +4,8 @@
 // An assignment is a list of each value's part.
 import graph { Network }
 
+part proofs/second_assignment
+
 // `fits[value][part]` says whether that value is of that part's kind.
 pub data Puzzle { fits: List<List<Bool>>, is_required: List<Bool> }
   where fits.all(row => row.size == is_required.size)
@@ -30,6 +32,38 @@ spec fn completes(parts: [Size], placed: [Size?]) -> Bool {
   parts.size == placed.size and every value, part in placed { part is none or part == parts[value] }
 }
 
+// The value fits the part, and neither has been used.
+spec fn Puzzle.is_open(self, placed: [Size?], value: Int, part: Int) -> Bool {
+  0 <= value < @fits.size
+    and value < placed.size
+    and 0 <= part < @is_required.size
+    and @fits[value][part]
+    and placed[value] is none
+    and not placed.has(part)
+}
+
+spec fn Puzzle.has_other_part(self, placed: [Size?], value: Int, part: Int) -> Bool {
+  opaque
+  any other in 0..@is_required.size { other != part and @is_open(placed, value, other) }
+}
+
+spec fn Puzzle.has_other_value(self, placed: [Size?], value: Int, part: Int) -> Bool {
+  opaque
+  any other in 0..@fits.size { other != value and @is_open(placed, other, part) }
+}
+
+// No move is forced.
+spec fn Puzzle.is_stuck(self, placed: [Size?]) -> Bool {
+  every value in 0..@fits.size {
+    every part in 0..@is_required.size {
+      if @is_open(placed, value, part) {
+        @has_other_part(placed, value, part)
+          and (not @is_required[part] or @has_other_value(placed, value, part))
+      }
+    }
+  }
+}
+
 pub fn Puzzle.solve(self) -> Outcome {
   claim if result is :one(only) {
     every other: List<Size> {
@@ -38,6 +72,9 @@ pub fn Puzzle.solve(self) -> Outcome {
   }
 
   claim if result is :one(only) { @allows(only) }
+  claim every only: List<Size> {
+    if @allows(only) and @is_unambiguous() { result is :one(_) }
+  }
 
   if @deduce() is some(only) { return :one(only) }
 
@@ -54,15 +91,17 @@ data Move { value: Size, part: Size }
 
 // Makes only the moves that every assignment has to make, so if it finishes there's no other.
 //
-// It also finishes whenever there's just one. If no move is forced, each remaining value could
-// leave for another part, and each required part could be refilled. Following those moves gives a
-// cycle, or a path from an optional part to an empty one, and so a second assignment.
+// It also finishes whenever there's just one, as proofs/second_assignment.stet shows.
 fn Puzzle.deduce(self) -> List<Size>? {
   claim if result is some(only) { @allows(only) }
   claim if result is some(only) {
     every other: List<Size> {
       if @allows(other) { other == only }
     }
+  }
+
+  claim every only: List<Size> {
+    if @allows(only) and @is_unambiguous() { result is not none }
   }
 
   var placed: List<Size?> = List.filled(@fits.size, none)
@@ -84,8 +123,20 @@ fn Puzzle.deduce(self) -> List<Size>? {
     placed[move.value] = move.part
   }
 
+  prove every only: List<Size> {
+    if @allows(only) and @is_unambiguous() {
+      every value, part in placed { part == only[value] }
+    }
+  } by {
+    stuck_is_ambiguous(self, placed, only)
+  }
+
   var parts = List<Size>()
   for part in placed { parts.push(try part) }
+  prove every only: List<Size> {
+    if @allows(only) and @is_unambiguous() { parts == only }
+  }
+
   for part, is_required in @is_required {
     if is_required and not parts.has(part) { return none }
   }
@@ -111,13 +162,29 @@ fn Puzzle.forced_move(self, placed: [Size?]) -> Move? {
     }
   }
 
+  claim if result is none { @is_stuck(placed) }
+
   for value in 0..@fits.size {
+    invariant every done in 0..value {
+      every part in 0..@is_required.size {
+        if @is_open(placed, done, part) { @has_other_part(placed, done, part) }
+      }
+    }
+
     if placed[value] is not none { continue }
     only = find_only(@is_required.size, part => @fits[value][part] and not placed.has(part))
     if only is some(part) { return Move { value, part } }
   }
 
   for part in 0..@is_required.size {
+    invariant every done in 0..part {
+      every value in 0..@fits.size {
+        if @is_required[done] and @is_open(placed, value, done) {
+          @has_other_value(placed, value, done)
+        }
+      }
+    }
+
     if not @is_required[part] or placed.has(part) { continue }
     only = find_only(@fits.size, value => @fits[value][part] and placed[value] is none)
     if only is some(value) { return Move { value, part } }
@@ -130,6 +197,14 @@ fn Puzzle.forced_move(self, placed: [Size?]) -> Move? {
 fn find_only(count: Size, matches: pure fn(Size) -> Bool) -> Size? {
   claim if result is some(only) {
     only < count and every at in 0..count { matches(at) == (at == only) }
+  }
+
+  claim if result is none {
+    every at in 0..count {
+      if matches(at) {
+        any other in 0..count { other != at and matches(other) }
+      }
+    }
   }
 
   var found: Size? = none
