@@ -2,9 +2,10 @@ part of shorthand
 
 // Returns the value that a written shorthand offers to each field, before overlaps are resolved.
 fn Rule.read(self, schema: Schema, written: Tree) -> Map<Text, Tree> fails Problem {
-  claim if succeeds { @form.is_unambiguous(schema, parts_in(written)) }
+  claim succeeds == @form.has_one_way(schema, written_parts(written))
 
   values = parts_in(written)
+  proof count_patterns(schema, @form, values)
   parts = match @form {
     :positional(patterns) => matching_pattern(schema, patterns, values)
     :any_order(choices) => recognized_parts(schema, choices, values)
@@ -22,21 +23,21 @@ fn parts_in(written: Tree) -> List<Tree> {
   if written is :list(items) { items } else { [written] }
 }
 
-spec fn Form.is_unambiguous(self, schema: Schema, values: [Tree]) -> Bool {
-  match self {
-    :positional(patterns) =>
-      patterns.count(pattern => pattern_accepts(schema, pattern, values)) == 1
-    :any_order(parts) => puzzle_of(schema, parts, values).is_unambiguous()
-  }
-}
-
 fn Part.accepts(self, schema: Schema, value: Tree) -> Bool {
+  claim result == @takes(schema, value)
+
   @fields.all(name => schema.kind_of(name).accepts(value))
 }
 
 fn matching_pattern(schema: Schema, patterns: [List<Part>], values: [Tree]) -> List<Part>
     fails Problem {
-  claim succeeds == (patterns.count(pattern => pattern_accepts(schema, pattern, values)) == 1)
+  spec fitting = patterns.count(pattern => pattern_takes(schema, pattern, values))
+
+  claim succeeds == (fitting == 1)
+  claim if fitting > 1 { fails :ambiguous(_, _) }
+  claim if succeeds {
+    patterns.has(result) and pattern_takes(schema, result, values)
+  }
 
   matching = patterns.filter(pattern => pattern_accepts(schema, pattern, values))
   match matching {
@@ -47,6 +48,8 @@ fn matching_pattern(schema: Schema, patterns: [List<Part>], values: [Tree]) -> L
 }
 
 fn pattern_accepts(schema: Schema, pattern: [Part], values: [Tree]) -> Bool {
+  claim result == pattern_takes(schema, pattern, values)
+
   if pattern.size != values.size { return false }
   for at, part in pattern {
     if not part.accepts(schema, values[at]) { return false }
@@ -57,7 +60,7 @@ fn pattern_accepts(schema: Schema, pattern: [Part], values: [Tree]) -> Bool {
 
 // Returns each value's part.
 fn recognized_parts(schema: Schema, parts: [Part], values: [Tree]) -> List<Part> fails Problem {
-  claim if succeeds { puzzle_of(schema, parts, values).is_unambiguous() }
+  claim succeeds == Form.any_order(parts).has_one_way(schema, values)
 
   match puzzle_of(schema, parts, values).solve() {
     :one(only) => only.map(at => parts[at])
@@ -70,6 +73,8 @@ fn recognized_parts(schema: Schema, parts: [Part], values: [Tree]) -> List<Part>
 }
 
 fn puzzle_of(schema: Schema, parts: [Part], values: [Tree]) -> Puzzle {
+  claim every way: List<Size> { result.allows(way) == assigns(schema, parts, values, way) }
+
   Puzzle {
     fits: values.map(value => parts.map(part => part.accepts(schema, value))),
     is_required: parts.map(part => part.is_required),

@@ -8,6 +8,7 @@ import ./assignment { Puzzle }
 import ./planning { Choice, Longhand, Option }
 
 part kinds, fields, shorthands, errors, reading, overlaps, expansion, contraction, writings
+part reading_specs, proofs/readings
 
 // A record's fields, and the shorter ways in which they may be written.
 pub type Schema { fields: Map<Text, Field>, rules: Map<Text, Rule>, bare: Text? }
