@@ -3,6 +3,13 @@ part of shorthand
 // Returns the value that a written shorthand offers to each field, before overlaps are resolved.
 fn Rule.read(self, schema: Schema, written: Tree) -> Map<Text, Tree> fails Problem {
   claim succeeds == @form.has_one_way(schema, written_parts(written))
+  claim if succeeds {
+    every name: Text {
+      every value: Tree {
+        (result.get(name) == value) == @gives(schema, written, name, value)
+      }
+    }
+  }
 
   values = parts_in(written)
   proof count_patterns(schema, @form, values)
@@ -13,9 +20,20 @@ fn Rule.read(self, schema: Schema, written: Tree) -> Map<Text, Tree> fails Probl
 
   var offered = @resets
   for at, part in parts {
-    for name in part.fields { offered[name] = values[at] }
+    invariant @has_offered(parts, values, at, offered)
+
+    spec earlier = offered
+    for count, name in part.fields {
+      invariant every other: Text {
+        offered.get(other)
+          == if part.fields[..count].has(other) { some(values[at]) } else { earlier.get(other) }
+      }
+
+      offered[name] = values[at]
+    }
   }
 
+  proof offers_what_it_gives(self, schema, written, parts, offered)
   offered
 }
 
@@ -61,6 +79,8 @@ fn pattern_accepts(schema: Schema, pattern: [Part], values: [Tree]) -> Bool {
 // Returns each value's part.
 fn recognized_parts(schema: Schema, parts: [Part], values: [Tree]) -> List<Part> fails Problem {
   claim succeeds == Form.any_order(parts).has_one_way(schema, values)
+  claim if succeeds { Form.any_order(parts).is_read_as(schema, values, result) }
+  claim if succeeds and fills_once(parts) { fills_once(result) }
 
   match puzzle_of(schema, parts, values).solve() {
     :one(only) => only.map(at => parts[at])

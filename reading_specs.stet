@@ -44,3 +44,51 @@ spec fn Form.has_one_way(self, schema: Schema, values: [Tree]) -> Bool {
     }
   }
 }
+
+// Read in this way, the value at `at` belongs to a part that fills the field.
+spec fn Form.sends(self, way: [Size], at: Int, name: Str) -> Bool {
+  match self {
+    :positional(patterns) => way is [chosen]
+      and patterns.get(chosen) is some(pattern)
+      and pattern.get(at) is some(part)
+      and part.fields.has(name)
+    :any_order(parts) =>
+      way.get(at) is some(chosen) and parts.get(chosen) is some(part) and part.fields.has(name)
+  }
+}
+
+// A written shorthand gives a field the value of its own part, or else what it's reset to.
+spec fn Rule.gives(self, schema: Schema, written: Tree, name: Str, value: Tree) -> Bool {
+  opaque
+
+  values = written_parts(written)
+  any way: List<Size> {
+    @form.allows(schema, values, way)
+      and if (any at in 0..values.size { @form.sends(way, at, name) }) {
+        any at in 0..values.size { @form.sends(way, at, name) and values[at] == value }
+      } else {
+        @resets.get(name) == value
+      }
+  }
+}
+
+spec fn fills_once(parts: [Part]) -> Bool {
+  every at, part in parts {
+    every other in 0..parts.size {
+      every name: Text {
+        other == at or not (part.fields.has(name) and parts[other].fields.has(name))
+      }
+    }
+  }
+}
+
+// `parts` has each value's part, however the values are read.
+spec fn Form.is_read_as(self, schema: Schema, values: [Tree], parts: [Part]) -> Bool {
+  parts.size == values.size and every way: List<Size> {
+    if @allows(schema, values, way) {
+      every at in 0..values.size {
+        every name: Text { @sends(way, at, name) == parts[at].fields.has(name) }
+      }
+    }
+  }
+}

@@ -80,6 +80,10 @@ type Rule {
   // The positions, among the schema's rules, of those that this one beats.
   wider: List<Size> = [],
 }
+  claim match @form {
+    :positional(patterns) => every pattern in patterns { fills_once(pattern) }
+    :any_order(parts) => fills_once(parts)
+  }
 
 fn check_shorthands(shorthands: [Shorthand], fields: Map<Text, Field>) -> Map<Text, Rule> {
   var rules = Map<Text, Rule>()
@@ -118,10 +122,29 @@ fn check_shorthand(declared: Shorthand, fields: Map<Text, Field>) -> Rule fails 
 
 // Returns the fields that the pattern fills.
 fn check_pattern(pattern: [Part], fields: Map<Text, Field>) -> Set<Text> fails Mistake {
+  claim if succeeds { fills_once(pattern) }
+  claim if succeeds {
+    every name: Text {
+      result.has(name) == any part in pattern { part.fields.has(name) }
+    }
+  }
+
   var filled = Set<Text>()
-  for part in pattern {
+  for at, part in pattern {
+    invariant fills_once(pattern[..at])
+    invariant every name: Text {
+      filled.has(name) == any done in 0..at { pattern[done].fields.has(name) }
+    }
+
     if part.fields.is_empty() { fail :fills_nothing }
-    for name in part.fields {
+    spec earlier = filled
+    for count, name in part.fields {
+      invariant every other: Text {
+        filled.has(other) == (earlier.has(other) or part.fields[..count].has(other))
+      }
+
+      invariant every done in 0..count { not earlier.has(part.fields[done]) }
+
       declared = fields.get(name) else fail :unknown_field(name)
       if declared.content is not :value(_) { fail :fills_section(name) }
       if filled.has(name) { fail :fills_twice(name) }

@@ -24,3 +24,49 @@ proof fn count_patterns(schema: Schema, form: Form, values: [Tree]) {
     }
   }
 }
+
+// The first `count` parts have been put over the resets.
+spec fn Rule.has_offered(
+  self,
+  parts: [Part],
+  values: [Tree],
+  count: Int,
+  offered: Map<Text, Tree>,
+) -> Bool {
+  count <= parts.size and count <= values.size and every name: Text {
+    (every at in 0..count {
+      not parts[at].fields.has(name) or offered.get(name) == values[at]
+    })
+      and (offered.get(name) == @resets.get(name)
+        or any at in 0..count { parts[at].fields.has(name) })
+  }
+}
+
+proof fn offers_what_it_gives(
+  rule: Rule,
+  schema: Schema,
+  written: Tree,
+  parts: [Part],
+  offered: Map<Text, Tree>,
+) {
+  spec values = written_parts(written)
+
+  require any way: List<Size> { rule.form.allows(schema, values, way) }
+  require rule.form.is_read_as(schema, values, parts)
+  require rule.has_offered(parts, values, parts.size, offered)
+
+  claim every name: Text {
+    every value: Tree {
+      (offered.get(name) == value) == rule.gives(schema, written, name, value)
+    }
+  } by {
+    if parts.find_where(part => part.fields.has(name)) is some(at) {
+      prove offered.get(name) == values[at]
+      prove every way: List<Size> {
+        if rule.form.allows(schema, values, way) { rule.form.sends(way, at, name) }
+      }
+    } else {
+      prove offered.get(name) == rule.resets.get(name)
+    }
+  }
+}
