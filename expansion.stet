@@ -1,17 +1,8 @@
 part of shorthand
 
-// Each plain field that was written by its own name has that value, whatever else was written.
-spec fn keeps_explicit_fields(schema: Schema, written: Tree, full: Tree) -> Bool {
-  every name, declared in schema.fields {
-    if declared.content is :value(_) and written.member_named(name) is some(value) {
-      full.has_member(name, value)
-    }
-  }
-}
-
 // `base` is a full record of the same schema. If it's none or null, nothing is inherited.
 fn expand_record(schema: Schema, written: Tree, base: read Tree?, path: Str) -> Tree fails Error {
-  claim if succeeds { keeps_explicit_fields(schema, written, result) }
+  claim if succeeds { is_expansion(schema, written, base, result) }
 
   if schema.bare is some(name) and is_bare_value(written) {
     expand_members(schema, json.from_members([(name, written)]), base, path)
@@ -24,18 +15,22 @@ fn expand_record(schema: Schema, written: Tree, base: read Tree?, path: Str) -> 
 fn is_bare_value(written: Tree) -> Bool { written is not :object(_) | :null }
 
 fn expand_members(schema: Schema, written: Tree, base: read Tree?, path: Str) -> Tree fails Error {
-  claim if succeeds { keeps_explicit_fields(schema, written, result) }
+  claim if succeeds { is_expansion(schema, written, base, result) }
 
   offers = read_shorthands(schema, written, path)
+  spec given = members_of(schema, written) else Members { names: [], values: [] }
+  proof members_are_found(schema, written)
   names = schema.fields.keys()
   var members = List<(Str, Tree)>()
   for at, name in names {
     invariant members.size == at and every done in 0..at { members[done].0 == names[done] }
     invariant every done in 0..at {
-      if schema.fields[names[done]].content is :value(_)
-          and written.member_named(names[done]) is some(explicit) {
-        identical(members[done].1, explicit)
-      }
+      schema.fields[names[done]].holds(
+        names[done],
+        given,
+        base?.member_named(names[done]),
+        members[done].1,
+      )
     }
 
     declared = schema.fields[name]
@@ -45,10 +40,15 @@ fn expand_members(schema: Schema, written: Tree, base: read Tree?, path: Str) ->
       none => implied_value(declared, offers.get(name) else [], base?.get(name), here)
     }
 
+    prove declared.holds(name, given, base?.member_named(name), value)
     members.push((name, value))
   }
 
-  json.from_members(members)
+  spec listed = members
+  full = json.from_members(members)
+  prove full is :object(expanded) and expanded.names == names
+  prove every at, name in names { full.member_named(name) == listed[at].1 }
+  full
 }
 
 // Returns the offers for each field. A shorthand has to make sense even if all of its fields are
@@ -74,37 +74,48 @@ fn read_shorthands(schema: Schema, written: Tree, path: Str) -> Map<Text, List<O
 
 fn expand_explicit(content: Content, written: Tree, inherited: read Tree?, path: Str) -> Tree
     fails Error {
-  claim if succeeds and content is :value(_) { identical(result, written) }
+  claim if succeeds { content.means(written, inherited, result) }
 
   match content {
     :value(kind) if kind.accepts(written) => written
     :value(kind) => fail Error { path, problem: :wrong_kind(kind.description()) }
     :optional_section(_) if written is :null => written
     :section(schema) | :optional_section(schema) => expand_record(schema, written, inherited, path)
-    :section_list(schema) =>
-      map_items(written, path, (item, here) => expand_record(schema, item, none, here))
-    :section_map(schema) =>
-      map_members(written, path, (item, here) => expand_record(schema, item, none, here))
+    :section_list(schema) => expand_list(schema, written, path)
+    :section_map(schema) => expand_map(schema, written, path)
   }
 }
 
-fn map_items(list: Tree, path: Str, convert: fn(Tree, Str) -> Tree fails Error) -> Tree
-    fails Error {
-  :list(items) = list else fail Error { path, problem: :wrong_kind("a list") }
-  var converted = List<Tree>()
-  for at, item in items { converted.push(convert(item, "{path}[{at}]")) }
-  :list(converted)
-}
+fn expand_list(schema: Schema, written: Tree, path: Str) -> Tree fails Error {
+  claim if succeeds { Content.section_list(schema).means(written, none, result) }
 
-fn map_members(object: Tree, path: Str, convert: fn(Tree, Str) -> Tree fails Error) -> Tree
-    fails Error {
-  :object(members) = object else fail Error { path, problem: :not_a_record }
-  var converted = json.from_members([])
-  for at, name in members.names {
-    _ = converted.put(name, convert(members.values[at], member_path(path, name)))
+  :list(items) = written else fail Error { path, problem: :wrong_kind("a list") }
+  var records = List<Tree>()
+  for at, item in items {
+    invariant records.size == at
+      and every done in 0..at { is_expansion(schema, items[done], none, records[done]) }
+
+    records.push(expand_record(schema, item, none, "{path}[{at}]"))
   }
 
-  converted
+  :list(records)
+}
+
+fn expand_map(schema: Schema, written: Tree, path: Str) -> Tree fails Error {
+  claim if succeeds { Content.section_map(schema).means(written, none, result) }
+
+  :object(items) = written else fail Error { path, problem: :not_a_record }
+  var records = List<(Str, Tree)>()
+  for at, name in items.names {
+    invariant records.size == at and every done in 0..at {
+      records[done].0 == items.names[done]
+        and is_expansion(schema, items.values[done], none, records[done].1)
+    }
+
+    records.push((name, expand_record(schema, items.values[at], none, member_path(path, name))))
+  }
+
+  json.from_members(records)
 }
 
 // What a field holds when it isn't written explicitly.

@@ -8,7 +8,7 @@ import ./assignment { Puzzle }
 import ./planning { Choice, Longhand, Option }
 
 part kinds, fields, shorthands, errors, reading, overlaps, expansion, contraction, writings
-part reading_specs, proofs/readings
+part reading_specs, expansion_specs, proofs/readings, proofs/records
 
 // A record's fields, and the shorter ways in which they may be written.
 pub type Schema { fields: Map<Text, Field>, rules: Map<Text, Rule>, bare: Text? }
@@ -29,6 +29,7 @@ pub fn Schema.new(fields: [Field], shorthands: [Shorthand] = [], take bare: Text
 // Returns the full record, which has every field in the order that they were declared.
 pub fn Schema.expand(self, written: Tree) -> Tree fails Error {
   claim if succeeds { keeps_explicit_fields(self, written, result) }
+  claim if succeeds { is_expansion(self, written, none, result) }
 
   expand_record(self, written, none, "")
 }
@@ -37,6 +38,7 @@ pub fn Schema.expand(self, written: Tree) -> Tree fails Error {
 // which is a record that `expand` accepts.
 pub fn Schema.expand_over(self, written: Tree, base: Tree) -> Tree fails Error {
   claim if succeeds { keeps_explicit_fields(self, written, result) }
+  claim if succeeds { is_expansion(self, written, @expand_base(base), result) }
 
   expand_record(self, written, @expand_base(base), "")
 }
@@ -56,4 +58,8 @@ pub fn Schema.contract_over(self, record: Tree, base: Tree) -> Tree fails Error 
   contract_checked(self, @expand_over(record, base), @expand_base(base))
 }
 
-fn Schema.expand_base(self, base: Tree) -> Tree { expand_record(self, base, none, "(base)") }
+fn Schema.expand_base(self, base: Tree) -> Tree {
+  claim if succeeds { is_expansion(self, base, none, result) }
+
+  expand_record(self, base, none, "(base)")
+}

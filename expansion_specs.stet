@@ -1,0 +1,62 @@
+// What a written record means, in the terms that the claims use.
+part of shorthand
+
+// Each plain field that was written by its own name has that value, whatever else was written.
+spec fn keeps_explicit_fields(schema: Schema, written: Tree, full: Tree) -> Bool {
+  every name, declared in schema.fields {
+    if declared.content is :value(_) and written.member_named(name) is some(value) {
+      full.has_member(name, value)
+    }
+  }
+}
+
+spec data Members { names: List<Text>, values: List<Tree> }
+
+spec fn Members.get(self, name: Str) -> Tree? {
+  at = try @names.find_where(other => other == name)
+  @values.get(at)
+}
+
+// A bare value counts as the one member that it stands for.
+spec fn members_of(schema: Schema, written: Tree) -> Members? {
+  match written {
+    :object(members) => Members { names: members.names, values: members.values }
+    :null => none
+    else => Members { names: [try schema.bare], values: [written] }
+  }
+}
+
+// `full` has the schema's fields in order, and each has the right value, at any depth.
+spec fn is_expansion(schema: Schema, written: Tree, base: Tree?, full: Tree) -> Bool {
+  members_of(schema, written) is some(members)
+    and full is :object(expanded)
+    and expanded.names == schema.fields.keys()
+    and every name, declared in schema.fields {
+      full.member_named(name) is some(value)
+        and declared.holds(name, members, base?.member_named(name), value)
+    }
+}
+
+spec fn Field.holds(self, name: Str, members: Members, inherited: Tree?, value: Tree) -> Bool {
+  match members.get(name) {
+    some(explicit) => @content.means(explicit, inherited, value)
+    none => true
+  }
+}
+
+// What's written by a field's own name decides its value. No shorthand beside it has any say.
+spec fn Content.means(self, written: Tree, inherited: Tree?, full: Tree) -> Bool {
+  match self {
+    :value(_) => full == written
+    :optional_section(_) if written is :null => full is :null
+    :section(schema) | :optional_section(schema) => is_expansion(schema, written, inherited, full)
+    :section_list(schema) => written is :list(items)
+      and full is :list(records)
+      and records.size == items.size
+      and every at, item in items { is_expansion(schema, item, none, records[at]) }
+    :section_map(schema) => written is :object(items)
+      and full is :object(records)
+      and records.names == items.names
+      and every at, item in items.values { is_expansion(schema, item, none, records.values[at]) }
+  }
+}
