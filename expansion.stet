@@ -26,6 +26,7 @@ fn expand_members(schema: Schema, written: Tree, base: read Tree?, path: Str) ->
     invariant members.size == at and every done in 0..at { members[done].0 == names[done] }
     invariant every done in 0..at {
       schema.fields[names[done]].holds(
+        schema,
         names[done],
         given,
         base?.member_named(names[done]),
@@ -33,6 +34,7 @@ fn expand_members(schema: Schema, written: Tree, base: read Tree?, path: Str) ->
       )
     }
 
+    proof offers_decide(schema, given, name, offers_for(offers, name))
     declared = schema.fields[name]
     here = member_path(path, name)
     value = match written.get(name) {
@@ -40,7 +42,7 @@ fn expand_members(schema: Schema, written: Tree, base: read Tree?, path: Str) ->
       none => implied_value(declared, offers.get(name) else [], base?.get(name), here)
     }
 
-    prove declared.holds(name, given, base?.member_named(name), value)
+    prove declared.holds(schema, name, given, base?.member_named(name), value)
     members.push((name, value))
   }
 
@@ -54,9 +56,25 @@ fn expand_members(schema: Schema, written: Tree, base: read Tree?, path: Str) ->
 // Returns the offers for each field. A shorthand has to make sense even if all of its fields are
 // overridden.
 fn read_shorthands(schema: Schema, written: Tree, path: Str) -> Map<Text, List<Offer>> fails Error {
+  spec given = members_of(schema, written) else Members { names: [], values: [] }
+
+  claim if succeeds { written is :object(_) }
+  claim if succeeds {
+    every name: Text { given.has_just(schema, name, offers_for(result, name)) }
+  }
+
   :object(members) = written else fail Error { path, problem: :not_a_record }
   var offers = Map<Text, List<Offer>>()
   for at, name in members.names {
+    invariant every covered: Text {
+      every giver: Rule {
+        every value: Tree {
+          is_listed(offers_for(offers, covered), giver, value)
+            == any done in 0..at { given.offers_at(done, schema, giver, covered, value) }
+        }
+      }
+    }
+
     if schema.fields.has(name) { continue }
     here = member_path(path, name)
     rule = schema.rules.get(name) else fail Error { path: here, problem: :unknown_name }
@@ -64,7 +82,27 @@ fn read_shorthands(schema: Schema, written: Tree, path: Str) -> Map<Text, List<O
       fail Error { path: here, problem }
     }
 
+    spec earlier = offers
+    prove every covered: Text {
+      every giver: Rule {
+        every value: Tree {
+          given.offers_at(at, schema, giver, covered, value)
+            == (identical(giver, rule) and offered.get(covered) == value)
+        }
+      }
+    }
+
     for covered, value in offered {
+      invariant every other: Text {
+        every giver: Rule {
+          every gift: Tree {
+            is_listed(offers_for(offers, other), giver, gift)
+              == (is_listed(offers_for(earlier, other), giver, gift)
+                or (identical(giver, rule) and offered.get(other) == gift and not _rest.has(other)))
+          }
+        }
+      }
+
       offers.get_or_insert(covered, []).push(Offer { rule, value })
     }
   }

@@ -26,6 +26,53 @@ spec fn members_of(schema: Schema, written: Tree) -> Members? {
   }
 }
 
+// The member at `at` is this shorthand, and gives the field this value.
+spec fn Members.offers_at(
+  self,
+  at: Int,
+  schema: Schema,
+  rule: Rule,
+  name: Str,
+  value: Tree,
+) -> Bool {
+  opaque
+
+  @names.get(at) is some(key)
+    and not schema.fields.has(key)
+    and identical(schema.rules.get(key), some(rule))
+    and @values.get(at) is some(written)
+    and rule.gives(schema, written, name, value)
+}
+
+spec fn Members.offers(self, schema: Schema, rule: Rule, name: Str, value: Tree) -> Bool {
+  opaque
+
+  any at in 0..@names.size { @offers_at(at, schema, rule, name, value) }
+}
+
+spec fn Members.has_offer(self, schema: Schema, name: Str) -> Bool {
+  any rule: Rule {
+    any value: Tree { @offers(schema, rule, name, value) }
+  }
+}
+
+spec fn Rule.covers_part_of(self, other: Rule) -> Bool {
+  other.covered.has_all(@covered) and not @covered.has_all(other.covered)
+}
+
+// A shorthand gives the field this value, and no narrower one gives it any.
+spec fn Members.is_unbeaten(self, schema: Schema, name: Str, value: Tree) -> Bool {
+  opaque
+
+  any rule: Rule {
+    @offers(schema, rule, name, value) and every other: Rule {
+      every rival: Tree {
+        not (@offers(schema, other, name, rival) and other.covers_part_of(rule))
+      }
+    }
+  }
+}
+
 // `full` has the schema's fields in order, and each has the right value, at any depth.
 spec fn is_expansion(schema: Schema, written: Tree, base: Tree?, full: Tree) -> Bool {
   members_of(schema, written) is some(members)
@@ -33,14 +80,22 @@ spec fn is_expansion(schema: Schema, written: Tree, base: Tree?, full: Tree) -> 
     and expanded.names == schema.fields.keys()
     and every name, declared in schema.fields {
       full.member_named(name) is some(value)
-        and declared.holds(name, members, base?.member_named(name), value)
+        and declared.holds(schema, name, members, base?.member_named(name), value)
     }
 }
 
-spec fn Field.holds(self, name: Str, members: Members, inherited: Tree?, value: Tree) -> Bool {
+spec fn Field.holds(
+  self,
+  schema: Schema,
+  name: Str,
+  members: Members,
+  inherited: Tree?,
+  value: Tree,
+) -> Bool {
   match members.get(name) {
     some(explicit) => @content.means(explicit, inherited, value)
-    none => true
+    none if members.has_offer(schema, name) => members.is_unbeaten(schema, name, value)
+    none => (inherited else @default) == value
   }
 }
 
