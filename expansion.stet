@@ -2,6 +2,7 @@ part of shorthand
 
 // `base` is a full record of the same schema. If it's none or null, nothing is inherited.
 fn expand_record(schema: Schema, written: Tree, base: read Tree?, path: Str) -> Tree fails Error {
+  claim succeeds == is_acceptable(schema, written, base)
   claim if succeeds { is_expansion(schema, written, base, result) }
 
   if schema.bare is some(name) and is_bare_value(written) {
@@ -15,36 +16,26 @@ fn expand_record(schema: Schema, written: Tree, base: read Tree?, path: Str) -> 
 fn is_bare_value(written: Tree) -> Bool { written is not :object(_) | :null }
 
 fn expand_members(schema: Schema, written: Tree, base: read Tree?, path: Str) -> Tree fails Error {
+  claim succeeds == (written is :object(_) and is_acceptable(schema, written, base))
   claim if succeeds { is_expansion(schema, written, base, result) }
 
   offers = read_shorthands(schema, written, path)
-  spec given = members_of(schema, written) else Members { names: [], values: [] }
-  proof members_are_found(schema, written)
+  spec given = object_members(written)
   names = schema.fields.keys()
   var members = List<(Str, Tree)>()
   for at, name in names {
     invariant members.size == at and every done in 0..at { members[done].0 == names[done] }
     invariant every done in 0..at {
-      schema.fields[names[done]].holds(
-        schema,
-        names[done],
-        given,
-        base?.member_named(names[done]),
-        members[done].1,
-      )
+      schema.fields[names[done]].holds(schema, names[done], given, base, members[done].1)
+        and schema.fields[names[done]].is_settled(schema, names[done], given, base)
     }
 
-    proof offers_decide(schema, given, name, offers_for(offers, name))
-    declared = schema.fields[name]
-    here = member_path(path, name)
-    value = match written.get(name) {
-      some(explicit) => expand_explicit(declared.content, explicit, base?.get(name), here)
-      none => implied_value(declared, offers.get(name) else [], base?.get(name), here)
-    }
-
-    prove declared.holds(schema, name, given, base?.member_named(name), value)
-    members.push((name, value))
+    prove schema.fields[name].is_settled(schema, name, given, base)
+      or not is_acceptable(schema, written, base)
+    members.push((name, expand_field(schema, name, written, offers.get(name) else [], base, path)))
   }
+
+  prove every name, declared in schema.fields { declared.is_settled(schema, name, given, base) }
 
   spec listed = members
   full = json.from_members(members)
@@ -53,12 +44,39 @@ fn expand_members(schema: Schema, written: Tree, base: read Tree?, path: Str) ->
   full
 }
 
+fn expand_field(
+  schema: Schema,
+  name: Str,
+  written: Tree,
+  offers: [Offer],
+  base: read Tree?,
+  path: Str,
+) -> Tree fails Error {
+  spec given = object_members(written)
+
+  proved require schema.fields.has(name) and given.has_just(schema, name, offers)
+
+  claim succeeds == schema.fields[name].is_settled(schema, name, given, base)
+  claim if succeeds { schema.fields[name].holds(schema, name, given, base, result) }
+
+  proof member_is_found(written, name)
+  proof offers_decide(schema, given, name, offers)
+  declared = schema.fields[name]
+  here = member_path(path, name)
+  inherited = base?.get(name)
+  prove identical(inherited, base?.member_named(name))
+  match written.get(name) {
+    some(explicit) => expand_explicit(declared.content, explicit, inherited, here)
+    none => implied_value(declared, offers, inherited, here)
+  }
+}
+
 // Returns the offers for each field. A shorthand has to make sense even if all of its fields are
 // overridden.
 fn read_shorthands(schema: Schema, written: Tree, path: Str) -> Map<Text, List<Offer>> fails Error {
-  spec given = members_of(schema, written) else Members { names: [], values: [] }
+  spec given = object_members(written)
 
-  claim if succeeds { written is :object(_) }
+  claim succeeds == (written is :object(_) and given.are_readable(schema))
   claim if succeeds {
     every name: Text { given.has_just(schema, name, offers_for(result, name)) }
   }
@@ -66,6 +84,7 @@ fn read_shorthands(schema: Schema, written: Tree, path: Str) -> Map<Text, List<O
   :object(members) = written else fail Error { path, problem: :not_a_record }
   var offers = Map<Text, List<Offer>>()
   for at, name in members.names {
+    invariant every done in 0..at { given.is_readable_at(done, schema) }
     invariant every covered: Text {
       every giver: Rule {
         every value: Tree {
@@ -82,6 +101,7 @@ fn read_shorthands(schema: Schema, written: Tree, path: Str) -> Map<Text, List<O
       fail Error { path: here, problem }
     }
 
+    prove given.is_readable_at(at, schema)
     spec earlier = offers
     prove every covered: Text {
       every giver: Rule {
@@ -112,6 +132,7 @@ fn read_shorthands(schema: Schema, written: Tree, path: Str) -> Map<Text, List<O
 
 fn expand_explicit(content: Content, written: Tree, inherited: read Tree?, path: Str) -> Tree
     fails Error {
+  claim succeeds == content.admits(written, inherited)
   claim if succeeds { content.means(written, inherited, result) }
 
   match content {
@@ -125,6 +146,7 @@ fn expand_explicit(content: Content, written: Tree, inherited: read Tree?, path:
 }
 
 fn expand_list(schema: Schema, written: Tree, path: Str) -> Tree fails Error {
+  claim succeeds == Content.section_list(schema).admits(written, none)
   claim if succeeds { Content.section_list(schema).means(written, none, result) }
 
   :list(items) = written else fail Error { path, problem: :wrong_kind("a list") }
@@ -140,6 +162,7 @@ fn expand_list(schema: Schema, written: Tree, path: Str) -> Tree fails Error {
 }
 
 fn expand_map(schema: Schema, written: Tree, path: Str) -> Tree fails Error {
+  claim succeeds == Content.section_map(schema).admits(written, none)
   claim if succeeds { Content.section_map(schema).means(written, none, result) }
 
   :object(items) = written else fail Error { path, problem: :not_a_record }

@@ -1,4 +1,7 @@
 // What a written record means, in the terms that the claims use.
+//
+// A base is a `read Tree?`, as in the code. With a `Tree?`, the prover loses what a failed call
+// claims.
 part of shorthand
 
 // Each plain field that was written by its own name has that value, whatever else was written.
@@ -74,13 +77,12 @@ spec fn Members.is_unbeaten(self, schema: Schema, name: Str, value: Tree) -> Boo
 }
 
 // `full` has the schema's fields in order, and each has the right value, at any depth.
-spec fn is_expansion(schema: Schema, written: Tree, base: Tree?, full: Tree) -> Bool {
+spec fn is_expansion(schema: Schema, written: Tree, base: read Tree?, full: Tree) -> Bool {
   members_of(schema, written) is some(members)
     and full is :object(expanded)
     and expanded.names == schema.fields.keys()
     and every name, declared in schema.fields {
-      full.member_named(name) is some(value)
-        and declared.holds(schema, name, members, base?.member_named(name), value)
+      full.member_named(name) is some(value) and declared.holds(schema, name, members, base, value)
     }
 }
 
@@ -89,9 +91,12 @@ spec fn Field.holds(
   schema: Schema,
   name: Str,
   members: Members,
-  inherited: Tree?,
+  base: read Tree?,
   value: Tree,
 ) -> Bool {
+  opaque
+
+  inherited = base?.member_named(name)
   match members.get(name) {
     some(explicit) => @content.means(explicit, inherited, value)
     none if members.has_offer(schema, name) => members.is_unbeaten(schema, name, value)
@@ -100,7 +105,7 @@ spec fn Field.holds(
 }
 
 // What's written by a field's own name decides its value. No shorthand beside it has any say.
-spec fn Content.means(self, written: Tree, inherited: Tree?, full: Tree) -> Bool {
+spec fn Content.means(self, written: Tree, inherited: read Tree?, full: Tree) -> Bool {
   match self {
     :value(_) => full == written
     :optional_section(_) if written is :null => full is :null
@@ -113,5 +118,68 @@ spec fn Content.means(self, written: Tree, inherited: Tree?, full: Tree) -> Bool
       and full is :object(records)
       and records.names == items.names
       and every at, item in items.values { is_expansion(schema, item, none, records.values[at]) }
+  }
+}
+
+// A record is accepted just when this holds, and it includes each section that's written in it.
+spec fn is_acceptable(schema: Schema, written: Tree, base: read Tree?) -> Bool {
+  members_of(schema, written) is some(members)
+    and members.are_readable(schema)
+    and every name, declared in schema.fields { declared.is_settled(schema, name, members, base) }
+}
+
+spec fn Members.are_readable(self, schema: Schema) -> Bool {
+  every at in 0..@names.size { @is_readable_at(at, schema) }
+}
+
+// The member is a field, or a shorthand whose parts can be assigned in exactly one way.
+spec fn Members.is_readable_at(self, at: Int, schema: Schema) -> Bool {
+  opaque
+
+  name = @names.get(at) else return false
+  if schema.fields.has(name) { return true }
+  schema.rules.get(name) is some(rule)
+    and @values.get(at) is some(written)
+    and rule.form.has_one_way(schema, written_parts(written))
+}
+
+spec fn Field.is_settled(
+  self,
+  schema: Schema,
+  name: Str,
+  members: Members,
+  base: read Tree?,
+) -> Bool {
+  opaque
+
+  inherited = base?.member_named(name)
+  match members.get(name) {
+    some(explicit) => @content.admits(explicit, inherited)
+    none if members.has_offer(schema, name) => not members.disagree(schema, name)
+    none => inherited is not none or @default is not none
+  }
+}
+
+spec fn Members.disagree(self, schema: Schema, name: Str) -> Bool {
+  opaque
+
+  any a: Tree {
+    any b: Tree {
+      a != b and @is_unbeaten(schema, name, a) and @is_unbeaten(schema, name, b)
+    }
+  }
+}
+
+spec fn Content.admits(self, written: Tree, inherited: read Tree?) -> Bool {
+  opaque
+
+  match self {
+    :value(kind) => kind.takes(written)
+    :optional_section(_) if written is :null => true
+    :section(schema) | :optional_section(schema) => is_acceptable(schema, written, inherited)
+    :section_list(schema) => written is :list(items)
+      and every item in items { is_acceptable(schema, item, none) }
+    :section_map(schema) => written is :object(items)
+      and every item in items.values { is_acceptable(schema, item, none) }
   }
 }

@@ -16,8 +16,19 @@ spec fn is_narrowest(offers: [Offer], value: Tree) -> Bool {
   }
 }
 
+spec fn has_conflict(offers: [Offer]) -> Bool {
+  opaque
+
+  any a: Tree {
+    any b: Tree {
+      a != b and is_narrowest(offers, a) and is_narrowest(offers, b)
+    }
+  }
+}
+
 // Returns the value that the narrowest shorthands agree on, or none if there are no offers.
 fn winning_offer(offers: [Offer]) -> Tree? fails Problem {
+  claim fails == has_conflict(offers)
   claim if succeeds {
     if result is some(value) { is_narrowest(offers, value) } else { offers.is_empty() }
   }
@@ -27,6 +38,7 @@ fn winning_offer(offers: [Offer]) -> Tree? fails Problem {
     offers.filter(offer => not offers.any(other => other.rule.is_narrower_than(offer.rule)))
   first = try unbeaten.first()
   if unbeaten.first_where(offer => offer.value != first.value) is some(rival) {
+    prove is_narrowest(offers, first.value) and is_narrowest(offers, rival.value)
     fail :conflict(first.rule.name, rival.rule.name)
   }
 

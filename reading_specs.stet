@@ -5,7 +5,10 @@ spec fn written_parts(written: Tree) -> [Tree] {
   if written is :list(items) { items } else { [written] }
 }
 
-spec fn Field.takes(self, value: Tree) -> Bool { @content is :value(kind) and kind.accepts(value) }
+// A custom kind's test might not return.
+spec fn Kind.takes(self, value: Tree) -> Bool { @accepts(value) returns _ and @accepts(value) }
+
+spec fn Field.takes(self, value: Tree) -> Bool { @content is :value(kind) and kind.takes(value) }
 
 spec fn Part.takes(self, schema: Schema, value: Tree) -> Bool {
   every name in @fields {
@@ -38,6 +41,8 @@ spec fn assigns(schema: Schema, parts: [Part], values: [Tree], way: [Size]) -> B
 }
 
 spec fn Form.has_one_way(self, schema: Schema, values: [Tree]) -> Bool {
+  opaque
+
   (any way: List<Size> { @allows(schema, values, way) }) and every a: List<Size> {
     every b: List<Size> {
       not (@allows(schema, values, a) and @allows(schema, values, b)) or a == b

@@ -29,6 +29,7 @@ pub fn Schema.new(fields: [Field], shorthands: [Shorthand] = [], take bare: Text
 // Returns the full record, which has every field in the order that they were declared.
 pub fn Schema.expand(self, written: Tree) -> Tree fails Error {
   claim if succeeds { keeps_explicit_fields(self, written, result) }
+  claim succeeds == is_acceptable(self, written, none)
   claim if succeeds { is_expansion(self, written, none, result) }
 
   expand_record(self, written, none, "")
@@ -38,6 +39,8 @@ pub fn Schema.expand(self, written: Tree) -> Tree fails Error {
 // which is a record that `expand` accepts.
 pub fn Schema.expand_over(self, written: Tree, base: Tree) -> Tree fails Error {
   claim if succeeds { keeps_explicit_fields(self, written, result) }
+  claim succeeds
+    == (is_acceptable(self, base, none) and is_acceptable(self, written, @expand_base(base)))
   claim if succeeds { is_expansion(self, written, @expand_base(base), result) }
 
   expand_record(self, written, @expand_base(base), "")
@@ -46,6 +49,7 @@ pub fn Schema.expand_over(self, written: Tree, base: Tree) -> Tree fails Error {
 // Returns the shortest way to write a record, counted in bytes of JSON with no spaces. The record
 // may be full, or written in any other way that `expand` accepts.
 pub fn Schema.contract(self, record: Tree) -> Tree fails Error {
+  claim succeeds == (@expand(record) succeeds)
   claim if succeeds { @expand(result) == @expand(record) }
 
   contract_checked(self, @expand(record), none)
@@ -53,12 +57,14 @@ pub fn Schema.contract(self, record: Tree) -> Tree fails Error {
 
 // Returns the shortest layer that means the same over `base` as `record` does.
 pub fn Schema.contract_over(self, record: Tree, base: Tree) -> Tree fails Error {
+  claim succeeds == (@expand_over(record, base) succeeds)
   claim if succeeds { @expand_over(result, base) == @expand_over(record, base) }
 
   contract_checked(self, @expand_over(record, base), @expand_base(base))
 }
 
 fn Schema.expand_base(self, base: Tree) -> Tree {
+  claim succeeds == is_acceptable(self, base, none)
   claim if succeeds { is_expansion(self, base, none, result) }
 
   expand_record(self, base, none, "(base)")

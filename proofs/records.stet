@@ -1,10 +1,12 @@
 part of shorthand
 
-proof fn members_are_found(schema: Schema, written: Tree) {
-  claim if written is :object(_) {
-    members_of(schema, written) is some(members)
-      and every name: Text { members.get(name) == written.member_named(name) }
-  }
+spec fn object_members(written: Tree) -> Members {
+  :object(members) = written else return Members { names: [], values: [] }
+  Members { names: members.names, values: members.values }
+}
+
+proof fn member_is_found(written: Tree, name: Str) {
+  claim object_members(written).get(name) == written.member_named(name)
 }
 
 proof fn compare_subset(inner: Set<Text>, outer: Set<Text>) {
@@ -49,6 +51,7 @@ proof fn offers_decide(schema: Schema, members: Members, name: Str, offers: [Off
   require members.has_just(schema, name, offers)
 
   claim members.has_offer(schema, name) == not offers.is_empty()
+  claim members.disagree(schema, name) == has_conflict(offers)
   claim every value: Tree {
     members.is_unbeaten(schema, name, value) == is_narrowest(offers, value)
   }
