@@ -51,9 +51,18 @@ fn Schema.kind_of(self, covered: Str) -> read Kind {
   kind
 }
 
+spec fn has_fields(by_name: Map<Text, Field>, fields: [Field]) -> Bool {
+  by_name.keys() == fields.map(declared => declared.name)
+    and every declared in fields { identical(by_name.get(declared.name), some(declared)) }
+}
+
 fn check_fields(fields: [Field]) -> Map<Text, Field> {
+  claim if succeeds { has_fields(result, fields) }
+
   var by_name = Map<Text, Field>()
-  for declared in fields {
+  for at, declared in fields {
+    invariant has_fields(by_name, fields[..at])
+
     name = declared.name
     if by_name.has(name) { fail SchemaError { name, mistake: :declared_twice } }
     if declared.content is :value(kind)

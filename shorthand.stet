@@ -17,6 +17,12 @@ pub type Schema { fields: Map<Text, Field>, rules: Map<Text, Rule>, bare: Text? 
 // record. So with `bare: "image"`, "nginx" stands for {"image": "nginx"}.
 pub fn Schema.new(fields: [Field], shorthands: [Shorthand] = [], take bare: Text? = none) -> Schema
     fails SchemaError {
+  claim if succeeds {
+    has_fields(result.fields, fields)
+      and has_rules(result.rules, shorthands, result.fields)
+      and result.bare == old bare
+  }
+
   by_name = check_fields(fields)
   rules = check_shorthands(shorthands, by_name)
   if bare is some(name) and not rules.has(name) and by_name.get(name)?.can_be_bare() != true {

@@ -64,6 +64,8 @@ fn Form.patterns(self) -> List<List<Part>> {
 }
 
 fn Form.can_omit(self, name: Str) -> Bool {
+  claim result == not @always_fills(name)
+
   match self {
     :positional(patterns) => not patterns.all(parts => parts.any(part => part.fields.has(name)))
     :any_order(parts) => not parts.any(part => part.is_required and part.fields.has(name))
@@ -85,9 +87,53 @@ type Rule {
     :any_order(parts) => fills_once(parts)
   }
 
+spec fn fills(parts: [Part], name: Str) -> Bool {
+  any part in parts { part.fields.has(name) }
+}
+
+spec fn Form.covers(self, name: Str) -> Bool {
+  match self {
+    :positional(patterns) => any pattern in patterns { fills(pattern, name) }
+    :any_order(parts) => fills(parts, name)
+  }
+}
+
+spec fn Form.always_fills(self, name: Str) -> Bool {
+  match self {
+    :positional(patterns) => every pattern in patterns { fills(pattern, name) }
+    :any_order(parts) => any part in parts { part.is_required and part.fields.has(name) }
+  }
+}
+
+// Only a shorthand that's declared with :reset resets anything, and then to the field's default.
+spec fn Rule.follows(self, declared: Shorthand, fields: Map<Text, Field>) -> Bool {
+  identical(@form, declared.form) and every name: Text {
+    @covered.has(name) == @form.covers(name)
+      and if declared.omitted is :reset and @form.covers(name) and not @form.always_fills(name) {
+        @resets.has(name) and @resets.get(name) == fields.get(name)?.default
+      } else {
+        not @resets.has(name)
+      }
+  }
+}
+
+spec fn has_rules(
+  rules: Map<Text, Rule>,
+  shorthands: [Shorthand],
+  fields: Map<Text, Field>,
+) -> Bool {
+  rules.keys() == shorthands.map(declared => declared.name) and every declared in shorthands {
+    rules.get(declared.name) is some(rule) and rule.follows(declared, fields)
+  }
+}
+
 fn check_shorthands(shorthands: [Shorthand], fields: Map<Text, Field>) -> Map<Text, Rule> {
+  claim if succeeds { has_rules(result, shorthands, fields) }
+
   var rules = Map<Text, Rule>()
-  for declared in shorthands {
+  for at, declared in shorthands {
+    invariant has_rules(rules, shorthands[..at], fields)
+
     name = declared.name
     if fields.has(name) or rules.has(name) { fail SchemaError { name, mistake: :declared_twice } }
     rules[name] = check_shorthand(declared, fields) catch mistake {
@@ -96,6 +142,8 @@ fn check_shorthands(shorthands: [Shorthand], fields: Map<Text, Field>) -> Map<Te
   }
 
   for at, other in rules.values() {
+    invariant has_rules(rules, shorthands, fields)
+
     for _, edit rule in rules {
       if rule.is_narrower_than(other) { rule.wider.push(at) }
     }
@@ -105,9 +153,20 @@ fn check_shorthands(shorthands: [Shorthand], fields: Map<Text, Field>) -> Map<Te
 }
 
 fn check_shorthand(declared: Shorthand, fields: Map<Text, Field>) -> Rule fails Mistake {
+  claim if succeeds { result.follows(declared, fields) }
+
   patterns = declared.form.patterns()
   var covered = Set<Text>()
-  for pattern in patterns { covered.add_all(check_pattern(pattern, fields)) }
+  for at, pattern in patterns {
+    invariant every done in 0..at { fills_once(patterns[done]) }
+    invariant every name: Text {
+      covered.has(name) == any done in 0..at { fills(patterns[done], name) }
+    }
+
+    covered.add_all(check_pattern(pattern, fields))
+  }
+
+  prove every name: Text { covered.has(name) == declared.form.covers(name) }
   if covered.is_empty() { fail :fills_nothing }
 
   var resets = Map<Text, Tree>()
@@ -124,9 +183,7 @@ fn check_shorthand(declared: Shorthand, fields: Map<Text, Field>) -> Rule fails 
 fn check_pattern(pattern: [Part], fields: Map<Text, Field>) -> Set<Text> fails Mistake {
   claim if succeeds { fills_once(pattern) }
   claim if succeeds {
-    every name: Text {
-      result.has(name) == any part in pattern { part.fields.has(name) }
-    }
+    every name: Text { result.has(name) == fills(pattern, name) }
   }
 
   var filled = Set<Text>()
