@@ -183,3 +183,22 @@ spec fn Content.admits(self, written: Tree, inherited: read Tree?) -> Bool {
       and every item in items.values { is_acceptable(schema, item, none) }
   }
 }
+
+spec fn have_same_members(a: Tree, b: Tree) -> Bool {
+  a is :object(_)
+    and b is :object(_)
+    and every name: Text { a.member_named(name) == b.member_named(name) }
+}
+
+// This is `==`, but for an object's private index, about which a proof knows nothing.
+spec fn is_same_json(a: Tree, b: Tree) -> Bool {
+  a == b or match a {
+    :list(first) => b is :list(second)
+      and first.size == second.size
+      and every at, item in first { is_same_json(item, second[at]) }
+    :object(first) => b is :object(second)
+      and first.names == second.names
+      and every at, value in first.values { is_same_json(value, second.values[at]) }
+    else => false
+  }
+}

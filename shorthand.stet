@@ -8,7 +8,7 @@ import ./assignment { Puzzle }
 import ./planning { Choice, Longhand, Option }
 
 part kinds, fields, shorthands, errors, reading, overlaps, expansion, contraction, writings
-part reading_specs, expansion_specs, proofs/readings, proofs/records
+part reading_specs, expansion_specs, proofs/readings, proofs/records, proofs/order
 
 // A record's fields, and the shorter ways in which they may be written.
 pub type Schema { fields: Map<Text, Field>, rules: Map<Text, Rule>, bare: Text? }
@@ -67,6 +67,33 @@ pub fn Schema.contract_over(self, record: Tree, base: Tree) -> Tree fails Error 
   claim if succeeds { @expand_over(result, base) == @expand_over(record, base) }
 
   contract_checked(self, @expand_over(record, base), @expand_base(base))
+}
+
+// The order of a record's members changes neither whether it's accepted nor what it means.
+pub proof fn member_order_is_ignored(schema: Schema, a: Tree, b: Tree, base: Tree) {
+  require have_same_members(a, b)
+
+  claim if is_acceptable(schema, a, none) { is_acceptable(schema, b, none) }
+  claim if is_acceptable(schema, a, base) { is_acceptable(schema, b, base) }
+  claim if schema.expand(a) returns first and schema.expand(b) returns second {
+    is_same_json(first, second)
+  }
+
+  claim if schema.expand_over(a, base) returns first
+      and schema.expand_over(b, base) returns second {
+    is_same_json(first, second)
+  }
+
+  specs_ignore_order(schema, a, b, none)
+  specs_ignore_order(schema, a, b, base)
+  if schema.expand(a) returns first and schema.expand(b) returns second {
+    expansion_is_unique(schema, b, none, first, second)
+  }
+
+  if schema.expand_over(a, base) returns first and schema.expand_over(b, base) returns second {
+    specs_ignore_order(schema, a, b, schema.expand_base(base))
+    expansion_is_unique(schema, b, schema.expand_base(base), first, second)
+  }
 }
 
 fn Schema.expand_base(self, base: Tree) -> Tree {
