@@ -20,5 +20,6 @@
 - A record with several faults is refused for just one. An unknown name, or a shorthand that's ambiguous or doesn't fit, is reported before any fault in that record's fields or sections.
 - Null is an ordinary value of a plain field, and never means "use the default".
 - Plain values are compared as they're written, so 1 isn't 1.0, and the order of an object's members counts inside one.
+- A map of sections keeps its names in the order that they were written, and the same sections in another order are another map.
 - A base has to expand by itself, so it can't leave a required field for its layer to give.
 - A contraction lists members in the order of the fields, with each shorthand before the first field that it fills or resets. Which of several equally short writings it returns isn't promised, but the same call always returns the same one.

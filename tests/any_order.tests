@@ -1,4 +1,4 @@
-import shorthand { Omitted, Schema, any_order, field, in_order, optional, required }
+import shorthand { Omitted, Part, Schema, any_order, field, in_order, optional, required }
 import ./helpers { contracted, contracted_over, expanded, expanded_over, integers, is_color, tree }
 
 fn line(omitted: Omitted = :keep) -> Schema {
@@ -36,6 +36,13 @@ test "parts that could be assigned in two ways are refused" {
   schema = Schema(integers("a b"), [any_order("s", [optional(["a"]), optional(["b"])])])
   expect expanded(schema, `{"s":1}`) == "s: ambiguous: could mean (a = 1) or (b = 1)"
   expect expanded(schema, each(`{"s":[1,2]}`, `{"s":[1,1]}`)).starts_with("s: ambiguous")
+}
+
+test "an ambiguity's message says where each value could go" {
+  fields = [field("name", :text)] + integers("a b")
+  parts: List<Part> = [required(["name"]), optional(["a"]), optional(["b"])]
+  expect expanded(Schema(fields, [any_order("s", parts)], bare: "s"), `[1,"x"]`)
+    == `s: ambiguous: could mean (a = 1, name = "x") or (b = 1, name = "x")`
 }
 
 test "a value that fits two parts is accepted if another value needs one of them" {

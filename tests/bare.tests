@@ -1,4 +1,6 @@
-import shorthand { Schema, SchemaError, field, four_sides, section, section_list }
+import shorthand {
+  Schema, SchemaError, field, four_sides, optional_section, section, section_list, section_map,
+}
 import ./helpers { expanded, expanded_over, integers }
 
 fn plugin() -> Schema {
@@ -27,8 +29,7 @@ test "an object or null is never a bare value" {
 }
 
 test "an unknown name or a section can't be bare" {
-  expect Schema([section("p", plugin())], bare: each("p", "q")) fails SchemaError {
-    mistake: :cannot_be_bare,
-    ..,
-  }
+  declared =
+    each(section("p", plugin()), optional_section("p", plugin()), section_map("p", plugin()))
+  expect Schema([declared], bare: each("p", "q")) fails SchemaError { mistake: :cannot_be_bare, .. }
 }

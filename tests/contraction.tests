@@ -57,3 +57,15 @@ test "any JSON value survives in a bare field" (sample: json.Sample) {
   full = json.from_members([("name", sample.tree()), ("level", tree("0"))])
   expect plugin().expand(tree(plugin().contract(full).json())) == full
 }
+
+test "a name is as long as it is with its escapes" {
+  schema = Schema([field("\n\n", :integer)], [in_order("abc", ["\n\n"])])
+  expect contracted(schema, `{"\n\n":1}`) == `{"abc":1}`
+}
+
+test "a map keeps the order of its names, even over a base that has them in another" {
+  schema = Schema([section_map("map", plugin())])
+  record = `{"map":{"y":"b","x":"a"}}`
+  expect contracted_over(schema, record, `{"map":{"x":"a","y":"b"}}`) == record
+  expect contracted_over(schema, record, record) == `{}`
+}

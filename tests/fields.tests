@@ -40,6 +40,11 @@ test "each kind accepts just its own values" {
   expect accepted_by(:custom("a color", is_color)) == `"#f"`
 }
 
+test "an integer has no exponent, and fits in 64 bits" {
+  expect Kind.integer.accepts(tree(each("9223372036854775807", "-9223372036854775808")))
+  expect not Kind.integer.accepts(tree(each("1e2", "9223372036854775808", "-9223372036854775809")))
+}
+
 test "mistakes in the fields are refused" {
   expect Schema([field("a", :text), field("a", :bool)]) fails SchemaError {
     name: "a",

@@ -1,4 +1,4 @@
-import shorthand { Schema, Shorthand, field, four_sides, positional }
+import shorthand { Schema, Shorthand, field, four_sides, in_order, positional }
 import ./helpers { contracted, contracted_over, expanded, integers, tree }
 
 fn box() -> Schema {
@@ -26,6 +26,18 @@ test "four sides contract to the fewest bytes" {
   expect contracted(box(), `{"margin":[100,100,100,0]}`) == `{"margin":100,"l":0}`
   expect contracted(box(), `{"margin":[0,0,0,1]}`) == `{"l":1}`
   expect contracted_over(box(), `{"margin":[0,0]}`, `{"margin":1}`) == `{"margin":0}`
+}
+
+test "in_order takes from `at_least` parts up to one for each field" {
+  at_least = each(0..=2)
+  count = each(0..=3)
+  schema = Schema(integers("a b"), [in_order("s", ["a", "b"], at_least)], bare: "s")
+  answer = expanded(schema, "[{List.filled_by(count, at => "{at + 1}").join(",")}]")
+  if at_least <= count <= 2 {
+    expect answer == [`{"a":0,"b":0}`, `{"a":1,"b":0}`, `{"a":1,"b":2}`][count]
+  } else {
+    expect answer.starts_with("s: expected [")
+  }
 }
 
 fn amount() -> Schema {
