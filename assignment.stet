@@ -133,10 +133,6 @@ fn Puzzle.deduce(self) -> List<Size>? {
 
   var parts = List<Size>()
   for part in placed { parts.push(try part) }
-  prove every only: List<Size> {
-    if @allows(only) and @is_unambiguous() { parts == only }
-  }
-
   for part, is_required in @is_required {
     if is_required and not parts.has(part) { return none }
   }
@@ -177,14 +173,6 @@ fn Puzzle.forced_move(self, placed: [Size?]) -> Move? {
   }
 
   for part in 0..@is_required.size {
-    invariant every done in 0..part {
-      every value in 0..@fits.size {
-        if @is_required[done] and @is_open(placed, value, done) {
-          @has_other_value(placed, value, done)
-        }
-      }
-    }
-
     if not @is_required[part] or placed.has(part) { continue }
     only = find_only(@fits.size, value => @fits[value][part] and placed[value] is none)
     if only is some(value) { return Move { value, part } }

@@ -30,18 +30,10 @@ fn expand_members(schema: Schema, written: Tree, base: read Tree?, path: Str) ->
         and schema.fields[names[done]].is_settled(schema, names[done], given, base)
     }
 
-    prove schema.fields[name].is_settled(schema, name, given, base)
-      or not is_acceptable(schema, written, base)
     members.push((name, expand_field(schema, name, written, offers.get(name) else [], base, path)))
   }
 
-  prove every name, declared in schema.fields { declared.is_settled(schema, name, given, base) }
-
-  spec listed = members
-  full = json.from_members(members)
-  prove full is :object(expanded) and expanded.names == names
-  prove every at, name in names { full.member_named(name) == listed[at].1 }
-  full
+  json.from_members(members)
 }
 
 fn expand_field(
@@ -59,7 +51,6 @@ fn expand_field(
   claim succeeds == schema.fields[name].is_settled(schema, name, given, base)
   claim if succeeds { schema.fields[name].holds(schema, name, given, base, result) }
 
-  proof member_is_found(written, name)
   proof offers_decide(schema, given, name, offers)
   declared = schema.fields[name]
   here = member_path(path, name)
@@ -152,9 +143,6 @@ fn expand_list(schema: Schema, written: Tree, path: Str) -> Tree fails Error {
   :list(items) = written else fail Error { path, problem: :wrong_kind("a list") }
   var records = List<Tree>()
   for at, item in items {
-    invariant records.size == at
-      and every done in 0..at { is_expansion(schema, items[done], none, records[done]) }
-
     records.push(expand_record(schema, item, none, "{path}[{at}]"))
   }
 

@@ -60,9 +60,7 @@ fn check_fields(fields: [Field]) -> Map<Text, Field> {
   claim if succeeds { has_fields(result, fields) }
 
   var by_name = Map<Text, Field>()
-  for at, declared in fields {
-    invariant has_fields(by_name, fields[..at])
-
+  for declared in fields {
     name = declared.name
     if by_name.has(name) { fail SchemaError { name, mistake: :declared_twice } }
     if declared.content is :value(kind)

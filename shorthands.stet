@@ -166,7 +166,6 @@ fn check_shorthand(declared: Shorthand, fields: Map<Text, Field>) -> Rule fails 
     covered.add_all(check_pattern(pattern, fields))
   }
 
-  prove every name: Text { covered.has(name) == declared.form.covers(name) }
   if covered.is_empty() { fail :fills_nothing }
 
   var resets = Map<Text, Tree>()
@@ -188,7 +187,6 @@ fn check_pattern(pattern: [Part], fields: Map<Text, Field>) -> Set<Text> fails M
 
   var filled = Set<Text>()
   for at, part in pattern {
-    invariant fills_once(pattern[..at])
     invariant every name: Text {
       filled.has(name) == any done in 0..at { pattern[done].fields.has(name) }
     }

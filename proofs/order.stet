@@ -12,19 +12,10 @@ proof fn expansion_is_unique(schema: Schema, written: Tree, base: read Tree?, a:
     is_same_json(a.member_named(name) else :null, b.member_named(name) else :null)
   } by {
     if a.member_named(name) is some(first) and b.member_named(name) is some(second) {
-      prove declared.is_settled(schema, name, members, base)
-      prove declared.holds(schema, name, members, base, first)
-      prove declared.holds(schema, name, members, base, second)
       if members.get(name) is some(explicit) {
         meaning_is_unique(declared.content, explicit, base?.member_named(name), first, second)
       }
     }
-  }
-
-  :object(first) = a else return
-  :object(second) = b else return
-  prove every at, name in first.names { is_same_json(first.values[at], second.values[at]) } by {
-    prove a.member_named(name) == first.values[at] and b.member_named(name) == second.values[at]
   }
 }
 
@@ -86,7 +77,6 @@ proof fn members_carry_over(schema: Schema, a: Tree, b: Tree) {
     }
   } by {
     prove a.member_named(key) == first.values[at]
-    member_is_found(b, key)
   }
 }
 
@@ -102,10 +92,7 @@ proof fn specs_ignore_order(schema: Schema, a: Tree, b: Tree, base: read Tree?) 
   second = object_members(b)
   members_carry_over(schema, a, b)
   members_carry_over(schema, b, a)
-  prove every name: Text { first.get(name) == second.get(name) } by {
-    member_is_found(a, name)
-    member_is_found(b, name)
-  }
+  prove every name: Text { first.get(name) == second.get(name) } by { member_is_found(a, name) }
 
   prove every name: Text {
     first.has_offer(schema, name) == second.has_offer(schema, name)
@@ -117,19 +104,8 @@ proof fn specs_ignore_order(schema: Schema, a: Tree, b: Tree, base: read Tree?) 
     }
   }
 
-  prove every name: Text {
-    first.disagree(schema, name) == second.disagree(schema, name)
-  }
-
   prove every name, declared in schema.fields {
     declared.is_settled(schema, name, first, base)
       == declared.is_settled(schema, name, second, base)
-  }
-
-  prove every name, declared in schema.fields {
-    every value: Tree {
-      declared.holds(schema, name, first, base, value)
-        == declared.holds(schema, name, second, base, value)
-    }
   }
 }

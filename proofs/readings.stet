@@ -1,3 +1,4 @@
+// Connects the parts that the code finds with the ways in which the specs read a shorthand.
 part of shorthand
 
 proof fn count_patterns(schema: Schema, form: Form, values: [Tree]) {

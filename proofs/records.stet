@@ -1,3 +1,4 @@
+// Connects the offers that the code collects with what the specs say of a record's members.
 part of shorthand
 
 spec fn object_members(written: Tree) -> Members {
@@ -13,7 +14,6 @@ proof fn compare_subset(inner: Set<Text>, outer: Set<Text>) {
   claim if outer.has_all(inner) { (inner.size < outer.size) == not inner.has_all(outer) }
 
   if outer.has_all(inner) { pigeonhole(inner.keys(), name => name, outer.keys()) }
-  if inner.has_all(outer) { pigeonhole(outer.keys(), name => name, inner.keys()) }
 }
 
 proof fn one_is_narrowest(offers: [Offer]) {
@@ -60,4 +60,9 @@ proof fn offers_decide(schema: Schema, members: Members, name: Str, offers: [Off
   prove every offer in offers { members.offers(schema, offer.rule, name, offer.value) }
 
   if offers.first() is some(offer) { prove members.offers(schema, offer.rule, name, offer.value) }
+
+  // Without this, the claim about disagreement needs a long search.
+  prove every value: Tree {
+    members.is_unbeaten(schema, name, value) == is_narrowest(offers, value)
+  }
 }

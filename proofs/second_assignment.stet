@@ -34,10 +34,7 @@ proof fn move_along(puzzle: Puzzle, parts: List<Size>, chain: [Size], end: Size)
   claim not puzzle.is_unambiguous()
 
   moved = range_list(0, parts.size).map(value => moved_part(parts, chain, end, value))
-  prove moved.size == parts.size
   prove moved[chain[chain.size - 1]] == end
-  prove every value in 0..parts.size { chain.has(value) or moved[value] == parts[value] }
-  prove every value, part in moved { part < puzzle.is_required.size and puzzle.fits[value][part] }
   prove every value, part in moved {
     every other in 0..moved.size { other == value or moved[other] != part }
   }
@@ -47,11 +44,10 @@ proof fn move_along(puzzle: Puzzle, parts: List<Size>, chain: [Size], end: Size)
   } by {
     if chain.find_where(other => other == value) is some(at) {
       if at > 0 { prove moved[chain[at - 1]] == part }
-    } else {
-      prove moved[value] == part
     }
   }
 
+  // So it's an assignment too, and it differs at the chain's last value.
   prove puzzle.allows(moved)
 }
 
@@ -69,7 +65,6 @@ proof fn extend_chain(puzzle: Puzzle, placed: [Size?], parts: List<Size>, chain:
   if puzzle.is_required[parts[first]] {
     // Another value could refill the part that the first one leaves.
     prove puzzle.is_open(placed, first, parts[first])
-    prove puzzle.has_other_value(placed, first, parts[first])
     prove every other in 0..parts.size {
       if other != first and puzzle.is_open(placed, other, parts[first]) {
         not puzzle.is_unambiguous()
@@ -84,7 +79,6 @@ proof fn extend_chain(puzzle: Puzzle, placed: [Size?], parts: List<Size>, chain:
   } else {
     // The last value could leave for another part.
     prove puzzle.is_open(placed, last, parts[last])
-    prove puzzle.has_other_part(placed, last, parts[last])
     prove every end in 0..puzzle.is_required.size {
       if end != parts[last] and puzzle.is_open(placed, last, end) { not puzzle.is_unambiguous() }
     } by {
