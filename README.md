@@ -67,10 +67,23 @@ Whatever the order of the members, a field takes the first of these that there i
 The search is exact. A margin takes about 20 microseconds, and CSS's eight crossing border shorthands take about 20 ms when all twelve values differ. The time is exponential in how many parts compete at once for the same fields or values: two shorthands over the same 11 optional parts take 0.6 s, and each further part multiplies that by four or more. Expansion has no such cost.
 
 ## What's proved, checked and tested
-**Proved:**
-- When a record expands, each plain field that was written explicitly has that value. This is proved of the function that expands every record and section. Putting a section's result into its parent is only tested.
-- A positional shorthand is read only if exactly one pattern fits. One in any order is read only if there's no second way to assign its parts. Whether a value fits a part or a pattern, and that the refusal reaches the caller, are only tested.
+**Proved** of `expand` and `expand_over`, for members and bare values, and at any depth of sections, lists and maps:
+- A field that's written explicitly has that value, whatever shorthands are beside it.
+- A record is refused if a shorthand's parts can be assigned in two ways, or in none.
+- A shorthand gives each field the value of its own part. A part that's left out gives its fields their defaults if the shorthand was declared with `:reset`, and otherwise nothing.
+- A field that isn't written has what the narrowest shorthands give it, or else its value in the base, or else its default.
+- A record is accepted exactly when it's an object or a bare value, each name is known, each shorthand has one reading, each explicit value fits, and each other field has one agreed value. `contract` and `contract_over` refuse the same records.
+
+It's also proved that reordering the outermost record's members changes neither whether it's accepted nor what it means. For the members of a section, that's only tested.
+
+[expansion_specs.stet](expansion_specs.stet) and [reading_specs.stet](reading_specs.stet) have the exact terms.
+
+**Where the proofs stop:**
+- They cover the calls that return a record or an error. That no call panics or runs forever is only tested.
+- They say whether a record is refused, but not with which error. That an ambiguous one is refused as `ambiguous`, at the right path, is only tested.
+- They rely on `Kind.accepts` to say which values a kind takes, which is only tested.
+- They start from the fields and shorthands that `Schema(…)` is given. The helpers that build those, such as `four_sides`, `in_order` and `section` with its default, are only tested.
 
 **Checked on every call:** a contraction expands to the same full record. If a bug broke that, the call would panic and not return a wrong answer.
 
-**Only tested:** that a contraction is the shortest, that a shorthand with one reading is accepted, resets, overlaps between shorthands, and that the order of members doesn't matter. Those are compared with an exhaustive model on thousands of small random schemas. Kinds, nested sections and messages are tested by examples.
+**Only tested:** that a contraction passes that check, is the shortest, has no filler for a part, and lists its members in order. All four calls, with their errors' paths and problems, are compared with an exhaustive model on thousands of small random schemas. Those have every kind, bare values, layers, and every sort of section up to three deep. The wording of messages, mistakes in declarations, `four_sides` and `in_order` are tested by examples.
