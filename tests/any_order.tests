@@ -87,3 +87,8 @@ test "a contraction never writes a filler, though 0 would be shorter for s here"
   expect contracted_over(schema, `{"s":0,"t":[100,2000]}`, `{"a_field_to_reset":1}`)
     == `{"s":100,"t":[100,2000]}`
 }
+
+test "a list of far too many parts is refused without a long search" {
+  parts = "[" + "1,".repeat(200_000) + `"solid",`.repeat(200_000) + "1]"
+  expect expanded(line(), `{"line":` + parts + `}`).starts_with("line: expected [")
+}
