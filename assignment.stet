@@ -76,6 +76,17 @@ pub fn Puzzle.solve(self) -> Outcome {
     if @allows(only) and @is_unambiguous() { result is :one(_) }
   }
 
+  // A record can have any number of values, and the searches take more than linear time.
+  if @fits.size > @is_required.size {
+    prove every parts: List<Size> { not @allows(parts) } by {
+      if @allows(parts) {
+        pigeonhole_in_range(parts, part => part, 0, @is_required.size)
+      }
+    }
+
+    return :impossible
+  }
+
   if @deduce() is some(only) { return :one(only) }
 
   // The shorthand is refused either way, so the rest only finds out why.
@@ -211,9 +222,9 @@ fn find_only(count: Size, matches: pure fn(Size) -> Bool) -> Size? {
 // Looks for a perfect matching, after making up the number of values with blanks, which fit any
 // part that isn't required.
 fn Puzzle.find_assignment(self, forbidden: Move?) -> List<Size>? {
-  count = @is_required.size
-  if @fits.size > count { return none }
+  require @fits.size <= @is_required.size
 
+  count = @is_required.size
   var edges = List<(Int, Int)>()
   for value in 0..count {
     for part in 0..count {
