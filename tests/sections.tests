@@ -50,3 +50,10 @@ test "a shorthand can't fill a section" {
     mistake: :fills_section("p"),
   }
 }
+
+test "a long name doesn't slow down each section that's under it" {
+  points = Schema([section_list("ps", point())], bare: "ps")
+  schema = Schema([section_map("lines", points)])
+  written = `{"lines":{"` + "x".repeat(4_000_000) + `":[` + `{},`.repeat(100_000) + `{"y":""}]}}`
+  expect expanded(schema, written).ends_with("xxx.ps[100000].y: expected an integer")
+}
