@@ -5,7 +5,7 @@ fn contract_checked(schema: Schema, full: Tree, base: read Tree?) -> Tree {
   short = contract_record(schema, full, base)
 
   // Saving a wrong contraction would lose someone's settings, so a bug has to stop here.
-  again = expand_record(schema, short, base, "") catch e { panic("a contraction was refused: {e}") }
+  again = expand_record(schema, short, base) catch e { panic("a contraction was refused: {e}") }
   if again != full { panic("a contraction changed its record") }
   short
 }
@@ -113,9 +113,7 @@ fn shortest_object(
   writings: Map<Text, List<Writing>>,
 ) -> Tree {
   chosen = choose_shorthands(schema, goals, writings)
-  offers = read_shorthands(schema, chosen, "") catch _ {
-    panic("each writing has been read before")
-  }
+  offers = read_shorthands(schema, chosen) catch _ { panic("each writing has been read before") }
 
   // Each shorthand goes before the first field that it fills.
   var object = json.from_members([])

@@ -63,10 +63,16 @@ Error is Shown {
   }
 }
 
+// An error gets its path as it passes outward. A path that was built on the way in would be copied
+// for every field, and a map's names can be any length.
+fn Error.under(take self, outer: Str) -> Error {
+  separator = if @path.is_empty() or @path.starts_with("[") { "" } else { "." }
+  Error { path: "{outer}{separator}{@path}", problem: @problem }
+}
+
 // An unusual name is quoted, so that it can't pass for several names or for another line.
-fn member_path(path: Str, name: Str) -> Text {
+fn member_path(name: Str) -> Text {
   is_plain =
     not name.is_empty() and name.bytes.all(c => c.is_letter() or c.is_digit() or c is '_' | '-')
-  step: Text = if is_plain { name } else { json.quote(name) }
-  if path.is_empty() { step } else { "{path}.{step}" }
+  if is_plain { name } else { json.quote(name) }
 }

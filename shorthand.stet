@@ -38,7 +38,7 @@ pub fn Schema.expand(self, written: Tree) -> Tree fails Error {
   claim succeeds == is_acceptable(self, written, none)
   claim if succeeds { is_expansion(self, written, none, result) }
 
-  expand_record(self, written, none, "")
+  expand_record(self, written, none)
 }
 
 // Expands a layer, such as a user's settings over a theme. What it leaves out comes from `base`,
@@ -49,7 +49,7 @@ pub fn Schema.expand_over(self, written: Tree, base: Tree) -> Tree fails Error {
     == (is_acceptable(self, base, none) and is_acceptable(self, written, @expand_base(base)))
   claim if succeeds { is_expansion(self, written, @expand_base(base), result) }
 
-  expand_record(self, written, @expand_base(base), "")
+  expand_record(self, written, @expand_base(base))
 }
 
 // Returns the shortest way to write a record, counted in bytes of JSON with no spaces. The record
@@ -100,5 +100,5 @@ fn Schema.expand_base(self, base: Tree) -> Tree {
   claim succeeds == is_acceptable(self, base, none)
   claim if succeeds { is_expansion(self, base, none, result) }
 
-  expand_record(self, base, none, "(base)")
+  expand_record(self, base, none) catch error { fail error.under("(base)") }
 }

@@ -57,3 +57,10 @@ test "a long name doesn't slow down each section that's under it" {
   written = `{"lines":{"` + "x".repeat(4_000_000) + `":[` + `{},`.repeat(100_000) + `{"y":""}]}}`
   expect expanded(schema, written).ends_with("xxx.ps[100000].y: expected an integer")
 }
+
+test "a map's name can't pass for a position, or for no name, in a path" {
+  schema = Schema([section_map("lines", Schema([section_list("ps", point())], bare: "ps"))])
+  name = each(`""`, `"[0]"`)
+  expect expanded_over(schema, `{}`, `{"lines":{` + name + `:[{},1]}}`)
+    == "(base).lines.{name}.ps[1]: expected a record"
+}
