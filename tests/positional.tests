@@ -1,4 +1,4 @@
-import shorthand { Schema, Shorthand, field, four_sides, in_order, positional }
+import shorthand { Schema, SchemaError, Shorthand, field, four_sides, in_order, positional }
 import ./helpers { contracted, contracted_over, expanded, integers, tree }
 
 fn box() -> Schema {
@@ -78,4 +78,12 @@ test "mistakes in a shorthand are refused" {
   expect mistake_in([positional("s", [])]) == "s has no parts, or a part that fills no field"
   expect mistake_in([positional("s", [[["a"], []]])])
     == "s has no parts, or a part that fills no field"
+}
+
+test "in_order with fewer fields than it needs is a mistake like any other" {
+  declared = each(in_order("s", []), in_order("s", ["a", "b"], at_least: 3))
+  expect Schema(integers("a b"), [declared]) fails SchemaError {
+    name: "s",
+    mistake: :fills_nothing,
+  }
 }
