@@ -20,7 +20,7 @@ SchemaError is Shown {
       :declared_twice => "is declared twice"
       :bad_default => "has a default of the wrong kind"
       :cannot_be_bare => "can't be bare, as it isn't a shorthand, a plain field or a section list"
-      :fills_nothing => "has no parts, or a part that fills no field"
+      :fills_nothing => "can never fill a field, or has a part that fills none"
       :unknown_field(name) => "fills {name}, which isn't a field"
       :fills_twice(name) => "fills {name} twice"
       :fills_section(name) => "fills {name}, which is a section"

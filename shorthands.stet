@@ -34,8 +34,6 @@ pub fn in_order(
   at_least: Size = 1,
   omitted: Omitted = :keep,
 ) -> Shorthand {
-  require at_least <= fields.size
-
   var patterns = List<List<List<Text>>>()
   for count in at_least..=fields.size { patterns.push(fields[..count].map(filled => [filled])) }
   positional(name, patterns, omitted)

@@ -75,9 +75,10 @@ test "mistakes in a shorthand are refused" {
     == "s is declared twice"
   expect mistake_in([positional("s", [[["c"]]])]) == "s fills c, which isn't a field"
   expect mistake_in([positional("s", [[["a"], ["a"]]])]) == "s fills a twice"
-  expect mistake_in([positional("s", [])]) == "s has no parts, or a part that fills no field"
+  expect mistake_in([positional("s", [])])
+    == "s can never fill a field, or has a part that fills none"
   expect mistake_in([positional("s", [[["a"], []]])])
-    == "s has no parts, or a part that fills no field"
+    == "s can never fill a field, or has a part that fills none"
 }
 
 test "in_order with fewer fields than it needs is a mistake like any other" {
