@@ -88,3 +88,10 @@ test "in_order with fewer fields than it needs is a mistake like any other" {
     mistake: :fills_nothing,
   }
 }
+
+test "a pattern that's listed twice is still one reading" {
+  schema =
+    Schema(integers("a b"), [positional("s", [[["a", "b"]], [each(["a", "b"], ["b", "a"])]])])
+  expect expanded(schema, `{"s":1}`) == `{"a":1,"b":1}`
+  expect contracted(schema, `{"a":1,"b":1}`) == `{"s":1}`
+}
