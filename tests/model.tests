@@ -63,8 +63,9 @@ fn Model.allows(self, name: Str, value: Str) -> Bool {
   )
 }
 
+// Two readings differ only if some value goes to different fields.
 fn Model.readings(self, shorthand: Shorthand, values: [Text]) -> List<Record> {
-  var readings = List<Record>()
+  var readings = Map<List<List<Text>>, Record>()
   for layout in shorthand.layouts() {
     if layout.size != values.size { continue }
     var reading = Record()
@@ -80,10 +81,12 @@ fn Model.readings(self, shorthand: Shorthand, values: [Text]) -> List<Record> {
       for name in part.fields { reading[name] = values[at] }
     }
 
-    if reading.all((name, value) => @allows(name, value)) { readings.push(reading) }
+    if reading.all((name, value) => @allows(name, value)) {
+      readings[layout.map(part => part.fields.sorted())] = reading
+    }
   }
 
-  readings
+  readings.values()
 }
 
 // Sorts a record's members into fields and shorthands, each of which has just one reading.
