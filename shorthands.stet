@@ -17,13 +17,14 @@ pub fn required(take fields: List<Text>) -> Part { Part { fields, is_required: t
 pub fn optional(take fields: List<Text>) -> Part { Part { fields, is_required: false } }
 
 // Each pattern lists, for each position, the fields that it fills. Patterns of the same length are
-// told apart by the kinds of their fields.
+// told apart by the kinds of their fields. One that's listed twice counts once.
 pub fn positional(
   name: Str,
   patterns: List<List<List<Text>>>,
   omitted: Omitted = :keep,
 ) -> Shorthand {
-  form = Form.positional(patterns.map(pattern => pattern.map(fields => required(fields))))
+  distinct = Map.of(patterns, pattern => (pattern.map(fields => fields.sorted()), pattern))
+  form = Form.positional(distinct.map((_, pattern) => pattern.map(fields => required(fields))))
   Shorthand { name, form, omitted }
 }
 
