@@ -62,6 +62,26 @@ pub fn random_model(edit rng: Rng) -> Model {
   with_shorthands(edit rng, fields)
 }
 
+// Has just one shorthand, in any order, so that what's shortest turns on which parts are confused.
+pub fn any_order_model(edit rng: Rng) -> Model {
+  fields = field_names.map(name => {
+    allowed = rng.sample(all_values[..7], rng.between(2, 3))
+    Field { name, content: :plain(allowed), default: pick(edit rng, allowed) }
+  })
+
+  var parts = List<Part>()
+  for name in rng.sample(field_names, field_names.size) {
+    if parts.is_empty() or rng.chance(0.9) {
+      parts.push(Part { fields: [], is_required: rng.chance(0.2) })
+    }
+
+    parts[parts.size - 1].fields.push(name)
+  }
+
+  only = Shorthand { name: "s", patterns: [parts], is_any_order: true, resets: rng.chance(0.5) }
+  Model { fields, shorthands: [only], bare: if rng.chance(0.5) { "s" } else { none } }
+}
+
 fn built_in_field(edit rng: Rng, name: Str) -> Field {
   kinds = built_in_kinds()
   allowed = kinds[rng.below(kinds.size)].1

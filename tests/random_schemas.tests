@@ -1,7 +1,9 @@
 // Compares the package with the model, on small schemas whose kinds and shorthands often overlap.
 import random
 import ./comparison { check_contraction, check_expansion }
-import ./drawing { built_in_model, random_model, random_record, random_written, shuffled }
+import ./drawing {
+  any_order_model, built_in_model, random_model, random_record, random_written, shuffled,
+}
 import ./helpers { tree }
 import ./model { object_of }
 
@@ -41,6 +43,16 @@ test "the built-in kinds agree with the model, with objects and lists among thei
     model = built_in_model(edit rng)
     base = if rng.chance(0.5) { some(random_record(edit rng, model)) } else { none }
     _ = check_expansion(seed, model, tree(random_written(edit rng, model).json()), base)
+    check_contraction(seed, model, tree(object_of(random_record(edit rng, model))), base)
+  }
+}
+
+test "parts that share values are contracted as in the model" {
+  set_time_limit(120s)
+  for seed in 0..2_000 {
+    var rng = random.new(seed)
+    model = any_order_model(edit rng)
+    base = if rng.chance(0.5) { some(random_record(edit rng, model)) } else { none }
     check_contraction(seed, model, tree(object_of(random_record(edit rng, model))), base)
   }
 }
