@@ -1,6 +1,7 @@
 // Contracts records whose schemas have so many parts that a search of every combination would never
 // finish.
-import json
+import json { Tree }
+import random { Rng }
 import shorthand { Field, Omitted, Schema, Shorthand, any_order, field, optional }
 import ./helpers { contracted }
 
@@ -8,12 +9,52 @@ const count = 40
 
 fn names() -> List<Text> { List.filled_by(count, at => "flag{at}") }
 
-// Each flag takes two words of its own, the first of which is its default, and some shared ones.
-fn flags(shared: fn(Int) -> List<Text>) -> List<Field> {
-  List.filled_by(count, at => {
-    own: List<Text> = ["off{at}", "on{at}"]
-    field("flag{at}", :word(own + shared(at)), :text(own[0]))
-  })
+// Which flags take the same words.
+type Sharing =
+  | keyword
+  | neighbors
+  | distant_pairs
+  | tree
+  | nested
+  | catch_all
+  | keyword_and_catch_all
+
+// Each flag has two words of its own, and the first is its default.
+fn own_words(at: Int) -> List<Text> { ["off{at}", "on{at}"] }
+
+fn Sharing.words(self, at: Int) -> List<Text> {
+  shared: List<Text> = match self {
+    :keyword => ["inherit"]
+    :neighbors => ["link{at}", "link{at + 1}"]
+    :distant_pairs => ["pair{at % (count / 2)}"]
+    :tree => ["node{at}", "node{2 * at + 1}", "node{2 * at + 2}"]
+    :nested => List.filled_by(at, level => "level{level}")
+    :catch_all if at == count / 2 => List.filled_by(count, other => own_words(other)).join([])
+    :catch_all => []
+    :keyword_and_catch_all => Sharing.keyword.words(at) + Sharing.catch_all.words(at)
+  }
+
+  Set.of(own_words(at) + shared).keys()
+}
+
+fn flags(sharing: Sharing) -> List<Field> {
+  List.filled_by(count, at => field("flag{at}", :word(sharing.words(at)), :text("off{at}")))
+}
+
+fn random_flags(edit rng: Rng, sharing: Sharing, changes: Size) -> Tree {
+  var record = json.from_members([])
+  for at in rng.sample(List.filled_by(count, at => at), changes) {
+    words = sharing.words(at)
+    _ = record.put("flag{at}", :text(words[rng.between(1, words.size - 1)]))
+  }
+
+  record
+}
+
+fn check_round_trip(schema: Schema, record: Tree) {
+  short = schema.contract(record)
+  expect schema.expand(short) == schema.expand(record)
+  expect short.json().size <= record.json().size
 }
 
 fn in_any_order(fields: [Text], omitted: Omitted = :keep) -> Shorthand {
@@ -21,6 +62,15 @@ fn in_any_order(fields: [Text], omitted: Omitted = :keep) -> Shorthand {
 }
 
 test "one flag is set to a word that they all take" {
-  schema = Schema(flags(_ => ["inherit"]), [in_any_order(names())])
+  schema = Schema(flags(:keyword), [in_any_order(names())])
   expect contracted(schema, `{"flag0":"inherit"}`) == `{"flag0":"inherit"}`
+}
+
+test "a lone shorthand is contracted, in whichever way its parts share words" {
+  sharing = each(Sharing.all)
+  schema = Schema(flags(sharing), [in_any_order(names(), each(Omitted.all))])
+  var rng = random.new(1)
+  for changes in [0, 1, 3, count / 4, count / 2, count - 1, count] {
+    check_round_trip(schema, random_flags(edit rng, sharing, changes))
+  }
 }
