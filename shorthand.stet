@@ -5,6 +5,7 @@ pub module
 
 import json { Tree }
 import ./assignment { Puzzle }
+import ./drafting { Pick, Slot }
 import ./planning { Choice, Longhand, Option }
 
 part kinds, fields, shorthands, errors, reading, overlaps, expansion, contraction, writings

@@ -5,20 +5,16 @@
 // affect anything else is decided by itself.
 part of shorthand
 
-// A value for each part, or none where it's left out.
-type Draft = List<Tree?>
-
 // Returns lists of parts, some of which may turn out to be ambiguous.
 fn Rule.candidates(self, schema: Schema, goals: Map<Text, Goal>) -> List<List<Tree>> {
-  drafts = match @form {
+  var candidates = match @form {
     :positional(patterns) => patterns.flat_map(pattern => {
       has_rival = patterns.count(other => other.size == pattern.size) > 1
       @positional_drafts(schema, goals, pattern, has_rival)
     })
-    :any_order(parts) => @any_order_drafts(schema, goals, parts)
+    :any_order(parts) =>
+      drafting.unambiguous_drafts(List.filled_by(parts.size, at => @slot(schema, goals, parts, at)))
   }
-
-  var candidates = drafts.map(draft => draft.filter_map(pick => pick))
 
   // A lone part saves the brackets, which the cost of each part by itself doesn't show.
   for pattern in @form.patterns() {
@@ -40,59 +36,36 @@ fn Rule.positional_drafts(
   goals: Map<Text, Goal>,
   pattern: [Part],
   has_rival: Bool,
-) -> List<Draft> {
-  var drafts: List<Draft> = [List.filled(pattern.size, none)]
-  for at, part in pattern {
-    var picks = @picks(schema, goals, part)
-    if not has_rival and not part.is_contested(goals) { picks.truncate(1) }
-    drafts = drafts.flat_map(draft => variations(draft, at, picks))
+) -> List<List<Tree>> {
+  var drafts: List<List<Tree>> = [[]]
+  for part in pattern {
+    var values = part.values(schema, goals)
+    values.sort_by_int(value => @cost_alone(goals, part, value))
+    if not has_rival and not part.is_contested(goals) { values.truncate(1) }
+    drafts = drafts.flat_map(draft => values.map(value => draft + [value]))
   }
 
   drafts
 }
 
-// An optional part is independent if it isn't contested and no other part's value fits it. Writing
-// it can make a draft ambiguous, but can't cure that or change what another such part may be. So
-// those parts are added last, each in the cheapest way that can still be read.
-fn Rule.any_order_drafts(
-  self,
-  schema: Schema,
-  goals: Map<Text, Goal>,
-  parts: [Part],
-) -> List<Draft> {
-  var picks = parts.map(part => @picks(schema, goals, part)), confusable = Set<Size>()
-  for at, part in parts {
-    // A value that fits no other part never adds a reading, so nothing dearer is worth trying.
-    clear = picks[at].find_where(
-      pick => pick is not none and also_fits(schema, parts, at, pick).is_empty()
-    )
-    if clear is some(last) and not part.is_contested(goals) { picks[at].truncate(last + 1) }
-    for pick in picks[at] { confusable.extend(also_fits(schema, parts, at, pick)) }
-  }
+// What could be written for the part `own`, when the parts come in any order.
+fn Rule.slot(self, schema: Schema, goals: Map<Text, Goal>, parts: [Part], own: Size) -> Slot {
+  part = parts[own]
+  var values: List<Tree?> = if part.is_required { [] } else { [none] }
+  for value in part.values(schema, goals) { values.push(value) }
+  var picks = values.map(value => Pick {
+    value,
+    cost: @cost_alone(goals, part, value),
+    is_complete: @explicit_cost(goals, part, value) == 0,
+    also_fits: also_fits(schema, parts, own, value),
+  })
 
-  var drafts: List<Draft> = [List.filled(parts.size, none)], independent = Set<Size>()
-  for at, part in parts {
-    if part.is_required or part.is_contested(goals) or confusable.has(at) {
-      drafts = drafts.flat_map(draft => variations(draft, at, picks[at]))
-      drafts.retain(draft => not has_loose_value(schema, parts[..=at], draft[..=at]))
-    } else {
-      independent.add(at)
-    }
-  }
-
-  drafts.retain(draft => is_readable(schema, parts, draft))
-  for edit draft in drafts {
-    for at in independent {
-      for pick in picks[at] {
-        draft[at] = pick
-        if also_fits(schema, parts, at, pick).is_empty() or is_readable(schema, parts, draft) {
-          break
-        }
-      }
-    }
-  }
-
-  drafts
+  // A value that fits no other part never adds a reading, so nothing dearer is worth trying.
+  picks.sort_by_int(pick => pick.cost)
+  clear = picks.find_where(pick => pick.value is not none and pick.also_fits.is_empty())
+  is_contested = part.is_contested(goals)
+  if clear is some(last) and not is_contested { picks.truncate(last + 1) }
+  Slot { picks, is_required: part.is_required, is_contested }
 }
 
 // Returns the other parts that a pick for the part `own` could be taken for.
@@ -106,40 +79,15 @@ fn also_fits(schema: Schema, parts: [Part], own: Size, pick: Tree?) -> List<Size
   others
 }
 
-// A value that could leave an optional part for an empty one is ambiguous, whatever is added later.
-fn has_loose_value(schema: Schema, parts: [Part], draft: [Tree?]) -> Bool {
-  for at, pick in draft {
-    if parts[at].is_required { continue }
-    if also_fits(schema, parts, at, pick).any(other => draft[other] is none) { return true }
-  }
-
-  false
-}
-
-fn is_readable(schema: Schema, parts: [Part], draft: Draft) -> Bool {
-  puzzle_of(schema, parts, draft.filter_map(pick => pick)).solve() is :one(_)
-}
-
-fn variations(draft: Draft, at: Size, picks: [Tree?]) -> List<Draft> {
-  picks.map(pick => {
-    var varied = copy draft
-    varied[at] = pick
-    varied
-  })
-}
-
-// What could be written for a part, cheapest first.
-fn Rule.picks(self, schema: Schema, goals: Map<Text, Goal>, part: Part) -> List<Tree?> {
-  var picks: List<Tree?> = if part.is_required { [] } else { [none] }
-  for value in part.values(schema, goals) { picks.push(value) }
-  picks.sort_by_int(pick => @cost_alone(goals, part, pick))
-  picks
-}
-
 // Counts the part and the explicit fields that it still needs, as if no other shorthand were
 // written.
 fn Rule.cost_alone(self, goals: Map<Text, Goal>, part: Part, pick: Tree?) -> Int {
-  var cost = if pick is some(value) { length(value) + ",".size } else { 0 }
+  own_cost = if pick is some(value) { length(value) + ",".size } else { 0 }
+  own_cost + @explicit_cost(goals, part, pick)
+}
+
+fn Rule.explicit_cost(self, goals: Map<Text, Goal>, part: Part, pick: Tree?) -> Int {
+  var cost = 0
   for name in part.fields {
     goal = goals[name]
     offered = pick else @resets.get(name)

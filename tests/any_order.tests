@@ -92,3 +92,12 @@ test "a list of far too many parts is refused without a long search" {
   parts = "[" + "1,".repeat(200_000) + `"solid",`.repeat(200_000) + "1]"
   expect expanded(line(), `{"line":` + parts + `}`).starts_with("line: expected [")
 }
+
+test "two parts can be a byte shorter than an empty shorthand and an explicit field" {
+  to_reset = field("to_reset", :either([:bool, :text]), :text("a long default"))
+  fields = integers("a") + [field("b", :number, tree("0.5")), field("c", :bool, tree("false"))]
+  parts = ["a", "b", "c", "to_reset"].map(name => optional([name]))
+  schema = Schema(fields + [to_reset], [any_order("s", parts, :reset)])
+  expect contracted_over(schema, `{"s":[],"a":1,"c":true}`, `{"to_reset":"x"}`)
+    == `{"s":[1,0.5],"c":true}`
+}
