@@ -2,7 +2,7 @@
 // finish.
 import json { Tree }
 import random { Rng }
-import shorthand { Field, Omitted, Schema, Shorthand, any_order, field, optional }
+import shorthand { Field, Omitted, Schema, Shorthand, any_order, field, optional, positional }
 import ./helpers { contracted }
 
 const count = 40
@@ -73,4 +73,9 @@ test "a lone shorthand is contracted, in whichever way its parts share words" {
   for changes in [0, 1, 3, count / 4, count / 2, count - 1, count] {
     check_round_trip(schema, random_flags(edit rng, sharing, changes))
   }
+}
+
+test "one flag is set, beside a shorthand that sets them all alike" {
+  schema = Schema(flags(:keyword), [in_any_order(names()), positional("all", [[names()]])])
+  expect contracted(schema, `{"flag10":"on10"}`) == `{"flags":"on10"}`
 }
