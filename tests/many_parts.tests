@@ -2,8 +2,10 @@
 // finish.
 import json { Tree }
 import random { Rng }
-import shorthand { Field, Omitted, Schema, Shorthand, any_order, field, optional, positional }
-import ./helpers { contracted }
+import shorthand {
+  Field, Omitted, Schema, Shorthand, any_order, field, in_order, optional, positional,
+}
+import ./helpers { contracted, integers }
 
 const count = 40
 
@@ -57,18 +59,18 @@ fn check_round_trip(schema: Schema, record: Tree) {
   expect short.json().size <= record.json().size
 }
 
-fn in_any_order(fields: [Text], omitted: Omitted = :keep) -> Shorthand {
-  any_order("flags", fields.map(name => optional([name])), omitted)
+fn in_any_order(name: Str, fields: [Text], omitted: Omitted = :keep) -> Shorthand {
+  any_order(name, fields.map(filled => optional([filled])), omitted)
 }
 
 test "one flag is set to a word that they all take" {
-  schema = Schema(flags(:keyword), [in_any_order(names())])
+  schema = Schema(flags(:keyword), [in_any_order("flags", names())])
   expect contracted(schema, `{"flag0":"inherit"}`) == `{"flag0":"inherit"}`
 }
 
 test "a lone shorthand is contracted, in whichever way its parts share words" {
   sharing = each(Sharing.all)
-  schema = Schema(flags(sharing), [in_any_order(names(), each(Omitted.all))])
+  schema = Schema(flags(sharing), [in_any_order("flags", names(), each(Omitted.all))])
   var rng = random.new(1)
   for changes in [0, 1, 3, count / 4, count / 2, count - 1, count] {
     check_round_trip(schema, random_flags(edit rng, sharing, changes))
@@ -76,6 +78,34 @@ test "a lone shorthand is contracted, in whichever way its parts share words" {
 }
 
 test "one flag is set, beside a shorthand that sets them all alike" {
-  schema = Schema(flags(:keyword), [in_any_order(names()), positional("all", [[names()]])])
+  schema = Schema(flags(:keyword), [in_any_order("flags", names()), positional("all", [[names()]])])
   expect contracted(schema, `{"flag10":"on10"}`) == `{"flags":"on10"}`
+}
+
+// What else covers the fields of a shorthand for all of the flags.
+type Overlap = all_alike | alias | each_flag | groups | wider
+
+fn Overlap.shorthands(self, omitted: Omitted) -> List<Shorthand> {
+  match self {
+    :all_alike => [positional("all", [[names()]])]
+    :alias => [in_any_order("f", names(), omitted)]
+    :each_flag => List.filled_by(count, at => in_order("f{at}", ["flag{at}"]))
+    :groups => names().chunks(10).map(group => in_any_order("from_{group[0]}", group, omitted))
+    :wider => [in_any_order("style", names() + ["level"], omitted)]
+  }
+}
+
+test "a long shorthand is contracted, in whichever way others overlap it" {
+  overlap = each(Overlap.all)
+  shorthands =
+    [in_any_order("flags", names(), each(Omitted.all))] + overlap.shorthands(each(Omitted.all))
+  schema = Schema(flags(:keyword) + integers("level"), shorthands)
+  var rng = random.new(1)
+  for changes in [0, 1, 3, count / 2, count] {
+    check_round_trip(schema, random_flags(edit rng, :keyword, changes))
+  }
+
+  check_round_trip(schema, json.from_members([
+    ("flags", :list(List.filled_by(count, at => Tree.text("on{at}")))),
+  ]))
 }
