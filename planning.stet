@@ -9,16 +9,23 @@
 pub data Longhand { cost: Size, is_changed: Bool }
 
 // One way to write a shorthand, with the fields to which it gives a right or a wrong value.
-pub data Option { cost: Size, right: Set<Size>, wrong: Set<Size> }
+pub data Option { cost: Size, right: Set<Size>, wrong: Set<Size>, takes_extras: Bool = false }
 
-// A shorthand. `wider` has the ones that it beats, which cover all of its fields and more.
-pub data Choice { fields: List<Size>, wider: List<Size>, options: List<Option> }
+// A shorthand, or an extra part that can be added to one. An extra gives no wrong values.
+pub data Choice {
+  fields: List<Size>,
+  // The choices that this one beats, each of which covers all of its fields.
+  wider: List<Size>,
+  options: List<Option>,
+  // An extra's own shorthand, which is in `wider`, and has to be written so that it takes extras.
+  extra_of: Size? = none,
+}
 
 // Returns the option to write for each choice, or none to leave that shorthand out.
 pub fn cheapest(longhands: [Longhand], choices: [Choice]) -> List<Size?> {
   steps = steps_for(longhands.size, choices)
-  var plans = Map<List<Flaw>, Plan>(), history = List<List<Plan>>()
-  plans[List<Flaw>()] = Plan { cost: 0, previous: 0, option: none }
+  var plans = Map<State, Plan>(), history = List<List<Plan>>()
+  plans[State { flaws: [], extras: [] }] = Plan { cost: 0, previous: 0, option: none }
   for step in steps {
     plans = advance(plans, step, choices[step.choice], longhands)
     history.push(plans.values())
@@ -38,35 +45,49 @@ pub fn cheapest(longhands: [Longhand], choices: [Choice]) -> List<Size?> {
 // A wrong value that nothing beats yet. It comes from a choice, or else from the field's fallback.
 data Flaw { field: Size, source: Size? }
 
+// What a plan leaves for later steps. `extras` has the undecided ones that may be written.
+data State { flaws: List<Flaw>, extras: List<Size> }
+
 // `previous` is the position of the plan that this extends, among those of the step before.
 data Plan { cost: Int, previous: Size, option: Size? }
 
 // A field is opened by the first step that covers it, and closed by the last.
-data Step { choice: Size, opened: List<Size>, closed: Set<Size> }
+data Step { choice: Size, opened: List<Size>, closed: Set<Size>, own_extras: List<Size> }
 
 fn advance(
-  plans: Map<List<Flaw>, Plan>,
+  plans: Map<State, Plan>,
   step: Step,
   choice: Choice,
   longhands: [Longhand],
-) -> Map<List<Flaw>, Plan> {
+) -> Map<State, Plan> {
   new_flaws = step.opened
     .filter(field => longhands[field].is_changed)
     .map(field => Flaw { field, source: none })
-  var next = Map<List<Flaw>, Plan>(), previous = 0
-  for old_flaws, plan in plans {
-    flaws = old_flaws + copy new_flaws
+  var next = Map<State, Plan>(), previous = 0
+  for state, plan in plans {
+    flaws = state.flaws + copy new_flaws
+    extras = state.extras.filter(extra => extra != step.choice)
     keep_if_cheapest(
       edit next,
-      flaws,
+      State { flaws, extras },
       Plan { cost: plan.cost, previous, option: none },
       step,
       longhands,
     )
-    for at, option in choice.options {
-      left = flaws_after(flaws, option, step.choice, choice.wider)
-      extended = Plan { cost: plan.cost + option.cost, previous, option: at }
-      keep_if_cheapest(edit next, left, extended, step, longhands)
+    if choice.extra_of is none or state.extras.has(step.choice) {
+      for at, option in choice.options {
+        left = State {
+          flaws: flaws_after(flaws, option, step.choice, choice.wider),
+          extras: if option.takes_extras {
+            copy extras + copy step.own_extras
+          } else {
+            copy extras
+          },
+        }
+
+        extended = Plan { cost: plan.cost + option.cost, previous, option: at }
+        keep_if_cheapest(edit next, left, extended, step, longhands)
+      }
     }
 
     previous += 1
@@ -87,21 +108,21 @@ fn flaws_after(flaws: [Flaw], option: Option, source: Size, wider: [Size]) -> Li
 
 // First charges the plan for writing explicitly each flawed field that this step closes.
 fn keep_if_cheapest(
-  edit plans: Map<List<Flaw>, Plan>,
-  take flaws: List<Flaw>,
+  edit plans: Map<State, Plan>,
+  take state: State,
   take plan: Plan,
   step: Step,
   longhands: [Longhand],
 ) {
   var explicit = Set<Size>()
-  for flaw in flaws {
+  for flaw in state.flaws {
     if step.closed.has(flaw.field) { explicit.add(flaw.field) }
   }
 
   for field in explicit { plan.cost += longhands[field].cost }
-  flaws.retain(flaw => not explicit.has(flaw.field))
-  if plans.get(flaws) is some(rival) and rival.cost <= plan.cost { return }
-  plans[flaws] = plan
+  state.flaws.retain(flaw => not explicit.has(flaw.field))
+  if plans.get(state) is some(rival) and rival.cost <= plan.cost { return }
+  plans[state] = plan
 }
 
 // A choice has to come after those that it beats, since only their flaws are remembered. Apart from
@@ -125,8 +146,10 @@ fn decision_order(covering: [List<Size>], choices: [Choice]) -> List<Size> {
 
 fn steps_for(field_count: Size, choices: [Choice]) -> List<Step> {
   var covering = List.filled(field_count, List<Size>())
+  var extras = List.filled(choices.size, List<Size>())
   for at, choice in choices {
     for field in choice.fields { covering[field].push(at) }
+    if choice.extra_of is some(owner) { extras[owner].push(at) }
   }
 
   var steps = List<Step>(), visits = List.filled(field_count, 0)
@@ -137,6 +160,7 @@ fn steps_for(field_count: Size, choices: [Choice]) -> List<Step> {
       choice,
       opened: fields.filter(field => visits[field] == 1),
       closed: Set.of(fields.filter(field => visits[field] == covering[field].size)),
+      own_extras: extras[choice],
     })
   }
 

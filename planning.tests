@@ -12,6 +12,7 @@ fn random_option(edit rng: Rng, fields: [Size]) -> Option {
     }
   }
 
+  option.takes_extras = rng.chance(0.6)
   option
 }
 
@@ -30,6 +31,23 @@ fn random_choices(edit rng: Rng) -> List<Choice> {
       options: List.filled_by(rng.below(3), _ => random_option(edit rng, fields)),
     }
   })
+}
+
+fn random_extra(edit rng: Rng, choices: [Choice]) -> Choice {
+  owner = rng.below(choices.size)
+  fields = rng.sample(choices[owner].fields, rng.between(1, choices[owner].fields.size))
+  Choice {
+    fields,
+    wider: choices[owner].wider + [owner],
+    options: [Option { cost: rng.below(6), right: Set.of(fields), wrong: Set() }],
+    extra_of: owner,
+  }
+}
+
+// Whether the choice may be written, given the picks for those before it.
+fn is_allowed(choices: [Choice], picks: [Size?], choice: Size) -> Bool {
+  owner = choices[choice].extra_of else return true
+  picks[owner] is some(pick) and choices[owner].options[pick].takes_extras
 }
 
 fn total_cost(longhands: [Longhand], choices: [Choice], picks: [Size?]) -> Int {
@@ -54,6 +72,7 @@ fn total_cost(longhands: [Longhand], choices: [Choice], picks: [Size?]) -> Int {
 fn least_cost(longhands: [Longhand], choices: [Choice], picks: List<Size?>) -> Int {
   if picks.size == choices.size { return total_cost(longhands, choices, picks) }
   var least = least_cost(longhands, choices, picks + [none])
+  if not is_allowed(choices, picks, picks.size) { return least }
   for option in 0..choices[picks.size].options.size {
     least = min(least, least_cost(longhands, choices, picks + [some(option)]))
   }
@@ -63,15 +82,20 @@ fn least_cost(longhands: [Longhand], choices: [Choice], picks: List<Size?>) -> I
 
 test "no combination of options is cheaper than the plan" {
   var rng = random.new(1)
-  for _ in 0..3_000 {
+  for _ in 0..10_000 {
     longhands = List.filled_by(field_count, _ => Longhand {
       cost: rng.below(12),
       is_changed: rng.chance(0.7),
     })
 
-    choices = random_choices(edit rng)
-    expect total_cost(longhands, choices, cheapest(longhands, choices))
-      == least_cost(longhands, choices, [])
+    var choices = random_choices(edit rng)
+    if not choices.is_empty() {
+      choices += List.filled_by(rng.below(4), _ => random_extra(edit rng, choices))
+    }
+
+    picks = cheapest(longhands, choices)
+    for at, pick in picks { expect pick is none or is_allowed(choices, picks, at) }
+    expect total_cost(longhands, choices, picks) == least_cost(longhands, choices, [])
   }
 }
 
