@@ -12,21 +12,17 @@ fn contract_checked(schema: Schema, full: Tree, base: read Tree?) -> Tree {
 
 fn contract_record(schema: Schema, full: Tree, base: read Tree?) -> Tree {
   goals = goals_of(schema, full, base)
-  var writings = Map<Text, List<Writing>>()
-  for name, rule in schema.rules { writings[name] = rule.writings(schema, goals) }
-
-  object = shortest_object(schema, goals, writings)
-  if shortest_bare(schema, goals, writings) is some(bare) and length(bare) < length(object) {
-    bare
-  } else {
-    object
-  }
+  bare = shortest_bare(schema, goals)
+  object = shortest_object(schema, goals)
+  if bare is some(value) and length(value) < length(object) { value } else { object }
 }
 
 // This is what "shortest" measures.
 fn length(written: Tree) -> Size { written.json().size }
 
 fn member_cost(name: Str, value: Tree) -> Size { json.quote(name).size + ":,".size + length(value) }
+
+fn part_cost(value: Tree) -> Size { length(value) + ",".size }
 
 // What a contraction has to achieve for one field.
 data Goal {
@@ -56,7 +52,6 @@ fn goals_of(schema: Schema, full: Tree, base: read Tree?) -> Map<Text, Goal> {
     }
   }
 
-  for name in contested_fields(schema, goals) { goals[name].is_contested = true }
   goals
 }
 
@@ -84,35 +79,9 @@ fn contract_each(schema: Schema, records: Tree) -> Tree {
   }
 }
 
-// One way to write a shorthand, and what it does to the goals.
-data Writing { value: Tree, option: Option }
-
-fn Rule.writings(self, schema: Schema, goals: Map<Text, Goal>) -> List<Writing> {
-  @candidates(schema, goals).filter_map(parts => {
-    value: Tree = if parts is [only] and only is not :list(_) { only } else { :list(parts) }
-
-    // What expansion would refuse isn't permitted.
-    offered = @read(schema, value) catch _ { return none }
-    var option = Option { cost: member_cost(@name, value), right: Set(), wrong: Set() }
-    for name, given in offered {
-      goal = goals[name]
-      if given == goal.value {
-        option.right.add(goal.position)
-      } else {
-        option.wrong.add(goal.position)
-      }
-    }
-
-    some(Writing { value, option })
-  })
-}
-
-fn shortest_object(
-  schema: Schema,
-  goals: Map<Text, Goal>,
-  writings: Map<Text, List<Writing>>,
-) -> Tree {
-  chosen = choose_shorthands(schema, goals, writings)
+fn shortest_object(schema: Schema, take goals: Map<Text, Goal>) -> Tree {
+  for name in contested_fields(schema, goals) { goals[name].is_contested = true }
+  chosen = choose_shorthands(schema, goals)
   offers = read_shorthands(schema, chosen) catch _ { panic("each writing has been read before") }
 
   // Each shorthand goes before the first field that it fills.
@@ -137,42 +106,62 @@ fn Goal.is_met_by(self, offers: [Offer]) -> Bool {
 }
 
 // Returns an object of just the shorthands to write.
-fn choose_shorthands(
-  schema: Schema,
-  goals: Map<Text, Goal>,
-  writings: Map<Text, List<Writing>>,
-) -> Tree {
+fn choose_shorthands(schema: Schema, goals: Map<Text, Goal>) -> Tree {
   longhands =
     goals.map((_, goal) => Longhand { cost: goal.explicit_cost, is_changed: goal.is_changed })
-  choices = schema.rules.map((name, rule) => Choice {
-    fields: rule.covered.map(covered => goals[covered].position),
-    wider: rule.wider,
-    options: writings[name].map(writing => writing.option),
-  })
+  writings = schema.rules.map((_, rule) => rule.writings(schema, goals))
+  picks = planning.cheapest(longhands, choices_of(schema, goals, writings))
 
-  picks = planning.cheapest(longhands, choices)
-  var chosen = json.from_members([])
+  var chosen = json.from_members([]), next_extra = writings.size
   for at, name in schema.rules.keys() {
-    if picks[at] is some(pick) { _ = chosen.put(name, writings[name][pick].value) }
+    if picks[at] is some(pick) {
+      var parts = copy writings[at].list[pick].parts
+      for offset, extra in writings[at].extras {
+        if picks[next_extra + offset] is not none { parts[extra.part] = extra.value }
+      }
+
+      _ = chosen.put(name, value_of(parts))
+    }
+
+    next_extra += writings[at].extras.size
   }
 
   chosen
 }
 
-// Returns none if no bare value means this record.
-fn shortest_bare(
-  schema: Schema,
-  goals: Map<Text, Goal>,
-  writings: Map<Text, List<Writing>>,
-) -> Tree? {
+// Returns a choice for each shorthand, and then one for each of their extras in turn.
+fn choices_of(schema: Schema, goals: Map<Text, Goal>, writings: [Writings]) -> List<Choice> {
+  var shorthands = List<Choice>(), extras = List<Choice>()
+  for _, rule in schema.rules {
+    at = shorthands.size
+    shorthands.push(Choice {
+      fields: rule.covered.map(covered => goals[covered].position),
+      wider: rule.wider,
+      options: writings[at].list.map(writing => writing.option),
+    })
+
+    extras += writings[at].extras.map(extra => Choice {
+      fields: extra.option.right.keys(),
+      wider: rule.wider + [at],
+      options: [extra.option],
+      extra_of: at,
+    })
+  }
+
+  shorthands + extras
+}
+
+// Returns none if no bare value means this record. Nothing is written beside one, so no goal is
+// contested.
+fn shortest_bare(schema: Schema, goals: Map<Text, Goal>) -> Tree? {
   bare = try schema.bare
   if goals.get(bare) is some(goal) {
     is_enough = goals.all((name, other) => name == bare or not other.is_changed)
     return if is_enough and is_bare_value(goal.explicit) { goal.explicit } else { none }
   }
 
-  values =
-    writings[bare].filter(writing => writing.meets_all(goals)).map(writing => writing.bare_value())
+  writings = schema.rules[bare].writings(schema, goals).list
+  values = writings.filter(writing => writing.meets_all(goals)).map(writing => writing.bare_value())
   values.min_by(value => length(value))
 }
 
@@ -183,5 +172,6 @@ fn Writing.meets_all(self, goals: Map<Text, Goal>) -> Bool {
 
 // A lone part gets its brackets back if it couldn't be bare without them.
 fn Writing.bare_value(self) -> Tree {
-  if is_bare_value(@value) { @value } else { :list([@value]) }
+  value = value_of(@parts)
+  if is_bare_value(value) { value } else { :list([value]) }
 }

@@ -23,20 +23,25 @@ pub data Pick {
 // A part. If it's contested, its picks' real costs aren't known yet, so each of them is kept.
 pub data Slot { picks: List<Pick>, is_required: Bool, is_contested: Bool }
 
-// Returns the values of each draft that's worth considering.
-pub fn unambiguous_drafts(slots: [Slot]) -> List<List<Tree>> {
+// Returns each draft that's worth considering, as a value or none for each part. `extras` has the
+// value of each part that the caller will decide, which fits no other part. A draft has one of
+// those only where it would be ambiguous without it.
+pub fn unambiguous_drafts(slots: [Slot], extras: Map<Size, Tree>) -> List<List<Tree?>> {
   var drafts = Map<Outlook, Draft>()
-  drafts[first_outlook(slots)] = Draft { cost: 0, picks: List.filled(slots.size, 0) }
-  for part in decision_order(slots) { drafts = advance(drafts, part, slots[part]) }
+  drafts[first_outlook(slots)] = Draft { cost: 0, picks: List.filled(slots.size, none) }
+  for part in decision_order(slots) {
+    if not extras.has(part) { drafts = advance(drafts, part, slots[part]) }
+  }
 
-  drafts.map((_, draft) => {
-    picked = List.filled_by(slots.size, part => slots[part].picks[draft.picks[part]].value)
-    picked.filter_map(value => value)
-  })
+  drafts.map((outlook, draft) => List.filled_by(slots.size, part => match draft.picks[part] {
+    some(at) => slots[part].picks[at].value
+    none if outlook.loose.undecided.has(part) => some(extras[part])
+    none => none
+  }))
 }
 
 // `picks` has the position of each decided part's pick.
-data Draft { cost: Int, picks: List<Size> }
+data Draft { cost: Int, picks: List<Size?> }
 
 // All that still matters about a draft, apart from its cost.
 data Outlook {

@@ -2,18 +2,21 @@
 // the value of one of the fields that it fills.
 //
 // Trying every combination would double the work with each part, so a part whose choice can't
-// affect anything else is decided by itself.
+// affect anything else is decided by itself, and extras are left for the plan to decide.
 part of shorthand
 
-// Returns lists of parts, some of which may turn out to be ambiguous.
-fn Rule.candidates(self, schema: Schema, goals: Map<Text, Goal>) -> List<List<Tree>> {
-  var candidates = match @form {
-    :positional(patterns) => patterns.flat_map(pattern => {
-      has_rival = patterns.count(other => other.size == pattern.size) > 1
-      @positional_drafts(schema, goals, pattern, has_rival)
-    })
-    :any_order(parts) =>
-      drafting.unambiguous_drafts(List.filled_by(parts.size, at => @slot(schema, goals, parts, at)))
+// One way to write a shorthand, and what it does to the goals. A part that's left out is none.
+data Writing { parts: List<Tree?>, option: Option }
+
+// A part that may be added to each writing whose option takes extras.
+data Extra { part: Size, value: Tree, option: Option }
+
+data Writings { list: List<Writing>, extras: List<Extra> = [] }
+
+fn Rule.writings(self, schema: Schema, goals: Map<Text, Goal>) -> Writings {
+  var writings = match @form {
+    :positional(patterns) => @positional_writings(schema, goals, patterns)
+    :any_order(parts) => @any_order_writings(schema, goals, parts)
   }
 
   // A lone part saves the brackets, which the cost of each part by itself doesn't show.
@@ -22,11 +25,55 @@ fn Rule.candidates(self, schema: Schema, goals: Map<Text, Goal>) -> List<List<Tr
     for part in pattern {
       can_be_alone = required_count == (if part.is_required { 1 } else { 0 })
       if not can_be_alone { continue }
-      for value in part.values(schema, goals) { candidates.push([value]) }
+      writings.list += part.values(schema, goals)
+        .filter_map(value => @writing(schema, goals, [value]))
     }
   }
 
-  candidates
+  writings
+}
+
+// Returns none if expansion would refuse these parts.
+fn Rule.writing(
+  self,
+  schema: Schema,
+  goals: Map<Text, Goal>,
+  take parts: List<Tree?>,
+  takes_extras: Bool = false,
+) -> Writing? {
+  // Even a lone part needs brackets once another is added.
+  value: Tree = if takes_extras { :list(parts.filter_map(part => part)) } else { value_of(parts) }
+  offered = @read(schema, value) catch _ { return none }
+  var option = Option { cost: member_cost(@name, value), right: Set(), wrong: Set(), takes_extras }
+  for name, given in offered {
+    goal = goals[name]
+    if given == goal.value {
+      option.right.add(goal.position)
+    } else {
+      option.wrong.add(goal.position)
+    }
+  }
+
+  Writing { parts, option }
+}
+
+fn value_of(parts: [Tree?]) -> Tree {
+  values = parts.filter_map(part => part)
+  if values is [only] and only is not :list(_) { only } else { :list(values) }
+}
+
+fn Rule.positional_writings(
+  self,
+  schema: Schema,
+  goals: Map<Text, Goal>,
+  patterns: [List<Part>],
+) -> Writings {
+  drafts = patterns.flat_map(pattern => {
+    has_rival = patterns.count(other => other.size == pattern.size) > 1
+    @positional_drafts(schema, goals, pattern, has_rival)
+  })
+
+  Writings { list: drafts.filter_map(draft => @writing(schema, goals, copy draft)) }
 }
 
 // Where another pattern has the same length, any part may be the one that tells them apart.
@@ -36,16 +83,62 @@ fn Rule.positional_drafts(
   goals: Map<Text, Goal>,
   pattern: [Part],
   has_rival: Bool,
-) -> List<List<Tree>> {
-  var drafts: List<List<Tree>> = [[]]
+) -> List<List<Tree?>> {
+  var drafts: List<List<Tree?>> = [[]]
   for part in pattern {
     var values = part.values(schema, goals)
     values.sort_by_int(value => @cost_alone(goals, part, value))
     if not has_rival and not part.is_contested(goals) { values.truncate(1) }
-    drafts = drafts.flat_map(draft => values.map(value => draft + [value]))
+    drafts = drafts.flat_map(draft => values.map(value => draft + [some(value)]))
   }
 
   drafts
+}
+
+fn Rule.any_order_writings(
+  self,
+  schema: Schema,
+  goals: Map<Text, Goal>,
+  parts: [Part],
+) -> Writings {
+  slots = List.filled_by(parts.size, at => @slot(schema, goals, parts, at))
+  extra_values = @extra_values(schema, slots)
+  var drafts = drafting.unambiguous_drafts(slots, extra_values), extras = List<Extra>()
+  for part, value in extra_values {
+    right = Set.of(parts[part].fields.map(name => goals[name].position))
+    extras.push(Extra {
+      part,
+      value,
+      option: Option { cost: part_cost(value), right, wrong: Set() },
+    })
+
+    // An extra is charged for a comma, which a first part doesn't need. So it also starts a draft.
+    drafts.push(List.filled_by(parts.size, at => if at == part { some(value) } else { none }))
+  }
+
+  takes_extras = not extras.is_empty()
+  list = drafts.filter_map(draft => @writing(schema, goals, copy draft, takes_extras))
+  Writings { list, extras }
+}
+
+// A contested part can be an extra if its value is right for all of its fields and fits no other
+// part, since adding it to a writing then spoils nothing.
+fn Rule.extra_values(self, schema: Schema, slots: [Slot]) -> Map<Size, Tree> {
+  var values = Map<Size, Tree>()
+  for part, slot in slots {
+    if slot.is_required or not slot.is_contested { continue }
+    for pick in slot.picks {
+      if pick.value is some(value) and pick.is_complete and pick.also_fits.is_empty() {
+        values[part] = value
+      }
+    }
+  }
+
+  // Without extras, the work doubles for each of these parts. With them, it doubles for each
+  // shorthand that shares a field, from a higher start. The length is the same either way.
+  is_slower =
+    @covered.any(name => values.size <= 4 + schema.rules.count((_, rule) => rule.covered.has(name)))
+  if is_slower { Map() } else { values }
 }
 
 // What could be written for the part `own`, when the parts come in any order.
@@ -82,7 +175,7 @@ fn also_fits(schema: Schema, parts: [Part], own: Size, pick: Tree?) -> List<Size
 // Counts the part and the explicit fields that it still needs, as if no other shorthand were
 // written.
 fn Rule.cost_alone(self, goals: Map<Text, Goal>, part: Part, pick: Tree?) -> Int {
-  own_cost = if pick is some(value) { length(value) + ",".size } else { 0 }
+  own_cost = if pick is some(value) { part_cost(value) } else { 0 }
   own_cost + @explicit_cost(goals, part, pick)
 }
 

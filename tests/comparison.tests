@@ -3,10 +3,33 @@ import json { Tree }
 import shorthand { Error, Kind, Omitted, Schema }
 import ./drawing { built_in_kinds }
 import ./helpers { tree }
-import ./model { Fault, Model, Reason, Record, Shorthand, members_of, object_of }
+import ./model { Fault, Model, Part, Reason, Record, Shorthand, members_of, object_of }
 
 fn schema_of(model: Model) -> Schema {
-  fields = model.fields.map(field => match field.content {
+  Schema(fields_of(model), model.shorthands.map(short => declaration_of(short)), model.bare)
+}
+
+// Adds the same parts to each shorthand, which are never worth writing. Another shorthand could
+// give them wrong values, so they're contested, and the package searches as it does for a long one.
+fn padded_schema_of(model: Model) -> Schema {
+  pads = List.filled_by(10, at => "pad{at}")
+  fields = (pads + ["pad"]).map(name => shorthand.field(name, :word([name, "pad"]), :text(name)))
+  var shorthands = copy model.shorthands
+  for edit short in shorthands {
+    parts = pads.map(name => Part { fields: [name], is_required: not short.is_any_order })
+    if short.is_any_order { short.patterns[0] += parts } else { short.patterns.push(parts) }
+  }
+
+  declared = shorthands.map(short => declaration_of(short))
+  Schema(
+    fields_of(model) + fields,
+    declared + [shorthand.positional("pads", [[pads + ["pad"]]])],
+    model.bare,
+  )
+}
+
+fn fields_of(model: Model) -> List<shorthand.Field> {
+  model.fields.map(field => match field.content {
     :plain(allowed) =>
       shorthand.field(field.name, kind_of(allowed), field.default.map(value => tree(value)))
     :section(inner) => shorthand.section(field.name, schema_of(inner))
@@ -14,8 +37,6 @@ fn schema_of(model: Model) -> Schema {
     :list(inner) => shorthand.section_list(field.name, schema_of(inner))
     :map(inner) => shorthand.section_map(field.name, schema_of(inner))
   })
-
-  Schema(fields, model.shorthands.map(short => declaration_of(short)), model.bare)
 }
 
 fn kind_of(allowed: List<Text>) -> Kind {
@@ -93,6 +114,15 @@ pub fn check_contraction(seed: Int, model: Model, written: Tree, base: Record?) 
   full = model.expand(written.json(), inherited)
   short = contract(schema, written, base).json()
   expect (seed, expand(schema, tree(short), base).json()) == (seed, full)
+  check_shortest(seed, model, short, full, inherited)
+}
+
+pub fn check_padded_contraction(seed: Int, model: Model, full: Record, base: Record?) {
+  short = contract(padded_schema_of(model), tree(object_of(full)), base).json()
+  check_shortest(seed, model, short, object_of(full), base else Record())
+}
+
+fn check_shortest(seed: Int, model: Model, short: Str, full: Str, inherited: Record) {
   expect (seed, model.expand(short, inherited)) == (seed, full)
   expect (seed, short.size) == (seed, model.shortest(members_of(full), inherited).size)
   expect (seed, model.flaws(short, members_of(full))) == (seed, [])

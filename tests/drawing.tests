@@ -82,6 +82,14 @@ pub fn any_order_model(edit rng: Rng) -> Model {
   Model { fields, shorthands: [only], bare: if rng.chance(0.5) { "s" } else { none } }
 }
 
+// Has a shorthand in any order, and a second of either sort.
+pub fn overlapping_model(edit rng: Rng) -> Model {
+  var model = any_order_model(edit rng)
+  other = with_shorthands(edit rng, model.fields).shorthands[0]
+  model.shorthands.insert(rng.below(2), Shorthand { ..other, name: "t" })
+  model
+}
+
 fn built_in_field(edit rng: Rng, name: Str) -> Field {
   kinds = built_in_kinds()
   allowed = kinds[rng.below(kinds.size)].1

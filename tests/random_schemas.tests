@@ -1,8 +1,9 @@
 // Compares the package with the model, on small schemas whose kinds and shorthands often overlap.
 import random
-import ./comparison { check_contraction, check_expansion }
+import ./comparison { check_contraction, check_expansion, check_padded_contraction }
 import ./drawing {
-  any_order_model, built_in_model, random_model, random_record, random_written, shuffled,
+  any_order_model, built_in_model, overlapping_model, random_model, random_record, random_written,
+  shuffled,
 }
 import ./helpers { tree }
 import ./model { object_of }
@@ -54,5 +55,15 @@ test "parts that share values are contracted as in the model" {
     model = any_order_model(edit rng)
     base = if rng.chance(0.5) { some(random_record(edit rng, model)) } else { none }
     check_contraction(seed, model, tree(object_of(random_record(edit rng, model))), base)
+  }
+}
+
+test "shorthands that are too long for the model are contracted as well as short ones" {
+  set_time_limit(120s)
+  for seed in 0..2_000 {
+    var rng = random.new(seed)
+    model = overlapping_model(edit rng)
+    base = if rng.chance(0.5) { some(random_record(edit rng, model)) } else { none }
+    check_padded_contraction(seed, model, random_record(edit rng, model), base)
   }
 }
