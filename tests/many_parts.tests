@@ -109,3 +109,9 @@ test "a long shorthand is contracted, in whichever way others overlap it" {
     ("flags", :list(List.filled_by(count, at => Tree.text("on{at}")))),
   ]))
 }
+
+test "one field is set, which many shorthands would reset" {
+  shorthands = names().map(name => in_order("set_{name}", [name, "level"], omitted: :reset))
+  schema = Schema(flags(:keyword) + integers("level"), shorthands)
+  expect contracted(schema, `{"level":1}`) == `{"level":1}`
+}
