@@ -3,7 +3,7 @@
 import json { Tree }
 import random { Rng }
 import shorthand {
-  Field, Omitted, Schema, Shorthand, any_order, field, in_order, optional, positional,
+  Field, Omitted, Schema, Shorthand, any_order, field, in_order, optional, positional, required,
 }
 import ./helpers { contracted, integers }
 
@@ -114,4 +114,31 @@ test "one field is set, which many shorthands would reset" {
   shorthands = names().map(name => in_order("set_{name}", [name, "level"], omitted: :reset))
   schema = Schema(flags(:keyword) + integers("level"), shorthands)
   expect contracted(schema, `{"level":1}`) == `{"level":1}`
+}
+
+// How a shorthand fills a flag of its own, and two fields that all of the shorthands have.
+type Form = one_value | by_position | by_kind
+
+fn Form.shorthand(self, own: Str, omitted: Omitted) -> Shorthand {
+  name = own.trim_prefix("flag")
+  match self {
+    :one_value => positional(name, [[[own]], [[own, "label"], ["level"]]], omitted)
+    :by_position => in_order(name, [own, "label", "level"], omitted: omitted)
+    :by_kind =>
+      any_order(name, [required([own]), optional(["label"]), optional(["level"])], omitted)
+  }
+}
+
+test "many shorthands are contracted, in whichever way they share a few fields" {
+  form = each(Form.all)
+  omitted = each(Omitted.all)
+  fields = flags(:keyword) + [field("label", :text, :text(""))] + integers("level")
+  schema = Schema(fields, names().map(name => form.shorthand(name, omitted)))
+  var rng = random.new(1)
+  for changes in [0, 1, count / 2, count] {
+    var record = random_flags(edit rng, :keyword, changes)
+    _ = record.put("label", :text("x"))
+    _ = record.put("level", json.from_int(1))
+    check_round_trip(schema, record)
+  }
 }
