@@ -52,7 +52,15 @@ data State { flaws: List<Flaw>, extras: List<Size> }
 data Plan { cost: Int, previous: Size, option: Size? }
 
 // A field is opened by the first step that covers it, and closed by the last.
-data Step { choice: Size, opened: List<Size>, closed: Set<Size>, own_extras: List<Size> }
+data Step {
+  choice: Size,
+  opened: List<Size>,
+  closed: Set<Size>,
+  own_extras: List<Size>,
+  // The source to blame for a wrong value in each field. Choices that the same others beat there
+  // share one, or else each set of them would need a plan of its own.
+  sources: Map<Size, Size>,
+}
 
 fn advance(
   plans: Map<State, Plan>,
@@ -77,7 +85,7 @@ fn advance(
     if choice.extra_of is none or state.extras.has(step.choice) {
       for at, option in choice.options {
         left = State {
-          flaws: flaws_after(flaws, option, step.choice, choice.wider),
+          flaws: flaws_after(flaws, option, step, choice.wider),
           extras: if option.takes_extras {
             copy extras + copy step.own_extras
           } else {
@@ -96,13 +104,15 @@ fn advance(
   next
 }
 
-fn flaws_after(flaws: [Flaw], option: Option, source: Size, wider: [Size]) -> List<Flaw> {
+fn flaws_after(flaws: [Flaw], option: Option, step: Step, wider: [Size]) -> List<Flaw> {
   var left = flaws.filter(flaw => {
     is_written = option.right.has(flaw.field) or option.wrong.has(flaw.field)
     not is_written or (flaw.source is some(other) and not wider.has(other))
   })
 
-  for field in option.wrong { left.push(Flaw { field, source }) }
+  for field in option.wrong { left.push(Flaw { field, source: step.sources[field] }) }
+  left.sort_by(flaw => (flaw.field, flaw.source else -1))
+  left.dedup()
   left
 }
 
@@ -153,6 +163,7 @@ fn steps_for(field_count: Size, choices: [Choice]) -> List<Step> {
   }
 
   var steps = List<Step>(), visits = List.filled(field_count, 0)
+  var first_sources = Map<(Size, List<Size>), Size>()
   for choice in decision_order(covering, choices) {
     fields = choices[choice].fields
     for field in fields { visits[field] += 1 }
@@ -161,6 +172,10 @@ fn steps_for(field_count: Size, choices: [Choice]) -> List<Step> {
       opened: fields.filter(field => visits[field] == 1),
       closed: Set.of(fields.filter(field => visits[field] == covering[field].size)),
       own_extras: extras[choice],
+      sources: Map.of(fields, field => {
+        narrower = covering[field].filter(other => choices[other].wider.has(choice))
+        (field, first_sources.get_or_insert((field, narrower), choice))
+      }),
     })
   }
 
