@@ -105,6 +105,9 @@ pub fn check_expansion(seed: Int, model: Model, written: Tree, base: Record?) ->
   }
 
   expect (seed, expand(schema, written, base).json() catch error { "{error}" }) == (seed, expected)
+
+  // The claim of a round trip compares two expansions, so it needs this to cover a full record.
+  expect (seed, schema.expand(tree(expected)).json()) == (seed, expected)
   none
 }
 
