@@ -1,7 +1,7 @@
 // Declares shorthands from generated arguments, most of which have a mistake.
 import shorthand {
-  Omitted, Schema, Shorthand, any_order, field, four_sides, in_order, optional, positional,
-  required, section,
+  Mistake, Omitted, Schema, SchemaError, Shorthand, any_order, field, four_sides, in_order,
+  optional, positional, required, section,
 }
 import ./helpers { integers }
 
@@ -61,3 +61,14 @@ test "any call of four_sides is accepted just if it makes sense" (names: [Name; 
   expect is_accepted(four_sides("s", names[0].name, names[1].name, names[2].name, names[3].name))
     == are_distinct_plain_fields(names)
 }
+
+fn message(mistake: Mistake) -> Text { SchemaError { name: "s", mistake }.text() }
+
+test message {
+  :bad_default                 => "s has a default of the wrong kind"
+  :fills_section("p")          => "s fills p, which is a section"
+  :no_default_to_reset_to("a") => "s resets a, which has no default"
+}
+
+expect message(:cannot_be_bare)
+  == "s can't be bare, as it isn't a shorthand, a plain field or a section list"
