@@ -1,6 +1,8 @@
 # Notes
 
 ## Open questions
+- **What should contraction do when the shortest writing is too costly to find?** No exact search is fast for every schema, and README.md has two that are slow. For now it searches until it's done or runs out of memory. It could take a limit, and then either fail or return a correct writing that may not be the shortest.
+- **May an error show the values that were written?** For now, an ambiguous shorthand's does, as in `could mean (user = "ann", password = "x") or …`, so logging it can log a secret. It could give the parts' positions instead.
 - **What does "shortest" count?** For now, the bytes of the record as JSON with no spaces.
 - **Which shorthands are "permitted" in a contraction?** For now, those in which each part is the real value of at least one field that it fills. A made-up filler that something else then overrides could save a few bytes, but would mislead a reader.
 - **Which of two overlapping shorthands wins?** For now, the one that covers only some of the other's fields. If neither is inside the other and they disagree, the record is refused. CSS lets the later one win, but many tools reorder an object's members.
@@ -15,11 +17,13 @@
 6. The order in which I write a record's members never changes what it means.
 
 ## Other rules
+- A pattern that a shorthand lists twice counts once, so it isn't ambiguous with itself.
 - A name that's neither a field nor a shorthand is refused.
 - A shorthand that's ambiguous or doesn't fit is refused even if explicit fields override all of it.
 - A record with several faults is refused for just one. An unknown name, or a shorthand that's ambiguous or doesn't fit, is reported before any fault in that record's fields or sections.
 - Null is an ordinary value of a plain field, and never means "use the default".
 - Plain values are compared as they're written, so 1 isn't 1.0, and the order of an object's members counts inside one.
 - A map of sections keeps its names in the order that they were written, and the same sections in another order are another map.
+- A shorthand's brackets can nest a value one level deeper than it was, so a record that's at a JSON parser's depth limit may contract to one that's past it.
 - A base has to expand by itself, so it can't leave a required field for its layer to give.
 - A contraction lists members in the order of the fields, with each shorthand before the first field that it fills or resets. Which of several equally short writings it returns isn't promised, but the same call always returns the same one.

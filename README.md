@@ -64,7 +64,9 @@ Whatever the order of the members, a field takes the first of these that there i
 
 "Shortest" is the fewest bytes of JSON with no spaces, among the writings in which each part is the real value of a field that it fills. A contraction leaves out defaults, so changing a default changes what a saved one means.
 
-The search is exact. A margin takes about 20 microseconds, and CSS's eight crossing border shorthands take about 20 ms when all twelve values differ. The time is exponential in how many parts compete at once for the same fields or values: two shorthands over the same 11 optional parts take 0.6 s, and each further part multiplies that by four or more. Expansion has no such cost.
+For a given schema, each call's time grows in step with the size of the record. Contraction's search is exact. A margin takes about 20 microseconds, CSS's eight crossing border shorthands take about 15 ms when all twelve values differ, and two shorthands over the same 40 optional parts take 0.1 s.
+
+**Some large, tangled schemas make contraction take exponential time and memory, and nothing limits it.** A shorthand for each row and column of a 9 by 9 grid takes 14 s and 1 GB. Twenty parts in any order take 10 s and 2.5 GB if their values all fit a catch-all part and a second shorthand covers them too. With such a schema, call `contract` inside `tasks.isolated` with limits. Expansion has no such search.
 
 ## What's proved, checked and tested
 **Proved** of `expand` and `expand_over`, for members and bare values, and at any depth of sections, lists and maps:
@@ -82,8 +84,8 @@ It's also proved that reordering the outermost record's members changes neither 
 - They cover the calls that return a record or an error. That no call panics or runs forever is only tested.
 - They say whether a record is refused, but not with which error. That an ambiguous one is refused as `ambiguous`, at the right path, is only tested.
 - They rely on `Kind.accepts` to say which values a kind takes, which is only tested.
-- They start from the fields and shorthands that `Schema(…)` is given. The helpers that build those, such as `four_sides`, `in_order` and `section` with its default, are only tested.
+- They start from a schema that `Schema(…)` accepted, and don't say which declarations it refuses. That, and the helpers that build declarations, such as `positional`, `four_sides`, `in_order` and `section` with its default, are only tested.
 
-**Checked on every call:** a contraction expands to the same full record. If a bug broke that, the call would panic and not return a wrong answer.
+**Checked on every call:** a contraction expands to the same full record as the record that it was made from. If a bug broke that, the call would panic and not return a wrong answer.
 
-**Only tested:** that a contraction passes that check, is the shortest, has no filler for a part, and lists its members in order. All four calls, with their errors' paths and problems, are compared with an exhaustive model on thousands of small random schemas. Those have every kind, bare values, layers, and every sort of section up to three deep. The wording of messages, mistakes in declarations, `four_sides` and `in_order` are tested by examples.
+**Only tested:** that a full record expands to itself, and that a contraction passes that check, is the shortest, has no filler for a part, and lists its members in order. All four calls, with their errors' paths and problems, are compared with an exhaustive model on thousands of small random schemas. Those have every kind, bare values, layers, and every sort of section up to three deep. Mistakes in shorthands are tested on generated declarations. The wording of messages, mistakes in fields, what `four_sides` and `in_order` fill, and the time that large records and schemas take are tested by examples.
