@@ -157,7 +157,6 @@ fn check_shorthand(declared: Shorthand, fields: Map<Text, Field>) -> Rule fails 
   patterns = declared.form.patterns()
   var covered = Set<Text>()
   for at, pattern in patterns {
-    invariant every done in 0..at { fills_once(patterns[done]) }
     invariant every name: Text {
       covered.has(name) == any done in 0..at { fills(patterns[done], name) }
     }

@@ -56,10 +56,7 @@ proof fn offers_decide(schema: Schema, members: Members, name: Str, offers: [Off
     members.is_unbeaten(schema, name, value) == is_narrowest(offers, value)
   }
 
-  prove every offer in offers { is_listed(offers, offer.rule, offer.value) }
   prove every offer in offers { members.offers(schema, offer.rule, name, offer.value) }
-
-  if offers.first() is some(offer) { prove members.offers(schema, offer.rule, name, offer.value) }
 
   // Without this, the claim about disagreement needs a long search.
   prove every value: Tree {

@@ -35,6 +35,8 @@ proof fn move_along(puzzle: Puzzle, parts: List<Size>, chain: [Size], end: Size)
 
   moved = range_list(0, parts.size).map(value => moved_part(parts, chain, end, value))
   prove moved[chain[chain.size - 1]] == end
+
+  // No two values share a part, and each required part still has one.
   prove every value, part in moved {
     every other in 0..moved.size { other == value or moved[other] != part }
   }
