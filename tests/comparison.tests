@@ -5,7 +5,7 @@ import ./drawing { built_in_kinds }
 import ./helpers { tree }
 import ./model { Fault, Model, Part, Reason, Record, Shorthand, members_of, object_of }
 
-fn schema_of(model: Model) -> Schema {
+pub fn schema_of(model: Model) -> Schema {
   Schema(fields_of(model), model.shorthands.map(short => declaration_of(short)), model.bare)
 }
 
@@ -60,7 +60,7 @@ fn declaration_of(short: Shorthand) -> shorthand.Shorthand {
   shorthand.any_order(short.name, parts, omitted)
 }
 
-fn fault_of(error: Error) -> Fault {
+pub fn fault_of(error: Error) -> Fault {
   reason: Reason = match error.problem {
     :not_a_record => :not_a_record
     :unknown_name => :unknown_name
