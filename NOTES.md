@@ -2,7 +2,6 @@
 
 ## Open questions
 - **What should contraction do when the shortest writing is too costly to find?** No exact search is fast for every schema, and README.md has two that are slow. For now it searches until it's done or runs out of memory. It could take a limit, and then either fail or return a correct writing that may not be the shortest.
-- **May an error show the values that were written?** For now, an ambiguous shorthand's does, as in `could mean (user = "ann", password = "x") or …`, so logging it can log a secret. It could give the parts' positions instead.
 - **What does "shortest" count?** For now, the bytes of the record as JSON with no spaces.
 - **Which shorthands are "permitted" in a contraction?** For now, those in which each part is the real value of at least one field that it fills. A made-up filler that something else then overrides could save a few bytes, but would mislead a reader.
 - **Which of two overlapping shorthands wins?** For now, the one that covers only some of the other's fields. If neither is inside the other and they disagree, the record is refused. CSS lets the later one win, but many tools reorder an object's members.
@@ -15,6 +14,7 @@
 4. No permitted way of writing a record is shorter than its contraction.
 5. A part that I leave out is reset only if the shorthand was declared to reset it.
 6. The order in which I write a record's members never changes what it means.
+7. An error never shows a value that I wrote.
 
 ## Other rules
 - A pattern that a shorthand lists twice counts once, so it isn't ambiguous with itself.

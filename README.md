@@ -54,7 +54,7 @@ With `bare: "name"`, any value but an object or null stands for `{"name": value}
 | `schema.contract(record)` | The shortest writing of any record that `expand` accepts |
 | `schema.contract_over(record, base)` | The shortest layer that gives that record over `base` |
 
-Each fails with an `Error`, which has a `path` and a `problem`, and prints as `font.size: expected a number` or `size: ambiguous: could mean (width = 1) or (height = 1)`.
+Each fails with an `Error`, which has a `path` and a `problem`, and prints as `font.size: expected a number` or `size: ambiguous: could mean (width = part 1) or (height = part 1)`, where parts are counted from 1. An error never holds a written or inherited value. It does hold names: those of fields, shorthands, unknown members and a map's entries.
 
 Whatever the order of the members, a field takes the first of these that there is:
 1. Its explicit value.
@@ -88,4 +88,4 @@ It's also proved that reordering the outermost record's members changes neither 
 
 **Checked on every call:** a contraction expands to the same full record as the record that it was made from. If a bug broke that, the call would panic and not return a wrong answer.
 
-**Only tested:** that a full record expands to itself, and that a contraction passes that check, is the shortest, has no filler for a part, and lists its members in order. All four calls, with their errors' paths and problems, are compared with an exhaustive model on thousands of small random schemas. Those have every kind, bare values, layers, and every sort of section up to three deep. Mistakes in shorthands are tested on generated declarations. The wording of messages, mistakes in fields, what `four_sides` and `in_order` fill, and the time that large records and schemas take are tested by examples.
+**Only tested:** that a full record expands to itself, and that a contraction passes that check, is the shortest, has no filler for a part, and lists its members in order. All four calls, with their errors' paths and problems, are compared with an exhaustive model on thousands of small random schemas. Those have every kind, bare values, layers, and every sort of section up to three deep. That an error holds no value is tested on such schemas too, by changing the values and expecting the same error. Mistakes in shorthands are tested on generated declarations. The wording of messages, mistakes in fields, what `four_sides` and `in_order` fill, and the time that large records and schemas take are tested by examples.

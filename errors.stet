@@ -33,6 +33,8 @@ SchemaError is Shown {
 
 // Why a record was refused. `path` says where, as in "services.web.ports[0]". It's empty for the
 // record itself, and begins with "(base)" if the fault is in a layer's base.
+//
+// It holds names, but never a written or inherited value, since that could be a password.
 pub data Error { path: Text, problem: Problem }
 
 pub type Problem =
@@ -43,7 +45,8 @@ pub type Problem =
   | wrong_kind(Text)
   // Holds a description of the parts that the shorthand takes.
   | parts_do_not_fit(Text)
-  // Holds two of the ways in which a shorthand's parts could be assigned.
+  // Holds two of the ways in which a shorthand's parts could be assigned, such as
+  // "user = part 1, password = part 2".
   | ambiguous(Text, Text)
   // Holds the names of two shorthands that disagree about a field, where neither is narrower.
   | conflict(Text, Text)

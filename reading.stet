@@ -61,7 +61,7 @@ fn matching_pattern(schema: Schema, patterns: [List<Part>], values: [Tree]) -> L
   match matching {
     [] => fail :parts_do_not_fit(patterns.map(pattern => usage(schema, pattern)).join(" or "))
     [only] => only
-    [first, second, ..] => fail :ambiguous(reading(first, values), reading(second, values))
+    [first, second, ..] => fail :ambiguous(reading(first), reading(second))
   }
 }
 
@@ -85,10 +85,8 @@ fn recognized_parts(schema: Schema, parts: [Part], values: [Tree]) -> List<Part>
   match puzzle_of(schema, parts, values).solve() {
     :one(only) => only.map(at => parts[at])
     :impossible => fail :parts_do_not_fit("{usage(schema, parts)} in any order")
-    :several(first, second) => fail :ambiguous(
-      reading(first.map(at => parts[at]), values),
-      reading(second.map(at => parts[at]), values),
-    )
+    :several(first, second) =>
+      fail :ambiguous(reading(first.map(at => parts[at])), reading(second.map(at => parts[at])))
   }
 }
 
@@ -111,7 +109,7 @@ fn Part.description(self, schema: Schema) -> Text {
   if @is_required { kinds } else { "optionally {kinds}" }
 }
 
-// Describes where each value would go, as in "top/bottom = 1, right/left = 2".
-fn reading(parts: [Part], values: [Tree]) -> Text {
-  List.filled_by(parts.size, at => "{parts[at].fields.join("/")} = {values[at].json()}").join(", ")
+// Describes where each value would go, as in "top/bottom = part 1, right/left = part 2".
+fn reading(parts: [Part]) -> Text {
+  List.filled_by(parts.size, at => "{parts[at].fields.join("/")} = part {at + 1}").join(", ")
 }

@@ -34,7 +34,7 @@ test "a stray or repeated part is refused" {
 
 test "parts that could be assigned in two ways are refused" {
   schema = Schema(integers("a b"), [any_order("s", [optional(["a"]), optional(["b"])])])
-  expect expanded(schema, `{"s":1}`) == "s: ambiguous: could mean (a = 1) or (b = 1)"
+  expect expanded(schema, `{"s":1}`) == "s: ambiguous: could mean (a = part 1) or (b = part 1)"
   expect expanded(schema, each(`{"s":[1,2]}`, `{"s":[1,1]}`)).starts_with("s: ambiguous")
 }
 
@@ -42,7 +42,7 @@ test "an ambiguity's message says where each value could go" {
   fields = [field("name", :text)] + integers("a b")
   parts: List<Part> = [required(["name"]), optional(["a"]), optional(["b"])]
   expect expanded(Schema(fields, [any_order("s", parts)], bare: "s"), `[1,"x"]`)
-    == `s: ambiguous: could mean (a = 1, name = "x") or (b = 1, name = "x")`
+    == "s: ambiguous: could mean (a = part 1, name = part 2) or (b = part 1, name = part 2)"
 }
 
 test "a value that fits two parts is accepted if another value needs one of them" {

@@ -50,7 +50,8 @@ fn amount() -> Schema {
 test "patterns of one length are told apart by kind, or else are ambiguous" {
   expect expanded(amount(), `{"amount":0.5}`) == `{"count":0,"share":0.5}`
   written = each(`{"amount":2}`, `{"amount":2,"count":1,"share":1}`)
-  expect expanded(amount(), written) == "amount: ambiguous: could mean (count = 2) or (share = 2)"
+  expect expanded(amount(), written)
+    == "amount: ambiguous: could mean (count = part 1) or (share = part 1)"
 }
 
 test "parts that fit no pattern are refused" {
