@@ -2,10 +2,6 @@
 
 ## Open questions
 - **What should contraction do when the shortest writing is too costly to find?** No exact search is fast for every schema, and README.md has two that are slow. For now it searches until it's done or runs out of memory. It could take a limit, and then either fail or return a correct writing that may not be the shortest.
-- **What does "shortest" count?** For now, the bytes of the record as JSON with no spaces.
-- **Which shorthands are "permitted" in a contraction?** For now, those in which each part is the real value of at least one field that it fills. A made-up filler that something else then overrides could save a few bytes, but would mislead a reader.
-- **Which of two overlapping shorthands wins?** For now, the one that covers only some of the other's fields. If neither is inside the other and they disagree, the record is refused. CSS lets the later one win, but many tools reorder an object's members.
-- **Is `[1, 1]` ambiguous where two parts in any order both take a number?** For now, yes, although both ways give the same record. Otherwise the line would work only until someone changed one number.
 
 ## Rules that must always hold
 1. Expanding a contracted record gives back the same full record.
@@ -17,6 +13,7 @@
 7. An error never shows a value that I wrote.
 
 ## Other rules
+- `[1, 1]` is ambiguous where two parts in any order both take a number, although both ways give the same record.
 - A pattern that a shorthand lists twice counts once, so it isn't ambiguous with itself.
 - A name that's neither a field nor a shorthand is refused.
 - A shorthand that's ambiguous or doesn't fit is refused even if explicit fields override all of it.
