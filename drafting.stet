@@ -12,7 +12,7 @@ import json { Tree }
 
 // What could be written for a part. With no value, the part is left out.
 pub data Pick {
-  value: Tree?,
+  value: read Tree?,
   cost: Int,
   // Whether none of the part's fields would have to be written explicitly.
   is_complete: Bool,
@@ -23,20 +23,18 @@ pub data Pick {
 // A part. If it's contested, its picks' real costs aren't known yet, so each of them is kept.
 pub data Slot { picks: List<Pick>, is_required: Bool, is_contested: Bool }
 
-// Returns each draft that's worth considering, as a value or none for each part. `extras` has the
-// value of each part that the caller will decide, which fits no other part. A draft has one of
-// those only where it would be ambiguous without it.
-pub fn unambiguous_drafts(slots: [Slot], extras: Map<Size, Tree>) -> List<List<Tree?>> {
+// Returns each draft that's worth considering, as the position of each part's pick. `extras` has a
+// pick for each part that the caller will decide, whose value fits no other part. A draft has one
+// of those only where it would be ambiguous without it, and otherwise has none for that part.
+pub fn unambiguous_drafts(slots: [Slot], extras: Map<Size, Size>) -> List<List<Size?>> {
   var drafts = Map<Outlook, Draft>()
   drafts[first_outlook(slots)] = Draft { cost: 0, picks: List.filled(slots.size, none) }
   for part in decision_order(slots) {
     if not extras.has(part) { drafts = advance(drafts, part, slots[part]) }
   }
 
-  drafts.map((outlook, draft) => List.filled_by(slots.size, part => match draft.picks[part] {
-    some(at) => slots[part].picks[at].value
-    none if outlook.loose.undecided.has(part) => some(extras[part])
-    none => none
+  drafts.map((outlook, draft) => List.filled_by(slots.size, part => {
+    if outlook.loose.undecided.has(part) { some(extras[part]) } else { draft.picks[part] }
   }))
 }
 

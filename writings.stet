@@ -6,10 +6,10 @@
 part of shorthand
 
 // One way to write a shorthand, and what it does to the goals. A part that's left out is none.
-data Writing { parts: List<Tree?>, option: Option }
+data Writing { parts: List<read Tree?>, option: Option }
 
 // A part that may be added to each writing whose option takes extras.
-data Extra { part: Size, value: Tree, option: Option }
+data Extra { part: Size, value: read Tree, option: Option }
 
 data Writings { list: List<Writing>, extras: List<Extra> = [] }
 
@@ -38,11 +38,11 @@ fn Rule.writing(
   self,
   schema: Schema,
   goals: Map<Text, Goal>,
-  take parts: List<Tree?>,
+  take parts: List<read Tree?>,
   takes_extras: Bool = false,
 ) -> Writing? {
   // Even a lone part needs brackets once another is added.
-  value: Tree = if takes_extras { :list(parts.filter_map(part => part)) } else { value_of(parts) }
+  value: Tree = if takes_extras { :list(values_in(parts)) } else { value_of(parts) }
   offered = @read(schema, value) catch _ { return none }
   var option = Option { cost: member_cost(@name, value), right: Set(), wrong: Set(), takes_extras }
   for name, given in offered {
@@ -57,8 +57,10 @@ fn Rule.writing(
   Writing { parts, option }
 }
 
-fn value_of(parts: [Tree?]) -> Tree {
-  values = parts.filter_map(part => part)
+fn values_in(parts: [read Tree?]) -> List<Tree> { parts.filter_map(part => copy part) }
+
+fn value_of(parts: [read Tree?]) -> Tree {
+  values = values_in(parts)
   if values is [only] and only is not :list(_) { only } else { :list(values) }
 }
 
@@ -83,8 +85,8 @@ fn Rule.positional_drafts(
   goals: Map<Text, Goal>,
   pattern: [Part],
   has_rival: Bool,
-) -> List<List<Tree?>> {
-  var drafts: List<List<Tree?>> = [[]]
+) -> List<List<read Tree?>> {
+  var drafts: List<List<read Tree?>> = [[]]
   for part in pattern {
     var values = part.values(schema, goals)
     values.sort_by_int(value => @cost_alone(goals, part, value))
@@ -102,9 +104,10 @@ fn Rule.any_order_writings(
   parts: [Part],
 ) -> Writings {
   slots = List.filled_by(parts.size, at => @slot(schema, goals, parts, at))
-  extra_values = @extra_values(schema, slots)
-  var drafts = drafting.unambiguous_drafts(slots, extra_values), extras = List<Extra>()
-  for part, value in extra_values {
+  extra_picks = @extra_picks(schema, slots)
+  var drafts = drafting.unambiguous_drafts(slots, extra_picks), extras = List<Extra>()
+  for part, pick in extra_picks {
+    value = slots[part].picks[pick].value else panic("an extra has a value")
     right = Set.of(parts[part].fields.map(name => goals[name].position))
     extras.push(Extra {
       part,
@@ -113,23 +116,27 @@ fn Rule.any_order_writings(
     })
 
     // An extra is charged for a comma, which a first part doesn't need. So it also starts a draft.
-    drafts.push(List.filled_by(parts.size, at => if at == part { some(value) } else { none }))
+    drafts.push(List.filled_by(parts.size, at => if at == part { some(pick) } else { none }))
   }
 
   takes_extras = not extras.is_empty()
-  list = drafts.filter_map(draft => @writing(schema, goals, copy draft, takes_extras))
+  list = drafts.filter_map(draft => {
+    values = List.filled_by(parts.size, part => slots[part].picks[try draft[part]].value)
+    @writing(schema, goals, values, takes_extras)
+  })
+
   Writings { list, extras }
 }
 
 // A contested part can be an extra if its value is right for all of its fields and fits no other
 // part, since adding it to a writing then spoils nothing.
-fn Rule.extra_values(self, schema: Schema, slots: [Slot]) -> Map<Size, Tree> {
-  var values = Map<Size, Tree>()
+fn Rule.extra_picks(self, schema: Schema, slots: [Slot]) -> Map<Size, Size> {
+  var picks = Map<Size, Size>()
   for part, slot in slots {
     if slot.is_required or not slot.is_contested { continue }
-    for pick in slot.picks {
-      if pick.value is some(value) and pick.is_complete and pick.also_fits.is_empty() {
-        values[part] = value
+    for at, pick in slot.picks {
+      if pick.value is not none and pick.is_complete and pick.also_fits.is_empty() {
+        picks[part] = at
       }
     }
   }
@@ -137,14 +144,14 @@ fn Rule.extra_values(self, schema: Schema, slots: [Slot]) -> Map<Size, Tree> {
   // Without extras, the work doubles for each of these parts. With them, it doubles for each
   // shorthand that shares a field, from a higher start. The length is the same either way.
   is_slower =
-    @covered.any(name => values.size <= 4 + schema.rules.count((_, rule) => rule.covered.has(name)))
-  if is_slower { Map() } else { values }
+    @covered.any(name => picks.size <= 4 + schema.rules.count((_, rule) => rule.covered.has(name)))
+  if is_slower { Map() } else { picks }
 }
 
 // What could be written for the part `own`, when the parts come in any order.
 fn Rule.slot(self, schema: Schema, goals: Map<Text, Goal>, parts: [Part], own: Size) -> Slot {
   part = parts[own]
-  var values: List<Tree?> = if part.is_required { [] } else { [none] }
+  var values: List<read Tree?> = if part.is_required { [] } else { [none] }
   for value in part.values(schema, goals) { values.push(value) }
   var picks = values.map(value => Pick {
     value,
@@ -162,7 +169,7 @@ fn Rule.slot(self, schema: Schema, goals: Map<Text, Goal>, parts: [Part], own: S
 }
 
 // Returns the other parts that a pick for the part `own` could be taken for.
-fn also_fits(schema: Schema, parts: [Part], own: Size, pick: Tree?) -> List<Size> {
+fn also_fits(schema: Schema, parts: [Part], own: Size, pick: read Tree?) -> List<Size> {
   value = pick else return []
   var others = List<Size>()
   for at, part in parts {
@@ -174,12 +181,12 @@ fn also_fits(schema: Schema, parts: [Part], own: Size, pick: Tree?) -> List<Size
 
 // Counts the part and the explicit fields that it still needs, as if no other shorthand were
 // written.
-fn Rule.cost_alone(self, goals: Map<Text, Goal>, part: Part, pick: Tree?) -> Int {
+fn Rule.cost_alone(self, goals: Map<Text, Goal>, part: Part, pick: read Tree?) -> Int {
   own_cost = if pick is some(value) { part_cost(value) } else { 0 }
   own_cost + @explicit_cost(goals, part, pick)
 }
 
-fn Rule.explicit_cost(self, goals: Map<Text, Goal>, part: Part, pick: Tree?) -> Int {
+fn Rule.explicit_cost(self, goals: Map<Text, Goal>, part: Part, pick: read Tree?) -> Int {
   var cost = 0
   for name in part.fields {
     goal = goals[name]
@@ -191,8 +198,10 @@ fn Rule.explicit_cost(self, goals: Map<Text, Goal>, part: Part, pick: Tree?) -> 
   cost
 }
 
-fn Part.values(self, schema: Schema, goals: Map<Text, Goal>) -> List<Tree> {
-  var values = List<Tree>()
+fn Part.values(self, schema: Schema, goals: Map<Text, Goal>) -> List<read Tree> {
+  from goals
+
+  var values = List<read Tree>()
   for name in @fields { values.push_unique(goals[name].value) }
   values.retain(value => @accepts(schema, value))
   values
