@@ -1,16 +1,14 @@
 # Notes
 
-## Open questions
-- **What should contraction do when the shortest writing is too costly to find?** No exact search is fast for every schema, and README.md has two that are slow. For now it searches until it's done or runs out of memory. It could take a limit, and then either fail or return a correct writing that may not be the shortest.
-
 ## Rules that must always hold
-1. Expanding a contracted record gives back the same full record.
+1. Expanding a contracted record gives back the same full record, whether or not the search's limit was reached.
 2. An explicit field beats a shorthand that covers it.
 3. A shorthand whose parts could be assigned in two different ways is refused as ambiguous, and one that can be read in just one way is accepted.
-4. No permitted way of writing a record is shorter than its contraction.
+4. No permitted way of writing a record is shorter than its contraction, unless the search's limit was reached.
 5. A part that I leave out is reset only if the shorthand was declared to reset it.
 6. The order in which I write a record's members never changes what it means.
 7. An error never shows a value that I wrote.
+8. A contraction is never longer than the record written with explicit fields alone, leaving out those that it gets from the defaults or the base.
 
 ## Other rules
 - `[1, 1]` is ambiguous where two parts in any order both take a number, although both ways give the same record.

@@ -64,9 +64,16 @@ Whatever the order of the members, a field takes the first of these that there i
 
 "Shortest" is the fewest bytes of JSON with no spaces, among the writings in which each part is the real value of a field that it fills. A contraction leaves out defaults, so changing a default changes what a saved one means.
 
-For a given schema, each call's time grows in step with the size of the record. Contraction's search is exact. A margin takes about 20 microseconds, CSS's eight crossing border shorthands take about 15 ms when all twelve values differ, and two shorthands over the same 40 optional parts take 0.1 s.
+For a given schema, each call's time grows in step with the size of the record. A margin takes about 15 microseconds to contract, CSS's eight crossing border shorthands take about 15 ms when all twelve values differ, and two shorthands over the same 40 optional parts take 0.1 to 0.6 s when all are set.
 
-**Some large, tangled schemas make contraction take exponential time and memory, and nothing limits it.** A shorthand for each row and column of a 9 by 9 grid takes 14 s and 1 GB. Twenty parts in any order take 10 s and 2.5 GB if their values all fit a catch-all part and a second shorthand covers them too. With such a schema, call `contract` inside `tasks.isolated` with limits. Expansion has no such search.
+### The search's limit
+No exact search is quick for every schema, so the search for each record stops after 200 million steps, or when it needs room for over 3 million items. That's at most about 2.5 s and 300 MB for up to 200 fields and 50 shorthands with short values, however they overlap. Steps and items are counted, not measured, so the same call returns the same writing on any machine.
+
+- Within the limit, a contraction is the shortest. The schemas above are well within it, and so is a shorthand for each row and column of a 6 by 6 grid.
+- At the limit, the call still succeeds. That record is written with explicit fields alone, leaving out those that it gets from the defaults or the base. A 9 by 9 grid with every cell set reaches it.
+- Each section has a limit of its own. So a long list of ordinary sections never reaches it, and a section that does leaves the others as short as ever, though each such section takes its own time.
+
+A long value counts as many short ones, so a shorthand's part that holds millions of items can reach the limit too. A `:custom` kind's test is counted as a quick one, so a slow test makes the search take longer. Expansion has no such search.
 
 ## What's proved, checked and tested
 **Proved** of `expand` and `expand_over`, for members and bare values, and at any depth of sections, lists and maps:

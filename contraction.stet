@@ -10,10 +10,18 @@ fn contract_checked(schema: Schema, full: Tree, base: read Tree?) -> Tree {
   short
 }
 
+// Each section has its own limit, and has been contracted by the time that this search begins.
 fn contract_record(schema: Schema, full: Tree, base: read Tree?) -> Tree {
-  goals = goals_of(schema, full, base)
-  bare = shortest_bare(schema, goals)
-  object = shortest_object(schema, goals)
+  var goals = goals_of(schema, full, base), budget = search_limit
+  shortest_writing(schema, edit goals, edit budget) catch LimitReached(_) {
+    object_with(schema, goals, chosen: json.from_members([]))
+  }
+}
+
+fn shortest_writing(schema: Schema, edit goals: Map<Text, Goal>, edit budget: Budget) -> Tree {
+  bare = shortest_bare(schema, goals, edit budget)
+  for name in contested_fields(schema, goals) { goals[name].is_contested = true }
+  object = object_with(schema, goals, choose_shorthands(schema, goals, edit budget))
   if bare is some(value) and length(value) < length(object) { value } else { object }
 }
 
@@ -79,9 +87,8 @@ fn contract_each(schema: Schema, records: Tree) -> Tree {
   }
 }
 
-fn shortest_object(schema: Schema, take goals: Map<Text, Goal>) -> Tree {
-  for name in contested_fields(schema, goals) { goals[name].is_contested = true }
-  chosen = choose_shorthands(schema, goals)
+// Writes the chosen shorthands, and explicitly each field that they don't get right.
+fn object_with(schema: Schema, goals: Map<Text, Goal>, chosen: Tree) -> Tree {
   offers = read_shorthands(schema, chosen) catch _ { panic("each writing has been read before") }
 
   // Each shorthand goes before the first field that it fills.
@@ -106,11 +113,11 @@ fn Goal.is_met_by(self, offers: [Offer]) -> Bool {
 }
 
 // Returns an object of just the shorthands to write.
-fn choose_shorthands(schema: Schema, goals: Map<Text, Goal>) -> Tree {
+fn choose_shorthands(schema: Schema, goals: Map<Text, Goal>, edit budget: Budget) -> Tree {
   longhands =
     goals.map((_, goal) => Longhand { cost: goal.explicit_cost, is_changed: goal.is_changed })
-  writings = schema.rules.map((_, rule) => rule.writings(schema, goals))
-  picks = planning.cheapest(longhands, choices_of(schema, goals, writings))
+  writings = schema.rules.map((_, rule) => rule.writings(schema, goals, edit budget))
+  picks = planning.cheapest(longhands, choices_of(schema, goals, writings), edit budget)
 
   var chosen = json.from_members([]), next_extra = writings.size
   for at, name in schema.rules.keys() {
@@ -153,14 +160,14 @@ fn choices_of(schema: Schema, goals: Map<Text, Goal>, writings: [Writings]) -> L
 
 // Returns none if no bare value means this record. Nothing is written beside one, so no goal is
 // contested.
-fn shortest_bare(schema: Schema, goals: Map<Text, Goal>) -> Tree? {
+fn shortest_bare(schema: Schema, goals: Map<Text, Goal>, edit budget: Budget) -> Tree? {
   bare = try schema.bare
   if goals.get(bare) is some(goal) {
     is_enough = goals.all((name, other) => name == bare or not other.is_changed)
     return if is_enough and is_bare_value(goal.explicit) { goal.explicit } else { none }
   }
 
-  writings = schema.rules[bare].writings(schema, goals).list
+  writings = schema.rules[bare].writings(schema, goals, edit budget).list
   values = writings.filter(writing => writing.meets_all(goals)).map(writing => writing.bare_value())
   values.min_by(value => length(value))
 }

@@ -9,6 +9,7 @@
 // open. So the work grows with how many clashes are open at once, and not with how many there are.
 import graph { Network }
 import json { Tree }
+import ./budget { Budget }
 
 // What could be written for a part. With no value, the part is left out.
 pub data Pick {
@@ -26,11 +27,15 @@ pub data Slot { picks: List<Pick>, is_required: Bool, is_contested: Bool }
 // Returns each draft that's worth considering, as the position of each part's pick. `extras` has a
 // pick for each part that the caller will decide, whose value fits no other part. A draft has one
 // of those only where it would be ambiguous without it, and otherwise has none for that part.
-pub fn unambiguous_drafts(slots: [Slot], extras: Map<Size, Size>) -> List<List<Size?>> {
+pub fn unambiguous_drafts(
+  slots: [Slot],
+  extras: Map<Size, Size>,
+  edit budget: Budget,
+) -> List<List<Size?>> {
   var drafts = Map<Outlook, Draft>()
   drafts[first_outlook(slots)] = Draft { cost: 0, picks: List.filled(slots.size, none) }
   for part in decision_order(slots) {
-    if not extras.has(part) { drafts = advance(drafts, part, slots[part]) }
+    if not extras.has(part) { drafts = advance(drafts, part, slots[part], edit budget) }
   }
 
   drafts.map((outlook, draft) => List.filled_by(slots.size, part => {
@@ -51,6 +56,14 @@ data Outlook {
   // Only a complete draft can be bare, and a blank one takes a byte more than it's charged for.
   is_complete: Bool = true,
   is_blank: Bool = true,
+}
+
+// Roughly how many items it holds, where a position is a quarter of one.
+fn Outlook.size(self) -> Int {
+  positions = @loose.undecided.size
+    + @contested_picks.size
+    + @pending.sum(other => other.reach.undecided.size)
+  3 * @pending.size + positions / 4
 }
 
 data Pending { part: Size, pick: Size, reach: Reach }
@@ -84,11 +97,20 @@ fn first_outlook(slots: [Slot]) -> Outlook {
   Outlook { pending }
 }
 
-fn advance(drafts: Map<Outlook, Draft>, part: Size, slot: Slot) -> Map<Outlook, Draft> {
+fn advance(
+  drafts: Map<Outlook, Draft>,
+  part: Size,
+  slot: Slot,
+  edit budget: Budget,
+) -> Map<Outlook, Draft> {
   var next = Map<Outlook, Draft>()
   for earlier, draft in drafts {
     for at, pick in slot.picks {
+      budget.spend(20 + 3 * earlier.size())
       outlook = (copy earlier).after(part, slot, at) else continue
+      size = outlook.size() + draft.picks.size / 2
+      budget.spend(size)
+      budget.check_room(next.size * (8 + size))
       cost = draft.cost + pick.cost
       if next.get(outlook) is some(rival) and rival.cost <= cost { continue }
       var picks = copy draft.picks

@@ -31,6 +31,17 @@ pub fn Kind.accepts(self, value: Tree) -> Bool {
   }
 }
 
+// About how many of a search's steps `accepts` takes, for a short value.
+fn Kind.steps(self) -> Int {
+  match self {
+    :anything | :null | :bool | :integer | :number | :text => 3
+    :word(words) => 3 + words.size / 3
+    :list(kind) => kind.steps()
+    :either(kinds) => 3 + kinds.sum(kind => kind.steps())
+    :custom(_, _) => 10
+  }
+}
+
 fn Kind.description(self) -> Text {
   match self {
     :anything => "anything"

@@ -4,6 +4,7 @@
 // This includes set cover, so no exact method is always fast. It decides one shorthand at a time,
 // and keeps the cheapest plan for each set of wrong values that later shorthands could still mend.
 // The work grows with how many overlapping choices are open at once.
+import ./budget { Budget }
 
 // `is_changed` says that the field is wrong unless something is written for it.
 pub data Longhand { cost: Size, is_changed: Bool }
@@ -22,12 +23,13 @@ pub data Choice {
 }
 
 // Returns the option to write for each choice, or none to leave that shorthand out.
-pub fn cheapest(longhands: [Longhand], choices: [Choice]) -> List<Size?> {
+pub fn cheapest(longhands: [Longhand], choices: [Choice], edit budget: Budget) -> List<Size?> {
   steps = steps_for(longhands.size, choices)
   var plans = Map<State, Plan>(), history = List<List<Plan>>()
   plans[State { flaws: [], extras: [] }] = Plan { cost: 0, previous: 0, option: none }
   for step in steps {
-    plans = advance(plans, step, choices[step.choice], longhands)
+    plans = advance(plans, step, choices[step.choice], longhands, edit budget)
+    budget.keep(plans.size)
     history.push(plans.values())
   }
 
@@ -67,6 +69,7 @@ fn advance(
   step: Step,
   choice: Choice,
   longhands: [Longhand],
+  edit budget: Budget,
 ) -> Map<State, Plan> {
   new_flaws = step.opened
     .filter(field => longhands[field].is_changed)
@@ -81,9 +84,11 @@ fn advance(
       Plan { cost: plan.cost, previous, option: none },
       step,
       longhands,
+      edit budget,
     )
     if choice.extra_of is none or state.extras.has(step.choice) {
       for at, option in choice.options {
+        budget.spend(flaws.size + option.wrong.size)
         left = State {
           flaws: flaws_after(flaws, option, step, choice.wider),
           extras: if option.takes_extras {
@@ -94,7 +99,7 @@ fn advance(
         }
 
         extended = Plan { cost: plan.cost + option.cost, previous, option: at }
-        keep_if_cheapest(edit next, left, extended, step, longhands)
+        keep_if_cheapest(edit next, left, extended, step, longhands, edit budget)
       }
     }
 
@@ -123,7 +128,11 @@ fn keep_if_cheapest(
   take plan: Plan,
   step: Step,
   longhands: [Longhand],
+  edit budget: Budget,
 ) {
+  size = state.flaws.size + state.extras.size / 3
+  budget.spend(20 + size)
+  budget.check_room(plans.size * (5 + size))
   var explicit = Set<Size>()
   for flaw in state.flaws {
     if step.closed.has(flaw.field) { explicit.add(flaw.field) }

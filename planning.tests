@@ -80,6 +80,11 @@ fn least_cost(longhands: [Longhand], choices: [Choice], picks: List<Size?>) -> I
   least
 }
 
+fn unlimited_plan(longhands: [Longhand], choices: [Choice]) -> List<Size?> {
+  var budget = Budget { steps: Int.max_value(), items: Int.max_value() }
+  cheapest(longhands, choices, edit budget)
+}
+
 test "no combination of options is cheaper than the plan" {
   var rng = random.new(1)
   for _ in 0..10_000 {
@@ -93,7 +98,7 @@ test "no combination of options is cheaper than the plan" {
       choices += List.filled_by(rng.below(4), _ => random_extra(edit rng, choices))
     }
 
-    picks = cheapest(longhands, choices)
+    picks = unlimited_plan(longhands, choices)
     for at, pick in picks { expect pick is none or is_allowed(choices, picks, at) }
     expect total_cost(longhands, choices, picks) == least_cost(longhands, choices, [])
   }
@@ -106,5 +111,5 @@ test "a long chain of overlaps is planned without trying each combination" {
     Choice { fields, wider: [], options: [Option { cost: 6, right: Set.of(fields), wrong: Set() }] }
   })
 
-  expect total_cost(longhands, choices, cheapest(longhands, choices)) == 500 * 6
+  expect total_cost(longhands, choices, unlimited_plan(longhands, choices)) == 500 * 6
 }

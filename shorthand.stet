@@ -5,6 +5,7 @@ pub module
 
 import json { Tree }
 import ./assignment { Puzzle }
+import ./budget { Budget, LimitReached, search_limit, weight }
 import ./drafting { Pick, Slot }
 import ./planning { Choice, Longhand, Option }
 

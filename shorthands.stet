@@ -78,6 +78,8 @@ type Rule {
   covered: Set<Text>,
   // The default of each field that's reset if its part is left out.
   resets: Map<Text, Tree>,
+  // The most steps that one of its fields takes to test a short value.
+  test_steps: Int,
   // The positions, among the schema's rules, of those that this one beats.
   wider: List<Size> = [],
 }
@@ -173,7 +175,12 @@ fn check_shorthand(declared: Shorthand, fields: Map<Text, Field>) -> Rule fails 
     }
   }
 
-  Rule { name: declared.name, form: declared.form, covered, resets }
+  var test_steps = 0
+  for name in covered {
+    if fields[name].content is :value(kind) { test_steps = max(test_steps, kind.steps()) }
+  }
+
+  Rule { name: declared.name, form: declared.form, covered, resets, test_steps }
 }
 
 // Returns the fields that the pattern fills.

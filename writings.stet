@@ -13,10 +13,10 @@ data Extra { part: Size, value: read Tree, option: Option }
 
 data Writings { list: List<Writing>, extras: List<Extra> = [] }
 
-fn Rule.writings(self, schema: Schema, goals: Map<Text, Goal>) -> Writings {
+fn Rule.writings(self, schema: Schema, goals: Map<Text, Goal>, edit budget: Budget) -> Writings {
   var writings = match @form {
-    :positional(patterns) => @positional_writings(schema, goals, patterns)
-    :any_order(parts) => @any_order_writings(schema, goals, parts)
+    :positional(patterns) => @positional_writings(schema, goals, patterns, edit budget)
+    :any_order(parts) => @any_order_writings(schema, goals, parts, edit budget)
   }
 
   // A lone part saves the brackets, which the cost of each part by itself doesn't show.
@@ -25,8 +25,8 @@ fn Rule.writings(self, schema: Schema, goals: Map<Text, Goal>) -> Writings {
     for part in pattern {
       can_be_alone = required_count == (if part.is_required { 1 } else { 0 })
       if not can_be_alone { continue }
-      writings.list += part.values(schema, goals)
-        .filter_map(value => @writing(schema, goals, [value]))
+      writings.list += @values(schema, goals, part, edit budget)
+        .filter_map(value => @writing(schema, goals, [value], edit budget))
     }
   }
 
@@ -39,11 +39,21 @@ fn Rule.writing(
   schema: Schema,
   goals: Map<Text, Goal>,
   take parts: List<read Tree?>,
+  edit budget: Budget,
   takes_extras: Bool = false,
 ) -> Writing? {
+  count = parts.count(part => part is not none)
+  budget.spend(@steps_to_read(count, parts.sum(part => part.map(value => weight(value)) else 0)))
+
   // Even a lone part needs brackets once another is added.
   value: Tree = if takes_extras { :list(values_in(parts)) } else { value_of(parts) }
-  offered = @read(schema, value) catch _ { return none }
+  offered = @read(schema, value) catch _ {
+    // Finding out why it's refused takes a matching of all the parts, for each value.
+    if @form is :any_order(all) { budget.spend((count + 1) * all.size * all.size) }
+    return none
+  }
+
+  budget.keep(15 + parts.size / 2 + 2 * offered.size)
   var option = Option { cost: member_cost(@name, value), right: Set(), wrong: Set(), takes_extras }
   for name, given in offered {
     goal = goals[name]
@@ -55,6 +65,18 @@ fn Rule.writing(
   }
 
   Writing { parts, option }
+}
+
+// About how long `read` takes to accept `count` values, which weigh this much in all.
+fn Rule.steps_to_read(self, count: Size, total_weight: Int) -> Int {
+  tests = total_weight * @covered.size * @test_steps
+  15 * (total_weight + @covered.size) + match @form {
+    // A field is tested with one of the values, in each pattern of the right length.
+    :positional(patterns) =>
+      patterns.size + patterns.count(pattern => pattern.size == count) * tests / max(count, 1)
+    // Each field is tested with each value, and then the values are placed one by one.
+    :any_order(parts) => tests + count * count * count * parts.size / 200
+  }
 }
 
 fn values_in(parts: [read Tree?]) -> List<Tree> { parts.filter_map(part => copy part) }
@@ -69,13 +91,15 @@ fn Rule.positional_writings(
   schema: Schema,
   goals: Map<Text, Goal>,
   patterns: [List<Part>],
+  edit budget: Budget,
 ) -> Writings {
   drafts = patterns.flat_map(pattern => {
+    budget.spend(patterns.size)
     has_rival = patterns.count(other => other.size == pattern.size) > 1
-    @positional_drafts(schema, goals, pattern, has_rival)
+    @positional_drafts(schema, goals, pattern, has_rival, edit budget)
   })
 
-  Writings { list: drafts.filter_map(draft => @writing(schema, goals, copy draft)) }
+  Writings { list: drafts.filter_map(draft => @writing(schema, goals, copy draft, edit budget)) }
 }
 
 // Where another pattern has the same length, any part may be the one that tells them apart.
@@ -85,15 +109,20 @@ fn Rule.positional_drafts(
   goals: Map<Text, Goal>,
   pattern: [Part],
   has_rival: Bool,
+  edit budget: Budget,
 ) -> List<List<read Tree?>> {
   var drafts: List<List<read Tree?>> = [[]]
   for part in pattern {
-    var values = part.values(schema, goals)
+    var values = @values(schema, goals, part, edit budget)
     values.sort_by_int(value => @cost_alone(goals, part, value))
     if not has_rival and not part.is_contested(goals) { values.truncate(1) }
+    size = drafts.size * values.size * (2 + pattern.size / 2)
+    budget.spend(size)
+    budget.check_room(size)
     drafts = drafts.flat_map(draft => values.map(value => draft + [some(value)]))
   }
 
+  budget.keep(drafts.size * (2 + pattern.size / 2))
   drafts
 }
 
@@ -102,10 +131,11 @@ fn Rule.any_order_writings(
   schema: Schema,
   goals: Map<Text, Goal>,
   parts: [Part],
+  edit budget: Budget,
 ) -> Writings {
-  slots = List.filled_by(parts.size, at => @slot(schema, goals, parts, at))
+  slots = List.filled_by(parts.size, at => @slot(schema, goals, parts, at, edit budget))
   extra_picks = @extra_picks(schema, slots)
-  var drafts = drafting.unambiguous_drafts(slots, extra_picks), extras = List<Extra>()
+  var drafts = drafting.unambiguous_drafts(slots, extra_picks, edit budget), extras = List<Extra>()
   for part, pick in extra_picks {
     value = slots[part].picks[pick].value else panic("an extra has a value")
     right = Set.of(parts[part].fields.map(name => goals[name].position))
@@ -122,7 +152,7 @@ fn Rule.any_order_writings(
   takes_extras = not extras.is_empty()
   list = drafts.filter_map(draft => {
     values = List.filled_by(parts.size, part => slots[part].picks[try draft[part]].value)
-    @writing(schema, goals, values, takes_extras)
+    @writing(schema, goals, values, edit budget, takes_extras)
   })
 
   Writings { list, extras }
@@ -149,10 +179,21 @@ fn Rule.extra_picks(self, schema: Schema, slots: [Slot]) -> Map<Size, Size> {
 }
 
 // What could be written for the part `own`, when the parts come in any order.
-fn Rule.slot(self, schema: Schema, goals: Map<Text, Goal>, parts: [Part], own: Size) -> Slot {
+fn Rule.slot(
+  self,
+  schema: Schema,
+  goals: Map<Text, Goal>,
+  parts: [Part],
+  own: Size,
+  edit budget: Budget,
+) -> Slot {
   part = parts[own]
   var values: List<read Tree?> = if part.is_required { [] } else { [none] }
-  for value in part.values(schema, goals) { values.push(value) }
+  for value in @values(schema, goals, part, edit budget) {
+    budget.spend(weight(value) * @covered.size * @test_steps)
+    values.push(value)
+  }
+
   var picks = values.map(value => Pick {
     value,
     cost: @cost_alone(goals, part, value),
@@ -198,12 +239,19 @@ fn Rule.explicit_cost(self, goals: Map<Text, Goal>, part: Part, pick: read Tree?
   cost
 }
 
-fn Part.values(self, schema: Schema, goals: Map<Text, Goal>) -> List<read Tree> {
+fn Rule.values(
+  self,
+  schema: Schema,
+  goals: Map<Text, Goal>,
+  part: Part,
+  edit budget: Budget,
+) -> List<read Tree> {
   from goals
 
   var values = List<read Tree>()
-  for name in @fields { values.push_unique(goals[name].value) }
-  values.retain(value => @accepts(schema, value))
+  for name in part.fields { values.push_unique(goals[name].value) }
+  budget.spend(values.sum(value => weight(value)) * part.fields.size * (@test_steps + 5))
+  values.retain(value => part.accepts(schema, value))
   values
 }
 
