@@ -130,9 +130,34 @@ fn fault_at(seed: Int) -> Text? {
   none
 }
 
+// The record has to be read too. Here each value fits every part before its own, so it can't be
+// placed until all of those are taken, and 50 shorthands are written in that way.
+fn fault_in_reading() -> Text? {
+  names = List.filled_by(200, at => "field{at}")
+  fields = List.filled_by(names.size, at => field(names[at], Sharing.nested.kind(at)))
+  parts = names.reversed().map(name => required([name]))
+  schema = Schema(fields, List.filled_by(50, at => any_order("s{at}", parts)))
+  values = Tree.list(List.filled_by(names.size, at => Sharing.nested.values(at)[1]))
+  var record = json.from_members([])
+  for at in 0..50 { _ = record.put("s{at}", values) }
+  _ = tasks.isolated(
+    tasks.Limits { ..limits, cpu: :total(4s) },
+    () => schema.contract(record),
+  ) catch tasks.StopReport(stop) {
+    return "{stop}"
+  }
+
+  none
+}
+
 fn main() -> u8 {
   count = Env.args().first()?.to_int() else 42
   var status: u8 = 0
+  if fault_in_reading() is some(fault) {
+    Console.print("written with every shorthand: {fault}")
+    status = 1
+  }
+
   for seed in 0..count {
     if fault_at(seed) is some(fault) {
       Console.print("seed {seed}: {fault}")
