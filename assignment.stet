@@ -116,7 +116,9 @@ fn Puzzle.deduce(self) -> List<Size>? {
   }
 
   var placed: List<Size?> = List.filled(@fits.size, none)
-  while @forced_move(placed) is some(move) {
+  var is_taken = List.filled(@is_required.size, false)
+  while @forced_move(placed, is_taken) is some(move) {
+    invariant every part, taken in is_taken { taken == placed.has(part) }
     invariant every value, place in placed {
       if place is some(part) { part < @is_required.size and @fits[value][part] }
     }
@@ -132,6 +134,7 @@ fn Puzzle.deduce(self) -> List<Size>? {
     decreases placed.count(part => part is none)
 
     placed[move.value] = move.part
+    is_taken[move.part] = true
   }
 
   prove every only: List<Size> {
@@ -152,8 +155,9 @@ fn Puzzle.deduce(self) -> List<Size>? {
 }
 
 // Finds a value with only one part left, or a required part with only one value left.
-fn Puzzle.forced_move(self, placed: [Size?]) -> Move? {
-  require placed.size == @fits.size
+fn Puzzle.forced_move(self, placed: [Size?], is_taken: [Bool]) -> Move? {
+  require placed.size == @fits.size and is_taken.size == @is_required.size
+  proved require every part, taken in is_taken { taken == placed.has(part) }
 
   claim if result is some(move) {
     move.value < @fits.size
@@ -179,12 +183,12 @@ fn Puzzle.forced_move(self, placed: [Size?]) -> Move? {
     }
 
     if placed[value] is not none { continue }
-    only = find_only(@is_required.size, part => @fits[value][part] and not placed.has(part))
+    only = find_only(@is_required.size, part => @fits[value][part] and not is_taken[part])
     if only is some(part) { return Move { value, part } }
   }
 
   for part in 0..@is_required.size {
-    if not @is_required[part] or placed.has(part) { continue }
+    if not @is_required[part] or is_taken[part] { continue }
     only = find_only(@fits.size, value => @fits[value][part] and placed[value] is none)
     if only is some(value) { return Move { value, part } }
   }

@@ -75,7 +75,7 @@ fn Rule.steps_to_read(self, count: Size, total_weight: Int) -> Int {
     :positional(patterns) =>
       patterns.size + patterns.count(pattern => pattern.size == count) * tests / max(count, 1)
     // Each field is tested with each value, and then the values are placed one by one.
-    :any_order(parts) => tests + count * count * count * parts.size / 200
+    :any_order(parts) => tests + count * count * parts.size / 10
   }
 }
 
