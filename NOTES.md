@@ -4,7 +4,7 @@
 1. Expanding a contracted record gives back the same full record, whether or not the search's limit was reached.
 2. An explicit field beats a shorthand that covers it.
 3. A shorthand whose parts could be assigned in two different ways is refused as ambiguous, and one that can be read in just one way is accepted.
-4. No permitted way of writing a record is shorter than its contraction, unless the search's limit was reached.
+4. If I'm told that a contraction is the shortest, no permitted writing is shorter.
 5. A part that I leave out is reset only if the shorthand was declared to reset it.
 6. The order in which I write a record's members never changes what it means.
 7. An error never shows a value that I wrote.

@@ -51,8 +51,9 @@ With `bare: "name"`, any value but an object or null stands for `{"name": value}
 |-|-|
 | `schema.expand(written)` | The full record, with its fields in the order declared |
 | `schema.expand_over(written, base)` | The same, inheriting from `base`. Sections are merged, and lists and maps are replaced |
-| `schema.contract(record)` | The shortest writing of any record that `expand` accepts |
-| `schema.contract_over(record, base)` | The shortest layer that gives that record over `base` |
+| `schema.contract(record)` | The shortest writing of any record that `expand` accepts, within [the search's limit](#the-searchs-limit) |
+| `schema.contract_over(record, base)` | The shortest layer that gives that record over `base`, within the same limit |
+| `schema.contraction(record)`, `schema.contraction_over(record, base)` | A `Contraction`, with the same writing in `written`, and `is_shortest` |
 
 Each fails with an `Error`, which has a `path` and a `problem`, and prints as `font.size: expected a number` or `size: ambiguous: could mean (width = part 1) or (height = part 1)`, where parts are counted from 1. An error never holds a written or inherited value. It does hold names: those of fields, shorthands, unknown members and a map's entries.
 
@@ -72,6 +73,7 @@ No exact search is quick for every schema, so the search for each record stops a
 - Within the limit, a contraction is the shortest. The schemas above are well within it, and so is a shorthand for each row and column of a 6 by 6 grid.
 - At the limit, the call still succeeds. That record is written with explicit fields alone, leaving out those that it gets from the defaults or the base. A 9 by 9 grid with every cell set reaches it.
 - Each section has a limit of its own. So a long list of ordinary sections never reaches it, and a section that does leaves the others as short as ever, though each such section takes its own time.
+- `is_shortest` is true if neither the record nor any section in its writing reached the limit. If it's false, there may be a shorter writing.
 
 A long value counts as many short ones, so a shorthand's part that holds millions of items can reach the limit too. A `:custom` kind's test is counted as a quick one, so a slow test makes the search take longer. Expansion has no such search.
 

@@ -1,19 +1,23 @@
 part of shorthand
 
 // `full` and `base` are full records of the schema, as `expand_record` returns them.
-fn contract_checked(schema: Schema, full: Tree, base: read Tree?) -> Tree {
-  short = contract_record(schema, full, base)
+fn contract_checked(schema: Schema, full: Tree, base: read Tree?, limit: Budget) -> Contraction {
+  var searches = Searches { limit }
+  short = contract_record(schema, full, base, edit searches)
 
   // Saving a wrong contraction would lose someone's settings, so a bug has to stop here.
   again = expand_record(schema, short, base) catch e { panic("a contraction was refused: {e}") }
   if again != full { panic("a contraction changed its record") }
-  short
+  Contraction { written: short, is_shortest: searches.are_all_finished }
 }
 
-// Each section has its own limit, and has been contracted by the time that this search begins.
-fn contract_record(schema: Schema, full: Tree, base: read Tree?) -> Tree {
-  var goals = goals_of(schema, full, base), budget = search_limit
+// There's a search for the record and one for each section, and each starts with the whole limit.
+data Searches { limit: Budget, are_all_finished: Bool = true }
+
+fn contract_record(schema: Schema, full: Tree, base: read Tree?, edit searches: Searches) -> Tree {
+  var goals = goals_of(schema, full, base, edit searches), budget = copy searches.limit
   shortest_writing(schema, edit goals, edit budget) catch LimitReached(_) {
+    searches.are_all_finished = false
     object_with(schema, goals, chosen: json.from_members([]))
   }
 }
@@ -38,23 +42,36 @@ data Goal {
   value: read Tree,
   // Whether the field would have another value if nothing were written for it.
   is_changed: Bool,
-  // The shortest way to write the value explicitly.
+  // The shortest way that was found to write the value explicitly.
   explicit: Tree,
   explicit_cost: Size,
   // Whether the best way to write one shorthand for it can depend on another.
   is_contested: Bool = false,
 }
 
-fn goals_of(schema: Schema, full: Tree, base: read Tree?) -> Map<Text, Goal> {
+fn goals_of(
+  schema: Schema,
+  full: Tree,
+  base: read Tree?,
+  edit searches: Searches,
+) -> Map<Text, Goal> {
   var goals = Map<Text, Goal>()
   for name, declared in schema.fields {
     value = full.get(name) else panic("a full record has every field")
     inherited = base?.get(name)
-    explicit = contract_explicit(declared.content, value, inherited)
+    is_changed = declared.fallback(inherited) != value
+
+    // An unchanged section is never written, so its search mustn't count against the whole.
+    explicit: Tree = if is_changed {
+      contract_explicit(declared.content, value, inherited, edit searches)
+    } else {
+      value
+    }
+
     goals[name] = Goal {
       position: goals.size,
       value,
-      is_changed: declared.fallback(inherited) != value,
+      is_changed,
       explicit_cost: member_cost(name, explicit),
       explicit,
     }
@@ -63,22 +80,28 @@ fn goals_of(schema: Schema, full: Tree, base: read Tree?) -> Map<Text, Goal> {
   goals
 }
 
-fn contract_explicit(content: Content, value: Tree, inherited: read Tree?) -> Tree {
+fn contract_explicit(
+  content: Content,
+  value: Tree,
+  inherited: read Tree?,
+  edit searches: Searches,
+) -> Tree {
   match content {
     :value(_) => value
     :optional_section(_) if value is :null => value
-    :section(schema) | :optional_section(schema) => contract_record(schema, value, inherited)
-    :section_list(schema) | :section_map(schema) => contract_each(schema, value)
+    :section(schema) | :optional_section(schema) =>
+      contract_record(schema, value, inherited, edit searches)
+    :section_list(schema) | :section_map(schema) => contract_each(schema, value, edit searches)
   }
 }
 
-fn contract_each(schema: Schema, records: Tree) -> Tree {
+fn contract_each(schema: Schema, records: Tree, edit searches: Searches) -> Tree {
   match records {
-    :list(items) => :list(items.map(item => contract_record(schema, item, none)))
+    :list(items) => :list(items.map(item => contract_record(schema, item, none, edit searches)))
     :object(members) => {
       var short = json.from_members([])
       for at, name in members.names {
-        _ = short.put(name, contract_record(schema, members.values[at], none))
+        _ = short.put(name, contract_record(schema, members.values[at], none, edit searches))
       }
 
       short

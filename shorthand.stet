@@ -56,19 +56,44 @@ pub fn Schema.expand_over(self, written: Tree, base: Tree) -> Tree fails Error {
 
 // Returns the shortest way to write a record, counted in bytes of JSON with no spaces. The record
 // may be full, or written in any other way that `expand` accepts.
+//
+// The search has a fixed limit, for the record and for each section. One that reaches it is written
+// with explicit fields alone. To learn whether that happened, call `contraction`.
 pub fn Schema.contract(self, record: Tree) -> Tree fails Error {
   claim succeeds == (@expand(record) succeeds)
   claim if succeeds { @expand(result) == @expand(record) }
 
-  contract_checked(self, @expand(record), none)
+  @contraction(record).written
 }
 
-// Returns the shortest layer that means the same over `base` as `record` does.
+// Returns the shortest layer that means the same over `base` as `record` does, with the same limit.
 pub fn Schema.contract_over(self, record: Tree, base: Tree) -> Tree fails Error {
   claim succeeds == (@expand_over(record, base) succeeds)
   claim if succeeds { @expand_over(result, base) == @expand_over(record, base) }
 
-  contract_checked(self, @expand_over(record, base), @expand_base(base))
+  @contraction_over(record, base).written
+}
+
+// `is_shortest` is false if the search for the record, or for any section in it, reached its limit.
+// The writing then means the same, but there may be a shorter one.
+pub data Contraction { written: Tree, is_shortest: Bool }
+
+// Returns what `contract` does, and whether that's known to be the shortest.
+pub fn Schema.contraction(self, record: Tree) -> Contraction fails Error {
+  claim succeeds == (@expand(record) succeeds)
+  claim if succeeds { @expand(result.written) == @expand(record) }
+
+  contract_checked(self, @expand(record), none, search_limit)
+}
+
+// Returns what `contract_over` does, and whether that's known to be the shortest.
+pub fn Schema.contraction_over(self, record: Tree, base: Tree) -> Contraction fails Error {
+  claim succeeds == (@expand_over(record, base) succeeds)
+  claim if succeeds {
+    @expand_over(result.written, base) == @expand_over(record, base)
+  }
+
+  contract_checked(self, @expand_over(record, base), @expand_base(base), search_limit)
 }
 
 // The order of a record's members changes neither whether it's accepted nor what it means.

@@ -11,10 +11,11 @@ const aspects: List<Text> = ["width", "style", "color"]
 fn round_trip(title: Str, schema: Schema, record: Tree) {
   full = schema.expand(record)
   start = Clock.monotonic()
-  short = schema.contract(full)
+  short = schema.contraction(full)
   elapsed = Clock.monotonic() - start
-  if schema.expand(short) != full { panic("the record changed") }
-  Console.print("{title}: {full.json().size} bytes to {short.json().size}, in {elapsed}")
+  if schema.expand(short.written) != full { panic("the record changed") }
+  if not short.is_shortest { panic("the search reached its limit") }
+  Console.print("{title}: {full.json().size} bytes to {short.written.json().size}, in {elapsed}")
 }
 
 fn record_of(names: [Text], value_at: fn(Int, Str) -> Tree) -> Tree {

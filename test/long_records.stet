@@ -42,11 +42,10 @@ fn long_values() -> List<(Text, Tree)> {
   ]
 }
 
-// Contracting a record also expands it.
+// Contracting a record also expands it. Giving up at the search's limit doesn't count as quick.
 fn is_quick(record: Tree) -> Bool {
   tasks.isolated(limits: tasks.Limits { cpu: :total(10s) }, () => {
-    _ = schema().contract(record) catch shorthand.Error(_) {}
-    true
+    schema().contraction(record).is_shortest catch shorthand.Error(_) { true }
   }) catch tasks.StopReport(_) {
     false
   }

@@ -83,11 +83,14 @@ fn expand(schema: Schema, written: Tree, base: Record?) -> Tree {
 }
 
 fn contract(schema: Schema, written: Tree, base: Record?) -> Tree {
-  if base is some(record) {
-    schema.contract_over(written, tree(object_of(record)))
+  short = if base is some(record) {
+    schema.contraction_over(written, tree(object_of(record)))
   } else {
-    schema.contract(written)
+    schema.contraction(written)
   }
+
+  expect short.is_shortest
+  short.written
 }
 
 // Returns why the record was refused, if it was.

@@ -1,8 +1,10 @@
 // Contracts records for which an exact search would take too long.
 import json { Tree }
-import shorthand { Schema, any_order, field, in_order, optional }
+import shorthand {
+  Contraction, Schema, any_order, field, in_order, optional, four_sides, section, section_list,
+}
 import tasks
-import ./helpers { integers }
+import ./helpers { integers, tree }
 
 // A row's or a column's cells, which `cell` names.
 fn cells(size: Size, cell: fn(Int) -> Text) -> List<Text> { List.filled_by(size, at => cell(at)) }
@@ -66,4 +68,49 @@ test "twenty flags and a label are contracted, under two shorthands" {
   short = tasks.isolated(limits, () => schema.contract(flags_on(20)))
   expect short.json().size <= 313
   expect schema.expand(short) == flags_on(20)
+}
+
+test "a small grid, and ten flags with a label, are within the limit" {
+  cells_short = grid(6).contraction(filled_grid(6, 1))
+  expect cells_short.written.json().size == 127 and cells_short.is_shortest
+  flags_short = labeled_flags(10).contraction(flags_on(10))
+  expect flags_short.written.json().size == 75 and flags_short.is_shortest
+}
+
+test "at the limit, the fields that differ are written explicitly, and not called the shortest" {
+  size = each(9, 12)
+  full = filled_grid(size, 1)
+  expect grid(size).contraction(full) == Contraction { written: full, is_shortest: false }
+
+  var base = filled_grid(size, 2), layer = copy full
+  _ = base.put("r4c4", json.from_int(1))
+  _ = layer.remove("r4c4")
+  expect grid(size).contraction_over(full, base)
+    == Contraction { written: layer, is_shortest: false }
+}
+
+test "each section has a limit of its own" {
+  box = Schema(integers("top right bottom left"), [
+    four_sides("margin", "top", "right", "bottom", "left"),
+  ])
+  schema = Schema([section("grid", grid(12)), section_list("boxes", box)])
+  boxes = Tree.list(List.filled(2_000, tree(`{"top":8,"right":8,"bottom":8,"left":0}`)))
+  margins = Tree.list(List.filled(2_000, tree(`{"margin":[8,8,8,0]}`)))
+  expect schema.contraction(json.from_members([("boxes", boxes)]))
+    == Contraction { written: json.from_members([("boxes", margins)]), is_shortest: true }
+
+  full = filled_grid(12, 1)
+  expect schema.contraction(json.from_members([("grid", full), ("boxes", boxes)])) == Contraction {
+    written: json.from_members([("grid", full), ("boxes", margins)]),
+    is_shortest: false,
+  }
+}
+
+test "a section that's left out can't reach the limit" {
+  schema = Schema([section_list("grids", grid(12))] + integers("level"))
+  base = json.from_members([("grids", Tree.list([filled_grid(12, 1)]))])
+  var record = copy base
+  _ = record.put("level", json.from_int(1))
+  expect schema.contraction_over(record, base)
+    == Contraction { written: tree(`{"level":1}`), is_shortest: true }
 }

@@ -54,9 +54,10 @@ fn random_flags(edit rng: Rng, sharing: Sharing, changes: Size) -> Tree {
 }
 
 fn check_round_trip(schema: Schema, record: Tree) {
-  short = schema.contract(record)
-  expect schema.expand(short) == schema.expand(record)
-  expect short.json().size <= record.json().size
+  short = schema.contraction(record)
+  expect schema.expand(short.written) == schema.expand(record)
+  expect short.written.json().size <= record.json().size
+  expect short.is_shortest
 }
 
 fn in_any_order(name: Str, fields: [Text], omitted: Omitted = :keep) -> Shorthand {
