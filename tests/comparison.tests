@@ -1,6 +1,6 @@
 // Makes the same calls on the package and on the model. Each check reports its seed if it fails.
 import json { Tree }
-import shorthand { Error, Kind, Omitted, Schema }
+import shorthand { Contraction, Error, Kind, Omitted, Schema }
 import ./drawing { built_in_kinds }
 import ./helpers { tree }
 import ./model { Fault, Model, Part, Reason, Record, Shorthand, members_of, object_of }
@@ -126,6 +126,24 @@ pub fn check_contraction(seed: Int, model: Model, written: Tree, base: Record?) 
 pub fn check_padded_contraction(seed: Int, model: Model, full: Record, base: Record?) {
   short = contract(padded_schema_of(model), tree(object_of(full)), base).json()
   check_shortest(seed, model, short, object_of(full), base else Record())
+}
+
+pub fn check_limited_contraction(
+  seed: Int,
+  model: Model,
+  short: Contraction,
+  full: Record,
+  inherited: Record,
+) {
+  written = short.written.json()
+  if short.is_shortest {
+    return check_shortest(seed, model, written, object_of(full), inherited)
+  }
+
+  expect (seed, model.expand(written, inherited)) == (seed, object_of(full))
+  expect (seed, model.flaws(written, full)) == (seed, [])
+  longhand = model.without_shorthands().shortest(full, inherited)
+  expect (seed, written.size <= longhand.size) == (seed, true)
 }
 
 fn check_shortest(seed: Int, model: Model, short: Str, full: Str, inherited: Record) {

@@ -256,6 +256,22 @@ pub fn Model.shortest(self, full: Record, base: Record) -> Text {
   writings.min_by(writing => writing.size) else panic("a record can be written with no shorthands")
 }
 
+// The same fields, which can only be written explicitly, at any depth.
+pub fn Model.without_shorthands(self) -> Model {
+  fields = @fields.map(field => Field {
+    ..field,
+    content: match field.content {
+      :plain(_) => field.content
+      :section(inner) => :section(inner.without_shorthands())
+      :optional_section(inner) => :optional_section(inner.without_shorthands())
+      :list(inner) => :list(inner.without_shorthands())
+      :map(inner) => :map(inner.without_shorthands())
+    },
+  })
+
+  Model { fields, shorthands: [], bare: none }
+}
+
 // What's wrong with how a contraction is written, whatever its meaning and length.
 pub fn Model.flaws(self, short: Str, full: Record) -> List<Text> {
   written = @parse(short, "")
