@@ -140,8 +140,8 @@ fn keep_if_cheapest(
 
   for field in explicit { plan.cost += longhands[field].cost }
   state.flaws.retain(flaw => not explicit.has(flaw.field))
-  if plans.get(state) is some(rival) and rival.cost <= plan.cost { return }
-  plans[state] = plan
+  edit kept = plans.get_or_insert(state, plan)
+  if plan.cost < kept.cost { kept = plan }
 }
 
 // A choice has to come after those that it beats, since only their flaws are remembered. Apart from
