@@ -175,12 +175,17 @@ fn check_shorthand(declared: Shorthand, fields: Map<Text, Field>) -> Rule fails 
     }
   }
 
-  var test_steps = 0
+  test_steps = slowest_test(covered, fields)
+  Rule { name: declared.name, form: declared.form, covered, resets, test_steps }
+}
+
+fn slowest_test(covered: Set<Text>, fields: Map<Text, Field>) -> Int {
+  var steps = 0
   for name in covered {
-    if fields[name].content is :value(kind) { test_steps = max(test_steps, kind.steps()) }
+    if fields[name].content is :value(kind) { steps = max(steps, kind.steps()) }
   }
 
-  Rule { name: declared.name, form: declared.form, covered, resets, test_steps }
+  steps
 }
 
 // Returns the fields that the pattern fills.
