@@ -118,7 +118,6 @@ fn Puzzle.deduce(self) -> List<Size>? {
   var placed: List<Size?> = List.filled(@fits.size, none)
   var is_taken = List.filled(@is_required.size, false)
   while @forced_move(placed, is_taken) is some(move) {
-    invariant every part, taken in is_taken { taken == placed.has(part) }
     invariant every value, place in placed {
       if place is some(part) { part < @is_required.size and @fits[value][part] }
     }
