@@ -68,14 +68,14 @@ Whatever the order of the members, a field takes the first of these that there i
 For a given schema, each call's time grows in step with the size of the record. A margin takes about 15 microseconds to contract, CSS's eight crossing border shorthands take about 15 ms when all twelve values differ, and two shorthands over the same 40 optional parts take 0.1 to 0.6 s when all are set.
 
 ### The search's limit
-No exact search is quick for every schema, so the search for each record stops after 200 million steps, or when it needs room for over 3 million items. That's at most about 2.5 s and 300 MB for up to 200 fields and 50 shorthands with short values, however they overlap. Steps and items are counted, not measured, so the same call returns the same writing on any machine.
+No exact search is quick for every schema, so the search for each record stops after 200 million steps, or when it needs room for over 3 million items. For up to 200 fields and 50 shorthands with short values, that's a few seconds and a few hundred megabytes at most, however they overlap. The worst of 6,000 drawn schemas took 3.6 s and 350 MB. Steps and items are counted, not measured, so the same call returns the same writing on any machine.
 
 - Within the limit, a contraction is the shortest. The schemas above are well within it, and so is a shorthand for each row and column of a 6 by 6 grid.
 - At the limit, the call still succeeds. That record is written with explicit fields alone, leaving out those that it gets from the defaults or the base. A 9 by 9 grid with every cell set reaches it.
 - Each section has a limit of its own. So a long list of ordinary sections never reaches it, and a section that does leaves the others as short as ever, though each such section takes its own time.
 - `is_shortest` is true if neither the record nor any section in its writing reached the limit. If it's false, there may be a shorter writing.
 
-A long value counts as many short ones, so a shorthand's part that holds millions of items can reach the limit too. A `:custom` kind's test is counted as a quick one, so a slow test makes the search take longer. Expansion has no such search.
+A long value counts as many short ones, so a shorthand's part that holds a million items or so can reach the limit too. A `:custom` kind's test is counted as a quick one, so a slow test makes the search take longer. Expansion has no such search.
 
 ## What's proved, checked and tested
 **Proved** of `expand` and `expand_over`, for members and bare values, and at any depth of sections, lists and maps:
@@ -83,7 +83,7 @@ A long value counts as many short ones, so a shorthand's part that holds million
 - A record is refused if a shorthand's parts can be assigned in two ways, or in none.
 - A shorthand gives each field the value of its own part. A part that's left out gives its fields their defaults if the shorthand was declared with `:reset`, and otherwise nothing.
 - A field that isn't written has what the narrowest shorthands give it, or else its value in the base, or else its default.
-- A record is accepted exactly when it's an object or a bare value, each name is known, each shorthand has one reading, each explicit value fits, and each other field has one agreed value. `contract` and `contract_over` refuse the same records.
+- A record is accepted exactly when it's an object or a bare value, each name is known, each shorthand has one reading, each explicit value fits, and each other field has one agreed value. The calls that contract refuse the same records.
 
 It's also proved that reordering the outermost record's members changes neither whether it's accepted nor what it means. For the members of a section, that's only tested.
 
@@ -95,6 +95,6 @@ It's also proved that reordering the outermost record's members changes neither 
 - They rely on `Kind.accepts` to say which values a kind takes, which is only tested.
 - They start from a schema that `Schema(…)` accepted, and don't say which declarations it refuses. That, and the helpers that build declarations, such as `positional`, `four_sides`, `in_order` and `section` with its default, are only tested.
 
-**Checked on every call:** a contraction expands to the same full record as the record that it was made from. If a bug broke that, the call would panic and not return a wrong answer.
+**Checked on every call:** a contraction expands to the same full record as the record that it was made from, whether or not the limit was reached. If a bug broke that, the call would panic and not return a wrong answer.
 
-**Only tested:** that a full record expands to itself, and that a contraction passes that check, is the shortest, has no filler for a part, and lists its members in order. All four calls, with their errors' paths and problems, are compared with an exhaustive model on thousands of small random schemas. Those have every kind, bare values, layers, and every sort of section up to three deep. That an error holds no value is tested on such schemas too, by changing the values and expecting the same error. Mistakes in shorthands are tested on generated declarations. The wording of messages, mistakes in fields, what `four_sides` and `in_order` fill, and the time that large records and schemas take are tested by examples.
+**Only tested:** that a full record expands to itself, and that a contraction passes that check, is the shortest when it's reported to be, is never longer than the explicit fields, has no filler for a part, and lists its members in order. Expansion and contraction, with their errors' paths and problems, are compared with an exhaustive model on thousands of small random schemas. Those have every kind, bare values, layers, and every sort of section up to three deep. Contraction is compared again under small limits, which stop its search at every stage. That an error holds no value is tested on such schemas too, by changing the values and expecting the same error. Mistakes in shorthands are tested on generated declarations, and the time and memory at the limit on generated tangles of shorthands. The wording of messages, mistakes in fields, what `four_sides` and `in_order` fill, and the time that large records and schemas take are tested by examples.

@@ -153,7 +153,8 @@ fn Puzzle.deduce(self) -> List<Size>? {
   parts
 }
 
-// Finds a value with only one part left, or a required part with only one value left.
+// Finds a value with only one part left, or a required part with only one value left. Searching
+// `placed` for each part would be slow in a long shorthand, so `is_taken` marks the ones it has.
 fn Puzzle.forced_move(self, placed: [Size?], is_taken: [Bool]) -> Move? {
   require placed.size == @fits.size and is_taken.size == @is_required.size
   proved require every part, taken in is_taken { taken == placed.has(part) }
