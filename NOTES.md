@@ -4,11 +4,13 @@
 1. Expanding a contracted record gives back the same full record, whether or not the search's limit was reached.
 2. An explicit field beats a shorthand that covers it.
 3. A shorthand whose parts could be assigned in two different ways is refused as ambiguous, and one that can be read in just one way is accepted.
-4. If I'm told that a contraction is the shortest, no permitted writing is shorter.
+4. If I'm told that a contraction is the shortest, no permitted writing is shorter, with texts or without.
 5. A part that I leave out is reset only if the shorthand was declared to reset it.
 6. The order in which I write a record's members never changes what it means.
 7. An error never shows a value that I wrote.
 8. A contraction is never longer than the record written with explicit fields alone, leaving out those that it gets from the defaults or the base.
+9. A text means exactly what the list of its pieces' values means, or is refused.
+10. Saving never changes a value: the text `"80"` doesn't come back as a number, and a value that holds the separator doesn't come back in pieces.
 
 ## Other rules
 - `[1, 1]` is ambiguous where two parts in any order both take a number, although both ways give the same record.
@@ -22,3 +24,6 @@
 - A shorthand's brackets can nest a value one level deeper than it was, so a record that's at a JSON parser's depth limit may contract to one that's past it.
 - A base has to expand by itself, so it can't leave a required field for its layer to give.
 - A contraction lists members in the order of the fields, with each shorthand before the first field that it fills or resets. Which of several equally short writings it returns isn't promised, but the same call always returns the same one.
+- A separator's "one character" is one Unicode code point.
+- A text's brackets have to pair up even if it has no separator in it, and a pair can't cross another, as in `([)]`.
+- A shorthand that's separated by a space, and is written only for its resets, contracts to `""`, which is as short as `[]`.
