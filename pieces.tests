@@ -1,0 +1,28 @@
+test split {
+  " 4 \t\r\n8\n", ' '      => ["4", "8"]
+  "a\u{c}b\u{a0}c", ' '    => ["a\u{c}b\u{a0}c"]
+  " \t", ' '               => []
+  "", ' '                  => []
+  "", ':'                  => [""]
+  ":a:: b :", ':'          => ["", "a", "", " b ", ""]
+  "a\t\tb c", '\t'         => ["a", "", "b c"]
+  "é×ø", '×'               => ["é", "ø"]
+  "f(a [b (c)] d)e g", ' ' => ["f(a [b (c)] d)e", "g"]
+  "[::1]:80", ':'          => ["[::1]", "80"]
+  `"a b" c\ d {e f}`, ' '  => [`"a`, `b"`, `c\`, "d", `{e`, `f}`]
+}
+
+test "brackets have to pair up" {
+  expect split(each("(", "[", ")", "]", "(]", "[)", ")(", "([)]", "(()", "())"), ' ') is none
+}
+
+test "a literal keeps its spelling" {
+  piece = each("0", "-0", "80", "1.50", "1E+2", "1e999", "true", "false", "null")
+  expect literal(piece)?.json() == piece
+}
+
+test "nothing else is a literal" {
+  piece =
+    each("", "04", "+1", "1.", ".5", "-", " 80", "80\n", "1px", "NaN", "True", "[1]", `{}`, `""`)
+  expect literal(piece) is none
+}
