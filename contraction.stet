@@ -150,7 +150,7 @@ fn choose_shorthands(schema: Schema, goals: Map<Text, Goal>, edit budget: Budget
         if picks[next_extra + offset] is not none { parts[extra.part] = extra.value }
       }
 
-      _ = chosen.put(name, value_of(parts))
+      _ = chosen.put(name, schema.rules[name].value_of(parts))
     }
 
     next_extra += writings[at].extras.size
@@ -190,8 +190,10 @@ fn shortest_bare(schema: Schema, goals: Map<Text, Goal>, edit budget: Budget) ->
     return if is_enough and is_bare_value(goal.explicit) { goal.explicit } else { none }
   }
 
-  writings = schema.rules[bare].writings(schema, goals, edit budget).list
-  values = writings.filter(writing => writing.meets_all(goals)).map(writing => writing.bare_value())
+  rule = schema.rules[bare]
+  writings = rule.writings(schema, goals, edit budget).list
+  values =
+    writings.filter(writing => writing.meets_all(goals)).map(writing => writing.bare_value(rule))
   values.min_by(value => length(value))
 }
 
@@ -201,7 +203,7 @@ fn Writing.meets_all(self, goals: Map<Text, Goal>) -> Bool {
 }
 
 // A lone part gets its brackets back if it couldn't be bare without them.
-fn Writing.bare_value(self) -> Tree {
-  value = value_of(@parts)
+fn Writing.bare_value(self, rule: Rule) -> Tree {
+  value = rule.value_of(@parts)
   if is_bare_value(value) { value } else { :list([value]) }
 }

@@ -31,6 +31,14 @@ SchemaError is Shown {
   }
 }
 
+// The shorthand with this name was declared with a bracket as its separator. It isn't a case of
+// `Mistake`, since a program that matches all of those would no longer build.
+pub data SeparatorError { name: Text }
+
+SeparatorError is Shown {
+  fn text(self) -> Text { "{@name} can't have a bracket as its separator" }
+}
+
 // Why a record was refused. `path` says where, as in "services.web.ports[0]". It's empty for the
 // record itself, and begins with "(base)" if the fault is in a layer's base.
 //

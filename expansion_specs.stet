@@ -140,7 +140,7 @@ spec fn Members.is_readable_at(self, at: Int, schema: Schema) -> Bool {
   if schema.fields.has(name) { return true }
   schema.rules.get(name) is some(rule)
     and @values.get(at) is some(written)
-    and rule.form.has_one_way(schema, written_parts(written))
+    and rule.can_read(schema, written)
 }
 
 spec fn Field.is_settled(

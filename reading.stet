@@ -1,8 +1,12 @@
 part of shorthand
 
+// One part, as it was written. A piece of a text has that text as its `value`, and if it spells a
+// number, a Boolean or null, it has that as its `literal`.
+data Token { value: Tree, literal: Tree? = none }
+
 // Returns the value that a written shorthand offers to each field, before overlaps are resolved.
 fn Rule.read(self, schema: Schema, written: Tree) -> Map<Text, Tree> fails Problem {
-  claim succeeds == @form.has_one_way(schema, written_parts(written))
+  claim succeeds == @can_read(schema, written)
   claim if succeeds {
     every name: Text {
       every value: Tree {
@@ -11,34 +15,47 @@ fn Rule.read(self, schema: Schema, written: Tree) -> Map<Text, Tree> fails Probl
     }
   }
 
-  values = parts_in(written)
-  proof count_patterns(schema, @form, values)
+  tokens = @tokens_in(written) else fail :parts_do_not_fit("a text whose brackets pair up")
+  proof count_patterns(schema, @form, tokens)
   parts = match @form {
-    :positional(patterns) => matching_pattern(schema, patterns, values)
-    :any_order(choices) => recognized_parts(schema, choices, values)
+    :positional(patterns) => matching_pattern(schema, patterns, tokens)
+    :any_order(choices) => recognized_parts(schema, choices, tokens)
   }
 
   var offered = @resets
   for at, part in parts {
-    invariant @has_offered(parts, values, at, offered)
+    invariant @has_offered(schema, parts, tokens, at, offered)
 
+    value = part.value_of(schema, tokens[at])
     spec earlier = offered
     for count, name in part.fields {
       invariant every other: Text {
         offered.get(other)
-          == if part.fields[..count].has(other) { some(values[at]) } else { earlier.get(other) }
+          == if part.fields[..count].has(other) { some(value) } else { earlier.get(other) }
       }
 
-      offered[name] = values[at]
+      offered[name] = value
     }
   }
 
-  proof offers_what_it_gives(self, schema, written, parts, offered)
+  proof offers_what_it_gives(self, schema, written, tokens, parts, offered)
   offered
 }
 
-fn parts_in(written: Tree) -> List<Tree> {
-  if written is :list(items) { items } else { [written] }
+// Returns none for a text whose brackets don't pair up.
+fn Rule.tokens_in(self, written: Tree) -> List<Token>? {
+  claim result == @written_tokens(written)
+
+  match written {
+    :text(text) if @separator is some(separator) =>
+      (try pieces.split(text, separator)).map(piece => piece_token(piece))
+    :list(items) => items.map(value => Token { value })
+    else => [Token { value: written }]
+  }
+}
+
+fn piece_token(piece: Str) -> Token {
+  Token { value: :text(piece), literal: pieces.literal(piece) }
 }
 
 fn Part.accepts(self, schema: Schema, value: Tree) -> Bool {
@@ -47,17 +64,31 @@ fn Part.accepts(self, schema: Schema, value: Tree) -> Bool {
   @fields.all(name => schema.kind_of(name).accepts(value))
 }
 
-fn matching_pattern(schema: Schema, patterns: [List<Part>], values: [Tree]) -> List<Part>
+fn Part.accepts_token(self, schema: Schema, token: Token) -> Bool {
+  claim result == @fits(schema, token)
+
+  (token.literal is some(literal) and @accepts(schema, literal)) or @accepts(schema, token.value)
+}
+
+fn Part.value_of(self, schema: Schema, token: Token) -> read Tree {
+  from token
+
+  claim result == @meaning(schema, token)
+
+  if token.literal is some(literal) and @accepts(schema, literal) { literal } else { token.value }
+}
+
+fn matching_pattern(schema: Schema, patterns: [List<Part>], tokens: [Token]) -> List<Part>
     fails Problem {
-  spec fitting = patterns.count(pattern => pattern_takes(schema, pattern, values))
+  spec fitting = patterns.count(pattern => pattern_takes(schema, pattern, tokens))
 
   claim succeeds == (fitting == 1)
   claim if fitting > 1 { fails :ambiguous(_, _) }
   claim if succeeds {
-    patterns.has(result) and pattern_takes(schema, result, values)
+    patterns.has(result) and pattern_takes(schema, result, tokens)
   }
 
-  matching = patterns.filter(pattern => pattern_accepts(schema, pattern, values))
+  matching = patterns.filter(pattern => pattern_accepts(schema, pattern, tokens))
   match matching {
     [] => fail :parts_do_not_fit(patterns.map(pattern => usage(schema, pattern)).join(" or "))
     [only] => only
@@ -65,24 +96,24 @@ fn matching_pattern(schema: Schema, patterns: [List<Part>], values: [Tree]) -> L
   }
 }
 
-fn pattern_accepts(schema: Schema, pattern: [Part], values: [Tree]) -> Bool {
-  claim result == pattern_takes(schema, pattern, values)
+fn pattern_accepts(schema: Schema, pattern: [Part], tokens: [Token]) -> Bool {
+  claim result == pattern_takes(schema, pattern, tokens)
 
-  if pattern.size != values.size { return false }
+  if pattern.size != tokens.size { return false }
   for at, part in pattern {
-    if not part.accepts(schema, values[at]) { return false }
+    if not part.accepts_token(schema, tokens[at]) { return false }
   }
 
   true
 }
 
-// Returns each value's part.
-fn recognized_parts(schema: Schema, parts: [Part], values: [Tree]) -> List<Part> fails Problem {
-  claim succeeds == Form.any_order(parts).has_one_way(schema, values)
-  claim if succeeds { Form.any_order(parts).is_read_as(schema, values, result) }
+// Returns each token's part.
+fn recognized_parts(schema: Schema, parts: [Part], tokens: [Token]) -> List<Part> fails Problem {
+  claim succeeds == Form.any_order(parts).has_one_way(schema, tokens)
+  claim if succeeds { Form.any_order(parts).is_read_as(schema, tokens, result) }
   claim if succeeds and fills_once(parts) { fills_once(result) }
 
-  match puzzle_of(schema, parts, values).solve() {
+  match puzzle_of(schema, parts, tokens).solve() {
     :one(only) => only.map(at => parts[at])
     :impossible => fail :parts_do_not_fit("{usage(schema, parts)} in any order")
     :several(first, second) =>
@@ -90,11 +121,11 @@ fn recognized_parts(schema: Schema, parts: [Part], values: [Tree]) -> List<Part>
   }
 }
 
-fn puzzle_of(schema: Schema, parts: [Part], values: [Tree]) -> Puzzle {
-  claim every way: List<Size> { result.allows(way) == assigns(schema, parts, values, way) }
+fn puzzle_of(schema: Schema, parts: [Part], tokens: [Token]) -> Puzzle {
+  claim every way: List<Size> { result.allows(way) == assigns(schema, parts, tokens, way) }
 
   Puzzle {
-    fits: values.map(value => parts.map(part => part.accepts(schema, value))),
+    fits: tokens.map(token => parts.map(part => part.accepts_token(schema, token))),
     is_required: parts.map(part => part.is_required),
   }
 }

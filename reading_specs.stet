@@ -1,8 +1,15 @@
 // What a written shorthand means, in the terms that the claims use.
 part of shorthand
 
-spec fn written_parts(written: Tree) -> [Tree] {
-  if written is :list(items) { items } else { [written] }
+// Only a text is split, and only if the shorthand has a separator. Nothing else has a literal.
+spec fn Rule.written_tokens(self, written: Tree) -> List<Token>? {
+  match written {
+    :text(text) if @separator is some(separator) => (try pieces.split(text, separator)).map(
+      piece => Token { value: :text(piece), literal: pieces.literal(piece) }
+    )
+    :list(items) => items.map(value => Token { value })
+    else => [Token { value: written }]
+  }
 }
 
 // A custom kind's test might not return.
@@ -16,49 +23,62 @@ spec fn Part.takes(self, schema: Schema, value: Tree) -> Bool {
   }
 }
 
-spec fn pattern_takes(schema: Schema, pattern: [Part], values: [Tree]) -> Bool {
-  pattern.size == values.size and every at, part in pattern { part.takes(schema, values[at]) }
+// A piece is its literal for a part whose fields all take that, and otherwise it's text.
+spec fn Part.meaning(self, schema: Schema, token: Token) -> Tree {
+  if token.literal is some(literal) and @takes(schema, literal) { literal } else { token.value }
 }
 
-// A way to read some values is the position of the one pattern that they follow, or in any order,
-// the position of each value's part.
-spec fn Form.allows(self, schema: Schema, values: [Tree], way: [Size]) -> Bool {
+spec fn Part.fits(self, schema: Schema, token: Token) -> Bool {
+  @takes(schema, @meaning(schema, token))
+}
+
+spec fn pattern_takes(schema: Schema, pattern: [Part], tokens: [Token]) -> Bool {
+  pattern.size == tokens.size and every at, part in pattern { part.fits(schema, tokens[at]) }
+}
+
+// A way to read some tokens is the position of the one pattern that they follow, or in any order,
+// the position of each token's part.
+spec fn Form.allows(self, schema: Schema, tokens: [Token], way: [Size]) -> Bool {
   match self {
     :positional(patterns) =>
-      way is [at] and at < patterns.size and pattern_takes(schema, patterns[at], values)
-    :any_order(parts) => assigns(schema, parts, values, way)
+      way is [at] and at < patterns.size and pattern_takes(schema, patterns[at], tokens)
+    :any_order(parts) => assigns(schema, parts, tokens, way)
   }
 }
 
-// Each value has a part of its own that takes it, and each required part has a value.
-spec fn assigns(schema: Schema, parts: [Part], values: [Tree], way: [Size]) -> Bool {
-  way.size == values.size
-    and (every at, part in way { part < parts.size and parts[part].takes(schema, values[at]) })
+// Each token has a part of its own that it fits, and each required part has a token.
+spec fn assigns(schema: Schema, parts: [Part], tokens: [Token], way: [Size]) -> Bool {
+  way.size == tokens.size
+    and (every at, part in way { part < parts.size and parts[part].fits(schema, tokens[at]) })
     and (every at, part in way {
       every other in 0..way.size { other == at or way[other] != part }
     })
     and every at, part in parts { not part.is_required or way.has(at) }
 }
 
-spec fn Form.has_one_way(self, schema: Schema, values: [Tree]) -> Bool {
+spec fn Form.has_one_way(self, schema: Schema, tokens: [Token]) -> Bool {
   opaque
 
-  (any way: List<Size> { @allows(schema, values, way) }) and every a: List<Size> {
+  (any way: List<Size> { @allows(schema, tokens, way) }) and every a: List<Size> {
     every b: List<Size> {
-      not (@allows(schema, values, a) and @allows(schema, values, b)) or a == b
+      not (@allows(schema, tokens, a) and @allows(schema, tokens, b)) or a == b
     }
   }
 }
 
-// Read in this way, the value at `at` belongs to a part that fills the field.
+spec fn Rule.can_read(self, schema: Schema, written: Tree) -> Bool {
+  @written_tokens(written) is some(tokens) and @form.has_one_way(schema, tokens)
+}
+
+// Read in this way, the token at `at` belongs to a part that fills the field.
 spec fn Form.sends(self, way: [Size], at: Int, name: Str) -> Bool {
+  @part_at(way, at) is some(part) and part.fields.has(name)
+}
+
+spec fn Form.part_at(self, way: [Size], at: Int) -> Part? {
   match self {
-    :positional(patterns) => way is [chosen]
-      and patterns.get(chosen) is some(pattern)
-      and pattern.get(at) is some(part)
-      and part.fields.has(name)
-    :any_order(parts) =>
-      way.get(at) is some(chosen) and parts.get(chosen) is some(part) and part.fields.has(name)
+    :positional(patterns) => patterns.get(try way.first())?.get(at)
+    :any_order(parts) => parts.get(try way.get(at))
   }
 }
 
@@ -66,11 +86,15 @@ spec fn Form.sends(self, way: [Size], at: Int, name: Str) -> Bool {
 spec fn Rule.gives(self, schema: Schema, written: Tree, name: Str, value: Tree) -> Bool {
   opaque
 
-  values = written_parts(written)
+  tokens = @written_tokens(written) else return false
   any way: List<Size> {
-    @form.allows(schema, values, way)
-      and if (any at in 0..values.size { @form.sends(way, at, name) }) {
-        any at in 0..values.size { @form.sends(way, at, name) and values[at] == value }
+    @form.allows(schema, tokens, way)
+      and if (any at in 0..tokens.size { @form.sends(way, at, name) }) {
+        any at in 0..tokens.size {
+          @form.part_at(way, at) is some(part)
+            and part.fields.has(name)
+            and part.meaning(schema, tokens[at]) == value
+        }
       } else {
         @resets.get(name) == value
       }
@@ -87,13 +111,11 @@ spec fn fills_once(parts: [Part]) -> Bool {
   }
 }
 
-// `parts` has each value's part, however the values are read.
-spec fn Form.is_read_as(self, schema: Schema, values: [Tree], parts: [Part]) -> Bool {
-  parts.size == values.size and every way: List<Size> {
-    if @allows(schema, values, way) {
-      every at in 0..values.size {
-        every name: Text { @sends(way, at, name) == parts[at].fields.has(name) }
-      }
+// `parts` has each token's part, however the tokens are read.
+spec fn Form.is_read_as(self, schema: Schema, tokens: [Token], parts: [Part]) -> Bool {
+  parts.size == tokens.size and every way: List<Size> {
+    if @allows(schema, tokens, way) {
+      every at in 0..tokens.size { @part_at(way, at) == parts[at] }
     }
   }
 }

@@ -7,6 +7,7 @@ import json { Tree }
 import ./assignment { Puzzle }
 import ./budget { Budget, LimitReached, search_limit, weight }
 import ./drafting { Pick, Slot }
+import ./pieces
 import ./planning { Choice, Longhand, Option }
 
 part kinds, fields, shorthands, errors, reading, overlaps, expansion, contraction, writings

@@ -2,7 +2,7 @@ part of shorthand
 
 // A name that stands for several fields of a record. Its value is a list of parts, and a single
 // part needs no brackets unless it's a list itself.
-pub type Shorthand { name: Text, form: Form, omitted: Omitted }
+pub type Shorthand { name: Text, form: Form, omitted: Omitted, separator: Char? = none }
 
 // What happens to a field that a shorthand covers when its part is left out. With :keep, the
 // shorthand says nothing about it. With :reset, the shorthand gives it its default.
@@ -55,6 +55,16 @@ pub fn any_order(name: Str, take parts: List<Part>, omitted: Omitted = :keep) ->
   Shorthand { name, form: :any_order(parts), omitted }
 }
 
+// Lets the parts be written in one text, such as "8080:80". A space stands for any run of
+// whitespace. A shorthand has just one separator, so this replaces any that it had.
+pub fn Shorthand.separated_by(self, separator: Char) -> Shorthand fails SeparatorError {
+  claim fails == (separator is '(' | ')' | '[' | ']')
+  claim if succeeds { identical(result, Shorthand { ..self, separator }) }
+
+  if separator is '(' | ')' | '[' | ']' { fail SeparatorError { name: @name } }
+  Shorthand { ..self, separator }
+}
+
 fn Form.patterns(self) -> List<List<Part>> {
   match self {
     :positional(patterns) => patterns
@@ -75,6 +85,7 @@ fn Form.can_omit(self, name: Str) -> Bool {
 type Rule {
   name: Text,
   form: Form,
+  separator: Char?,
   covered: Set<Text>,
   // The default of each field that's reset if its part is left out.
   resets: Map<Text, Tree>,
@@ -108,7 +119,7 @@ spec fn Form.always_fills(self, name: Str) -> Bool {
 
 // Only a shorthand that's declared with :reset resets anything, and then to the field's default.
 spec fn Rule.follows(self, declared: Shorthand, fields: Map<Text, Field>) -> Bool {
-  identical(@form, declared.form) and every name: Text {
+  identical(@form, declared.form) and @separator == declared.separator and every name: Text {
     @covered.has(name) == @form.covers(name)
       and if declared.omitted is :reset and @form.covers(name) and not @form.always_fills(name) {
         @resets.has(name) and @resets.get(name) == fields.get(name)?.default
@@ -176,7 +187,14 @@ fn check_shorthand(declared: Shorthand, fields: Map<Text, Field>) -> Rule fails 
   }
 
   test_steps = slowest_test(covered, fields)
-  Rule { name: declared.name, form: declared.form, covered, resets, test_steps }
+  Rule {
+    name: declared.name,
+    form: declared.form,
+    separator: declared.separator,
+    covered,
+    resets,
+    test_steps,
+  }
 }
 
 fn slowest_test(covered: Set<Text>, fields: Map<Text, Field>) -> Int {

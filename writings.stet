@@ -46,7 +46,7 @@ fn Rule.writing(
   budget.spend(@steps_to_read(count, parts.sum(part => part.map(value => weight(value)) else 0)))
 
   // Even a lone part needs brackets once another is added.
-  value: Tree = if takes_extras { :list(values_in(parts)) } else { value_of(parts) }
+  value: Tree = if takes_extras { :list(values_in(parts)) } else { @value_of(parts) }
   offered = @read(schema, value) catch _ {
     // Finding out why it's refused takes a matching of all the parts, for each value.
     if @form is :any_order(all) { budget.spend((count + 1) * all.size * all.size) }
@@ -81,10 +81,12 @@ fn Rule.steps_to_read(self, count: Size, total_weight: Int) -> Int {
 
 fn values_in(parts: [read Tree?]) -> List<Tree> { parts.filter_map(part => copy part) }
 
-fn value_of(parts: [read Tree?]) -> Tree {
+fn Rule.value_of(self, parts: [read Tree?]) -> Tree {
   values = values_in(parts)
-  if values is [only] and only is not :list(_) { only } else { :list(values) }
+  if values is [only] and only is not :list(_) and not @splits(only) { only } else { :list(values) }
 }
+
+fn Rule.splits(self, value: Tree) -> Bool { value is :text(_) and @separator is not none }
 
 fn Rule.positional_writings(
   self,

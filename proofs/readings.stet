@@ -1,26 +1,26 @@
 // Connects the parts that the code finds with the ways in which the specs read a shorthand.
 part of shorthand
 
-proof fn count_patterns(schema: Schema, form: Form, values: [Tree]) {
+proof fn count_patterns(schema: Schema, form: Form, tokens: [Token]) {
   claim if form is :positional(patterns) {
-    form.has_one_way(schema, values)
-      == (patterns.count(pattern => pattern_takes(schema, pattern, values)) == 1)
+    form.has_one_way(schema, tokens)
+      == (patterns.count(pattern => pattern_takes(schema, pattern, tokens)) == 1)
   }
 
   if form is :positional(patterns) {
     prove every at, pattern in patterns {
-      form.allows(schema, values, [at]) == pattern_takes(schema, pattern, values)
+      form.allows(schema, tokens, [at]) == pattern_takes(schema, pattern, tokens)
     }
 
-    if patterns.find_where(pattern => pattern_takes(schema, pattern, values)) is some(first) {
-      prove form.allows(schema, values, [first])
-      prove patterns[..first + 1].count(pattern => pattern_takes(schema, pattern, values)) == 1
-      if patterns[first + 1..].find_where(pattern => pattern_takes(schema, pattern, values))
+    if patterns.find_where(pattern => pattern_takes(schema, pattern, tokens)) is some(first) {
+      prove form.allows(schema, tokens, [first])
+      prove patterns[..first + 1].count(pattern => pattern_takes(schema, pattern, tokens)) == 1
+      if patterns[first + 1..].find_where(pattern => pattern_takes(schema, pattern, tokens))
           is some(gap) {
-        prove form.allows(schema, values, [first + 1 + gap])
-        prove patterns[first + 1..].count(pattern => pattern_takes(schema, pattern, values)) > 0
+        prove form.allows(schema, tokens, [first + 1 + gap])
+        prove patterns[first + 1..].count(pattern => pattern_takes(schema, pattern, tokens)) > 0
       } else {
-        prove patterns[first + 1..].count(pattern => pattern_takes(schema, pattern, values)) == 0
+        prove patterns[first + 1..].count(pattern => pattern_takes(schema, pattern, tokens)) == 0
       }
     }
   }
@@ -29,14 +29,15 @@ proof fn count_patterns(schema: Schema, form: Form, values: [Tree]) {
 // The first `count` parts have been put over the resets.
 spec fn Rule.has_offered(
   self,
+  schema: Schema,
   parts: [Part],
-  values: [Tree],
+  tokens: [Token],
   count: Int,
   offered: Map<Text, Tree>,
 ) -> Bool {
-  count <= parts.size and count <= values.size and every name: Text {
+  count <= parts.size and count <= tokens.size and every name: Text {
     (every at in 0..count {
-      not parts[at].fields.has(name) or offered.get(name) == values[at]
+      not parts[at].fields.has(name) or offered.get(name) == parts[at].meaning(schema, tokens[at])
     })
       and (offered.get(name) == @resets.get(name)
         or any at in 0..count { parts[at].fields.has(name) })
@@ -47,14 +48,14 @@ proof fn offers_what_it_gives(
   rule: Rule,
   schema: Schema,
   written: Tree,
+  tokens: List<Token>,
   parts: [Part],
   offered: Map<Text, Tree>,
 ) {
-  spec values = written_parts(written)
-
-  require any way: List<Size> { rule.form.allows(schema, values, way) }
-  require rule.form.is_read_as(schema, values, parts)
-  require rule.has_offered(parts, values, parts.size, offered)
+  require rule.written_tokens(written) == tokens
+  require any way: List<Size> { rule.form.allows(schema, tokens, way) }
+  require rule.form.is_read_as(schema, tokens, parts)
+  require rule.has_offered(schema, parts, tokens, parts.size, offered)
 
   claim every name: Text {
     every value: Tree {
@@ -62,9 +63,9 @@ proof fn offers_what_it_gives(
     }
   } by {
     if parts.find_where(part => part.fields.has(name)) is some(at) {
-      prove offered.get(name) == values[at]
+      prove offered.get(name) == parts[at].meaning(schema, tokens[at])
       prove every way: List<Size> {
-        if rule.form.allows(schema, values, way) { rule.form.sends(way, at, name) }
+        if rule.form.allows(schema, tokens, way) { rule.form.sends(way, at, name) }
       }
     } else {
       prove offered.get(name) == rule.resets.get(name)

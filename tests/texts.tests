@@ -1,0 +1,162 @@
+// Shorthands whose parts may be written in one text.
+import json { Tree }
+import shorthand {
+  Error, Schema, SeparatorError, any_order, field, four_sides, in_order, optional, positional,
+  section_list,
+}
+import ./helpers { expanded, expanded_over, integers, tree }
+
+fn box(separator: Char? = ' ') -> Schema {
+  sides = ["top", "right", "bottom", "left"].map(side => field(side, :number, tree("0")))
+  margin = four_sides("margin", "top", "right", "bottom", "left")
+  Schema(sides, [if separator is some(c) { margin.separated_by(c) } else { margin }])
+}
+
+fn is_pixels(value: Tree) -> Bool { value is :text(text) and text.ends_with("px") }
+
+fn is_css_color(value: Tree) -> Bool {
+  value is :text(text) and (text.starts_with("#") or text.starts_with("rgb("))
+}
+
+fn border() -> Schema {
+  fields = [
+    field("width", :either([:number, :custom("pixels", is_pixels)]), tree("0")),
+    field("style", :word(["none", "solid", "dashed"]), :text("none")),
+    field("color", :custom("a color", is_css_color), :text("#000")),
+  ]
+
+  parts = ["width", "style", "color"].map(name => optional([name]))
+  Schema(fields, [any_order("border", parts, :reset).separated_by(' ')])
+}
+
+fn service() -> Schema {
+  fields = [
+    field("host", :text, :text("0.0.0.0")),
+    field("published", :either([:null, :integer]), Tree.null),
+    field("target", :integer),
+  ]
+
+  port = positional("port", [
+    [["target"]],
+    [["published"], ["target"]],
+    [["host"], ["published"], ["target"]],
+  ])
+
+  Schema([section_list("ports", Schema(fields, [port.separated_by(':')], bare: "port"))])
+}
+
+fn image() -> Schema {
+  fields = [field("name", :text), field("tag", :text, :text("latest"))]
+  Schema(fields, [in_order("image", ["name", "tag"]).separated_by(':')], bare: "image")
+}
+
+fn setting() -> Schema {
+  fields = [field("name", :text), field("value", :anything, Tree.null)]
+  Schema(fields, [in_order("set", ["name", "value"]).separated_by('=')], bare: "set")
+}
+
+fn font() -> Schema {
+  fields = [field("size", :number, tree("16")), field("family", :text, :text("serif"))]
+  Schema(fields, [any_order("font", [optional(["size"]), optional(["family"])]).separated_by(' ')])
+}
+
+fn pair(separator: Char?) -> Schema {
+  fields = [field("a", :text, :text("")), field("b", :text, :text(""))]
+  both = in_order("pair", ["a", "b"])
+  Schema(fields, [if separator is some(c) { both.separated_by(c) } else { both }])
+}
+
+test "a margin is split at whitespace, and its numbers keep their spelling" {
+  expect expanded(box(), `{"left":0,"margin":" 4 \t 8 "}`)
+    == `{"top":4,"right":8,"bottom":4,"left":0}`
+  expect expanded(box(), `{"margin":"1.50"}`)
+    == `{"top":1.50,"right":1.50,"bottom":1.50,"left":1.50}`
+  expect expanded(box(), each(`{"margin":""}`, `{"margin":"04"}`)).starts_with("margin: expected [")
+}
+
+test "nothing is split or converted in a list, in a field, or with no separator" {
+  expect expanded(box(), each(`{"margin":["4 8"]}`, `{"margin":["4"]}`))
+    .starts_with("margin: expected [")
+  expect expanded(box(), `{"top":"4"}`) == "top: expected a number"
+  expect expanded(box(none), each(`{"margin":"4 8"}`, `{"margin":"4"}`))
+    .starts_with("margin: expected [")
+  expect expanded(pair(none), `{"pair":"("}`) == `{"a":"(","b":""}`
+  expect expanded(font(), `{"font":["Times New Roman"]}`)
+    == `{"size":16,"family":"Times New Roman"}`
+}
+
+test "a border's pieces come in any order, and those left out are reset" {
+  expect expanded(border(), `{"border":"solid rgb(1, 2, 3) 1px"}`)
+    == `{"width":"1px","style":"solid","color":"rgb(1, 2, 3)"}`
+  base = `{"border":"1px solid #f00"}`
+  expect expanded_over(border(), `{"border":"dashed"}`, base)
+    == `{"width":0,"style":"dashed","color":"#000"}`
+  expect expanded_over(border(), `{"border":" "}`, base)
+    == `{"width":0,"style":"none","color":"#000"}`
+}
+
+test "a text whose brackets don't pair up is refused, and isn't quoted" {
+  expect expanded(border(), each(`{"border":"solid rgb(1, 2"}`, `{"border":"solid rgb(1]"}`))
+    == "border: expected a text whose brackets pair up"
+  expect expanded(service(), `{"ports":[80,"[::1:80"]}`)
+    == "ports[1].port: expected a text whose brackets pair up"
+}
+
+test "a bare text's pieces choose a pattern, and aren't trimmed" {
+  expect expanded(service(), `{"ports":["80","8080:80","[::1]:8080:80"]}`)
+    == `{"ports":[{"host":"0.0.0.0","published":null,"target":80},`
+      + `{"host":"0.0.0.0","published":8080,"target":80},`
+      + `{"host":"[::1]","published":8080,"target":80}]}`
+  expect expanded(service(), `{"ports":["8080: 80"]}`).starts_with("ports[0].port: expected [")
+}
+
+test "a piece is text for a part that doesn't take its number, and may be empty" {
+  expect expanded(image(), `"python:3.10"`) == `{"name":"python","tag":"3.10"}`
+  expect expanded(image(), `"redis"`) == `{"name":"redis","tag":"latest"}`
+  expect expanded(image(), `"redis:"`) == `{"name":"redis","tag":""}`
+  expect expanded(image(), `""`) == `{"name":"","tag":"latest"}`
+}
+
+test "a piece is a literal if its part takes that, and is never a list or an object" {
+  (piece, value) = each(
+    ("80", `80`),
+    ("true", `true`),
+    ("null", `null`),
+    ("080", `"080"`),
+    ("[1]", `"[1]"`),
+    (`{}`, `"{}"`),
+  )
+  expect expanded(setting(), "\"n={piece}\"") == `{"name":"n","value":` + value + `}`
+}
+
+test "a piece is text unless all of its part's fields take its literal" {
+  both = positional("both", [[["a", "b"]]]).separated_by(',')
+  schema = Schema([field("a", :anything), field("b", :text)], [both])
+  expect expanded(schema, `{"both":"80"}`) == `{"a":"80","b":"80"}`
+}
+
+test "a piece too many is refused, and isn't quoted" {
+  expect expanded(setting(), `"n=a=hunter2"`) == "set: expected [text] or [text, anything]"
+}
+
+test "a piece that's a number for one part and text for another can be ambiguous" {
+  expect expanded(font(), `{"font":"Arial 12"}`) == `{"size":12,"family":"Arial"}`
+  expect expanded(font(), `{"font":12}`) == `{"size":12,"family":"serif"}`
+  expect expanded(font(), `{"font":"12"}`)
+    == "font: ambiguous: could mean (size = part 1) or (family = part 1)"
+  expect font().expand(tree(`{"font":"12 3270"}`)) fails Error {
+    path: "font",
+    problem: :ambiguous(_, _),
+  }
+}
+
+test "a bracket can't be a separator" {
+  expect pair(each('(', ')', '[', ']')) fails SeparatorError { name: "pair" }
+  expect SeparatorError { name: "pair" }.text() == "pair can't have a bracket as its separator"
+}
+
+test "a shorthand has just its last separator" {
+  schema = Schema(integers("a b"), [in_order("s", ["a", "b"]).separated_by(',').separated_by('x')])
+  expect expanded(schema, `{"s":"1x2"}`) == `{"a":1,"b":2}`
+  expect expanded(schema, `{"s":"1,2"}`).starts_with("s: expected [")
+}
