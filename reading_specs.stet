@@ -101,6 +101,27 @@ spec fn Rule.gives(self, schema: Schema, written: Tree, name: Str, value: Tree) 
   }
 }
 
+// The shorthand is accepted, and these are the values that its parts get, in the order written.
+spec fn Rule.reads_values(self, schema: Schema, written: Tree, values: [Tree]) -> Bool {
+  tokens = @written_tokens(written) else return false
+  @form.has_one_way(schema, tokens)
+    and any way: List<Size> { @form.yields(schema, tokens, way, values) }
+}
+
+spec fn Form.yields(self, schema: Schema, tokens: [Token], way: [Size], values: [Tree]) -> Bool {
+  @allows(schema, tokens, way) and values.size == tokens.size and every at, value in values {
+    @part_at(way, at) is some(part) and part.meaning(schema, tokens[at]) == value
+  }
+}
+
+spec fn Rule.gives_alike(self, schema: Schema, a: Tree, b: Tree) -> Bool {
+  every name: Text {
+    every value: Tree {
+      @gives(schema, a, name, value) == @gives(schema, b, name, value)
+    }
+  }
+}
+
 spec fn fills_once(parts: [Part]) -> Bool {
   every at, part in parts {
     every other in 0..parts.size {

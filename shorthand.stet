@@ -124,6 +124,18 @@ pub proof fn member_order_is_ignored(schema: Schema, a: Tree, b: Tree, base: Tre
   }
 }
 
+// If a shorthand accepts a text, it accepts the list of its pieces' values too, and the two give
+// each field the same.
+pub proof fn text_means_its_list(schema: Schema, name: Str, text: Text, values: List<Tree>) {
+  claim if schema.rules.get(name) is some(rule) and rule.reads_values(schema, :text(text), values) {
+    rule.can_read(schema, :list(values)) and rule.gives_alike(schema, :text(text), :list(values))
+  }
+
+  if schema.rules.get(name) is some(rule) and rule.reads_values(schema, :text(text), values) {
+    list_is_read_alike(rule, schema, :text(text), values)
+  }
+}
+
 fn Schema.expand_base(self, base: Tree) -> Tree {
   claim succeeds == is_acceptable(self, base, none)
   claim if succeeds { is_expansion(self, base, none, result) }

@@ -72,3 +72,37 @@ proof fn offers_what_it_gives(
     }
   }
 }
+
+proof fn list_is_read_alike(rule: Rule, schema: Schema, written: Tree, values: List<Tree>) {
+  require rule.reads_values(schema, written, values)
+
+  claim rule.can_read(schema, :list(values))
+  claim rule.gives_alike(schema, written, :list(values))
+
+  tokens = rule.written_tokens(written) else return
+  items = rule.written_tokens(:list(values)) else return
+
+  // A part that takes a piece's value takes the piece, so the list adds no way to be read.
+  prove every at, value in values { tokens[at].value == value or tokens[at].literal == value }
+  prove every way: List<Size> {
+    if rule.form.allows(schema, items, way) { rule.form.allows(schema, tokens, way) }
+  }
+
+  // And it keeps the one way that there was.
+  prove every way: List<Size> {
+    if rule.form.yields(schema, tokens, way, values) { rule.form.allows(schema, items, way) }
+  }
+
+  prove every way: List<Size> {
+    if rule.form.yields(schema, tokens, way, values) {
+      rule.gives_alike(schema, written, :list(values))
+    }
+  } by {
+    prove every other: List<Size> { rule.form.allows(schema, tokens, other) == (other == way) }
+    prove every other: List<Size> { rule.form.allows(schema, items, other) == (other == way) }
+    prove every at in 0..values.size {
+      rule.form.part_at(way, at) is some(part)
+        and part.meaning(schema, tokens[at]) == part.meaning(schema, items[at])
+    }
+  }
+}
