@@ -1,3 +1,5 @@
+import ./tests/model { pieces_of }
+
 test split {
   " 4 \t\r\n8\n", ' '      => ["4", "8"]
   "a\u{c}b\u{a0}c", ' '    => ["a\u{c}b\u{a0}c"]
@@ -14,6 +16,17 @@ test split {
 
 test "brackets have to pair up" {
   expect split(each("(", "[", ")", "]", "(]", "[)", ")(", "([)]", "(()", "())"), ' ') is none
+}
+
+test "every text of up to five awkward characters is split as in the model" {
+  separator: Char = each(' ', '×')
+  var texts: List<Text> = [""]
+  for _ in 0..5 {
+    texts = texts.flat_map(text => "()[] \n×é".char_list().map(c => "{text}{c}"))
+    for text in texts {
+      expect (text, split(text, separator)) == (text, pieces_of(text, separator))
+    }
+  }
 }
 
 test "a literal keeps its spelling" {

@@ -47,6 +47,11 @@ fn kind_of(allowed: List<Text>) -> Kind {
 fn is_among(value: Tree, allowed: List<Text>) -> Bool { allowed.has(value.json()) }
 
 fn declaration_of(short: Shorthand) -> shorthand.Shorthand {
+  separator = short.separator else return form_of(short)
+  form_of(short).separated_by(separator)
+}
+
+fn form_of(short: Shorthand) -> shorthand.Shorthand {
   omitted: Omitted = if short.resets { :reset } else { :keep }
   if not short.is_any_order {
     patterns = short.patterns.map(parts => parts.map(part => part.fields))

@@ -3,7 +3,9 @@ import json { Tree }
 import random { Rng }
 import shorthand { Kind }
 import ./helpers { tree }
-import ./model { Content, Field, Model, Part, Record, Shorthand, Written, list_of, object_of }
+import ./model {
+  Content, Field, Model, Part, Record, Shorthand, Written, list_of, object_of, text_of,
+}
 
 const values: List<Text> = [`1`, `22`, `"quite long"`, `null`, `[3]`]
 
@@ -131,6 +133,59 @@ fn with_shorthands(edit rng: Rng, fields: List<Field>) -> Model {
   var can_be_bare: List<Text> = if fields[0].content is :plain(_) | :list(_) { ["a"] } else { [] }
   if shorthand_count > 0 { can_be_bare.push("s") }
   Model { fields, shorthands, bare: if rng.chance(0.4) { rng.choice(can_be_bare) } else { none } }
+}
+
+// Values that a text could confuse, split or unbalance, each beside any that it could be taken for.
+// None is a text from `all_values`, or its field could get a built-in kind that also takes others.
+const lookalikes: List<List<Text>> = [
+  [`1`, `"1"`],
+  [`1.5`, `"1.5"`],
+  [`null`, `"null"`],
+  [`true`, `"true"`],
+  [`[1]`, `"[1]"`],
+  [`{}`, `"{}"`],
+  [`"x"`, `"x x"`],
+  [`"y"`, `"y:y"`],
+  [`"("`, `")"`],
+  [`""`, `" "`],
+  [`"(x y:z)"`],
+  [`"ø\n"`],
+  [`22`],
+  [`"long_word"`],
+]
+
+// These take from one to six bytes in JSON, and some of them are in those values.
+const separators: List<Char> = [' ', ' ', ' ', ':', ':', '.', '"', '\n', '×', '→', '😀', '\u{1}']
+
+// Gives most of a flat model's shorthands a separator, and its fields new values to try them with.
+pub fn with_separators(edit rng: Rng, take model: Model) -> Model {
+  pool = rng.sample(lookalikes, rng.between(3, 5)).join([])
+  for edit field in model.fields {
+    allowed = rng.sample(pool, rng.between(1, 3))
+    if field.default is not none { field.default = pick(edit rng, allowed) }
+    field.content = :plain(allowed)
+  }
+
+  for edit short in model.shorthands {
+    if rng.chance(0.9) { short.separator = rng.choice(separators) }
+  }
+
+  model
+}
+
+// Writes most shorthands as texts, a few of which have a stray separator.
+pub fn random_texts(edit rng: Rng, model: Model) -> Tree {
+  var written = random_written(edit rng, model)
+  for short in model.shorthands {
+    if rng.chance(0.1) { continue }
+    var parts = written.shorthands.swap_remove(short.name) else continue
+    if rng.chance(0.1) { parts.insert(rng.below(parts.size + 1), `""`) }
+    text = text_of(parts, "{short.separator else ' '}")
+    if model.bare == short.name and rng.chance(0.5) { return tree(text) }
+    written.explicit[short.name] = text
+  }
+
+  shuffled(edit rng, tree(written.json()))
 }
 
 // `record` draws each record that's in a section.

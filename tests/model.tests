@@ -1,5 +1,6 @@
 // A slow, plain account of what a written record means and of how short it can be, which shares no
 // code with the package. Values are JSON texts, and a plain field lists the ones that it allows.
+import json
 import ./helpers { tree }
 
 pub type Content =
@@ -13,7 +14,14 @@ pub data Field { name: Text, content: Content, default: Text? }
 pub data Part { fields: List<Text>, is_required: Bool }
 
 // A shorthand in any order has one pattern.
-pub data Shorthand { name: Text, patterns: List<List<Part>>, is_any_order: Bool, resets: Bool }
+pub data Shorthand {
+  name: Text,
+  patterns: List<List<Part>>,
+  is_any_order: Bool,
+  resets: Bool,
+  separator: Char? = none,
+}
+
 pub data Model { fields: List<Field>, shorthands: List<Shorthand>, bare: Text? }
 
 pub type Record = Map<Text, Text>
@@ -89,6 +97,65 @@ fn Model.readings(self, shorthand: Shorthand, values: [Text]) -> List<Record> {
   readings.values()
 }
 
+// Returns none unless taking out pairs of brackets, from the inside, leaves no others.
+pub fn pieces_of(text: Str, separator: Char) -> List<Text>? {
+  chars = text.char_list()
+  var brackets = chars.filter(c => c is '(' | ')' | '[' | ']').map(c => "{c}").join("")
+  for _ in chars { brackets = brackets.replace("()", "").replace("[]", "") }
+  if not brackets.is_empty() { return none }
+
+  separators: List<Char> = if separator == ' ' { [' ', '\t', '\n', '\r'] } else { [separator] }
+  var pieces: List<Text> = [""]
+  for at, c in chars {
+    depth = chars[..at].count(b => b is '(' | '[') - chars[..at].count(b => b is ')' | ']')
+    if depth == 0 and separators.has(c) {
+      pieces.push("")
+    } else {
+      pieces[pieces.size - 1].push_char(c)
+    }
+  }
+
+  pieces.filter(piece => separator != ' ' or piece != "")
+}
+
+fn Model.piece_value(self, part: Part, piece: Str) -> Text {
+  parsed = json.parse(piece).tree() catch _ { return json.quote(piece) }
+  is_literal = parsed is :number(_) | :bool(_) | :null and parsed.json() == piece
+  if is_literal and part.fields.all(name => @allows(name, piece)) {
+    piece
+  } else {
+    json.quote(piece)
+  }
+}
+
+// The parts' values, in each of the ways that a shorthand's value can be read.
+fn Model.meanings(self, shorthand: Shorthand, source: Str) -> List<List<Text>> {
+  if shorthand.separator is some(separator) and json.unquote(source) is some(text) {
+    pieces = pieces_of(text, separator) else return []
+    return @piece_meanings(shorthand, pieces)
+  }
+
+  values = items_of(source) else [source]
+  @readings(shorthand, values).map(_ => values)
+}
+
+fn Model.piece_meanings(self, shorthand: Shorthand, pieces: [Text]) -> List<List<Text>> {
+  var meanings = Map<List<List<Text>>, List<Text>>()
+  for layout in shorthand.layouts() {
+    if layout.size != pieces.size { continue }
+    var values = List<Text>()
+    for at, part in layout {
+      value = @piece_value(part, pieces[at])
+      if not part.fields.all(name => @allows(name, value)) { break }
+      values.push(value)
+    }
+
+    if values.size == pieces.size { meanings[layout.map(part => part.fields.sorted())] = values }
+  }
+
+  meanings.values()
+}
+
 // Sorts a record's members into fields and shorthands, each of which has just one reading.
 fn Model.parse(self, source: Str, path: Str) -> Written fails Refusal {
   members: Record = if source.starts_with(`{`) {
@@ -105,10 +172,11 @@ fn Model.parse(self, source: Str, path: Str) -> Written fails Refusal {
     if @fields.any(field => field.name == name) {
       written.explicit[name] = value
     } else if @shorthands.first_where(shorthand => shorthand.name == name) is some(shorthand) {
-      written.shorthands[name] = items_of(value) else [value]
-      count = @readings(shorthand, written.shorthands[name]).size
-      if count == 0 { faults.push(Fault { path: here, reason: :parts_do_not_fit }) }
-      if count > 1 { faults.push(Fault { path: here, reason: :ambiguous }) }
+      match @meanings(shorthand, value) {
+        [] => faults.push(Fault { path: here, reason: :parts_do_not_fit })
+        [only] => written.shorthands[name] = only
+        else => faults.push(Fault { path: here, reason: :ambiguous })
+      }
     } else {
       faults.push(Fault { path: here, reason: :unknown_name })
     }
@@ -331,6 +399,11 @@ fn value_of(parts: [Text], is_bare: Bool) -> Text {
   }
 
   list_of(parts)
+}
+
+// Joins any values in a text, whether or not they would be read back.
+pub fn text_of(values: [Text], separator: Str) -> Text {
+  json.quote(values.map(value => json.unquote(value) else value).join(separator))
 }
 
 pub fn list_of(items: [Text]) -> Text { "[{items.join(",")}]" }

@@ -1,0 +1,25 @@
+// Compares the package with the model, on small schemas whose shorthands have separators.
+import random
+import ./comparison { check_expansion }
+import ./drawing { random_model, random_record, random_texts, with_separators }
+
+test "texts expand, or are refused, as in the model" {
+  set_time_limit(120s)
+  var accepted = 0, ambiguous = 0, misfits = 0
+  for seed in 0..10_000 {
+    var rng = random.new(seed)
+    shape = random_model(edit rng)
+    model = with_separators(edit rng, shape)
+    base = if rng.chance(0.5) { some(random_record(edit rng, model)) } else { none }
+    written = random_texts(edit rng, model)
+    fault = check_expansion(seed, model, written, base)
+    if fault is none and written.get("s") is some(:text(_)) { accepted += 1 }
+    if fault?.reason == :ambiguous { ambiguous += 1 }
+    if fault?.reason == :parts_do_not_fit { misfits += 1 }
+  }
+
+  // The drawing has to keep reaching each of these.
+  expect accepted > 1_000
+  expect ambiguous > 500
+  expect misfits > 1_000
+}
