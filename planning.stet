@@ -9,8 +9,17 @@ import ./budget { Budget }
 // `is_changed` says that the field is wrong unless something is written for it.
 pub data Longhand { cost: Size, is_changed: Bool }
 
+// How a shorthand's parts are put together. A part's cost depends on it.
+pub type Notation = list | text
+
 // One way to write a shorthand, with the fields to which it gives a right or a wrong value.
-pub data Option { cost: Size, right: Set<Size>, wrong: Set<Size>, takes_extras: Bool = false }
+pub data Option {
+  cost: Size,
+  right: Set<Size>,
+  wrong: Set<Size>,
+  takes_extras: Bool = false,
+  notation: Notation = :list,
+}
 
 // A shorthand, or an extra part that can be added to one. An extra gives no wrong values.
 pub data Choice {
@@ -18,7 +27,8 @@ pub data Choice {
   // The choices that this one beats, each of which covers all of its fields.
   wider: List<Size>,
   options: List<Option>,
-  // An extra's own shorthand, which is in `wider`, and has to be written so that it takes extras.
+  // An extra's own shorthand, which is in `wider`. It has to be written so that it takes extras,
+  // and in the same notation.
   extra_of: Size? = none,
 }
 
@@ -48,7 +58,9 @@ pub fn cheapest(longhands: [Longhand], choices: [Choice], edit budget: Budget) -
 data Flaw { field: Size, source: Size? }
 
 // What a plan leaves for later steps. `extras` has the undecided ones that may be written.
-data State { flaws: List<Flaw>, extras: List<Size> }
+data State { flaws: List<Flaw>, extras: List<Opening> }
+
+data Opening { extra: Size, notation: Notation }
 
 // `previous` is the position of the plan that this extends, among those of the step before.
 data Plan { cost: Int, previous: Size, option: Size? }
@@ -77,7 +89,7 @@ fn advance(
   var next = Map<State, Plan>(), previous = 0
   for state, plan in plans {
     flaws = state.flaws + copy new_flaws
-    extras = state.extras.filter(extra => extra != step.choice)
+    extras = state.extras.filter(open => open.extra != step.choice)
     keep_if_cheapest(
       edit next,
       State { flaws, extras },
@@ -86,13 +98,14 @@ fn advance(
       longhands,
       edit budget,
     )
-    if choice.extra_of is none or state.extras.has(step.choice) {
-      for at, option in choice.options {
+    for at, option in choice.options {
+      notation = option.notation
+      if choice.extra_of is none or state.extras.has(Opening { extra: step.choice, notation }) {
         budget.spend(flaws.size + option.wrong.size)
         left = State {
           flaws: flaws_after(flaws, option, step, choice.wider),
           extras: if option.takes_extras {
-            copy extras + copy step.own_extras
+            copy extras + step.own_extras.map(extra => Opening { extra, notation })
           } else {
             copy extras
           },

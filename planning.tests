@@ -13,6 +13,7 @@ fn random_option(edit rng: Rng, fields: [Size]) -> Option {
   }
 
   option.takes_extras = rng.chance(0.6)
+  option.notation = if rng.chance(0.5) { :list } else { :text }
   option
 }
 
@@ -39,15 +40,22 @@ fn random_extra(edit rng: Rng, choices: [Choice]) -> Choice {
   Choice {
     fields,
     wider: choices[owner].wider + [owner],
-    options: [Option { cost: rng.below(6), right: Set.of(fields), wrong: Set() }],
+    options: rng.sample(Notation.all, rng.between(1, 2)).map(notation => Option {
+      cost: rng.below(6),
+      right: Set.of(fields),
+      wrong: Set(),
+      notation,
+    }),
     extra_of: owner,
   }
 }
 
-// Whether the choice may be written, given the picks for those before it.
-fn is_allowed(choices: [Choice], picks: [Size?], choice: Size) -> Bool {
+// Whether the choice may be written with this option, given the picks for those before it.
+fn is_allowed(choices: [Choice], picks: [Size?], choice: Size, option: Size) -> Bool {
   owner = choices[choice].extra_of else return true
-  picks[owner] is some(pick) and choices[owner].options[pick].takes_extras
+  pick = picks[owner] else return false
+  written = choices[owner].options[pick]
+  written.takes_extras and written.notation == choices[choice].options[option].notation
 }
 
 fn total_cost(longhands: [Longhand], choices: [Choice], picks: [Size?]) -> Int {
@@ -72,8 +80,8 @@ fn total_cost(longhands: [Longhand], choices: [Choice], picks: [Size?]) -> Int {
 fn least_cost(longhands: [Longhand], choices: [Choice], picks: List<Size?>) -> Int {
   if picks.size == choices.size { return total_cost(longhands, choices, picks) }
   var least = least_cost(longhands, choices, picks + [none])
-  if not is_allowed(choices, picks, picks.size) { return least }
   for option in 0..choices[picks.size].options.size {
+    if not is_allowed(choices, picks, picks.size, option) { continue }
     least = min(least, least_cost(longhands, choices, picks + [some(option)]))
   }
 
@@ -99,7 +107,10 @@ test "no combination of options is cheaper than the plan" {
     }
 
     picks = unlimited_plan(longhands, choices)
-    for at, pick in picks { expect pick is none or is_allowed(choices, picks, at) }
+    for at, pick in picks {
+      if pick is some(option) { expect is_allowed(choices, picks, at, option) }
+    }
+
     expect total_cost(longhands, choices, picks) == least_cost(longhands, choices, [])
   }
 }
