@@ -26,4 +26,4 @@
 - A contraction lists members in the order of the fields, with each shorthand before the first field that it fills or resets. Which of several equally short writings it returns isn't promised, but the same call always returns the same one.
 - A separator's "one character" is one Unicode code point.
 - A text's brackets have to pair up even if it has no separator in it, and a pair can't cross another, as in `([)]`.
-- A shorthand that's separated by a space, and is written only for its resets, contracts to `""`, which is as short as `[]`.
+- A shorthand that's separated by a space, and has no parts, contracts to `""`, which is as short as `[]`.

@@ -34,8 +34,6 @@ fn length(written: Tree) -> Size { written.json().size }
 
 fn member_cost(name: Str, value: Tree) -> Size { json.quote(name).size + ":,".size + length(value) }
 
-fn part_cost(value: Tree) -> Size { length(value) + ",".size }
-
 // What a contraction has to achieve for one field.
 data Goal {
   position: Size,
@@ -150,7 +148,8 @@ fn choose_shorthands(schema: Schema, goals: Map<Text, Goal>, edit budget: Budget
         if picks[next_extra + offset] is not none { parts[extra.part] = extra.value }
       }
 
-      _ = chosen.put(name, schema.rules[name].value_of(parts))
+      rule = schema.rules[name]
+      _ = chosen.put(name, rule.prefer_text(schema, parts, rule.listed(parts), edit budget))
     }
 
     next_extra += writings[at].extras.size
@@ -171,9 +170,9 @@ fn choices_of(schema: Schema, goals: Map<Text, Goal>, writings: [Writings]) -> L
     })
 
     extras += writings[at].extras.map(extra => Choice {
-      fields: extra.option.right.keys(),
+      fields: extra.options[0].right.keys(),
       wider: rule.wider + [at],
-      options: [extra.option],
+      options: extra.options,
       extra_of: at,
     })
   }
@@ -192,8 +191,9 @@ fn shortest_bare(schema: Schema, goals: Map<Text, Goal>, edit budget: Budget) ->
 
   rule = schema.rules[bare]
   writings = rule.writings(schema, goals, edit budget).list
-  values =
-    writings.filter(writing => writing.meets_all(goals)).map(writing => writing.bare_value(rule))
+  values = writings
+    .filter(writing => writing.meets_all(goals))
+    .map(writing => rule.prefer_text(schema, writing.parts, writing.bare_value(rule), edit budget))
   values.min_by(value => length(value))
 }
 
@@ -204,6 +204,6 @@ fn Writing.meets_all(self, goals: Map<Text, Goal>) -> Bool {
 
 // A lone part gets its brackets back if it couldn't be bare without them.
 fn Writing.bare_value(self, rule: Rule) -> Tree {
-  value = rule.value_of(@parts)
+  value = rule.listed(@parts)
   if is_bare_value(value) { value } else { :list([value]) }
 }

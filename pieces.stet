@@ -1,4 +1,4 @@
-// Splits a text into the pieces that stand for a shorthand's parts.
+// Splits a text into the pieces that stand for a shorthand's parts, and joins values into one.
 import json { Number, Tree }
 
 // Returns none if the text's brackets don't pair up.
@@ -36,5 +36,21 @@ pub fn literal(piece: Str) -> Tree? {
     "false" => Tree.bool(false)
     "null" => Tree.null
     else => Tree.number(try Number.of(piece))
+  }
+}
+
+// Returns none unless the text would be split into just these values' spellings.
+pub fn join(values: [Tree], separator: Char) -> Text? {
+  var pieces = List<Text>()
+  for value in values { pieces.push(try spelling(value)) }
+  text = pieces.join("{separator}")
+  if split(text, separator) == pieces { text } else { none }
+}
+
+fn spelling(value: Tree) -> Text? {
+  match value {
+    :text(text) => text
+    :null | :bool(_) | :number(_) => value.json()
+    :list(_) | :object(_) => none
   }
 }

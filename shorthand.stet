@@ -8,9 +8,18 @@ import ./assignment { Puzzle }
 import ./budget { Budget, LimitReached, search_limit, weight }
 import ./drafting { Pick, Slot }
 import ./pieces
-import ./planning { Choice, Longhand, Option }
+import ./planning { Choice, Longhand, Notation, Option }
 
-part kinds, fields, shorthands, errors, reading, overlaps, expansion, contraction, writings
+part kinds
+part fields
+part shorthands
+part errors
+part reading
+part overlaps
+part expansion
+part contraction
+part writings
+part notations
 part reading_specs, expansion_specs, proofs/readings, proofs/records, proofs/order
 
 // A record's fields, and the shorter ways in which they may be written.

@@ -8,53 +8,87 @@ part of shorthand
 // One way to write a shorthand, and what it does to the goals. A part that's left out is none.
 data Writing { parts: List<read Tree?>, option: Option }
 
-// A part that may be added to each writing whose option takes extras.
-data Extra { part: Size, value: read Tree, option: Option }
+// A part that may be added to each writing whose option takes extras. It has an option for each
+// notation in which that's so.
+data Extra { part: Size, value: read Tree, options: List<Option> }
 
 data Writings { list: List<Writing>, extras: List<Extra> = [] }
 
 fn Rule.writings(self, schema: Schema, goals: Map<Text, Goal>, edit budget: Budget) -> Writings {
-  var writings = match @form {
-    :positional(patterns) => @positional_writings(schema, goals, patterns, edit budget)
-    :any_order(parts) => @any_order_writings(schema, goals, parts, edit budget)
+  var writings = @writings_in(:list, schema, goals, edit budget)
+  if @separator is not none {
+    writings = writings.merged_with(@writings_in(:text, schema, goals, edit budget))
   }
 
-  // A lone part saves the brackets, which the cost of each part by itself doesn't show.
+  // A lone part saves the brackets, which the cost of each part by itself doesn't show. That's so
+  // unless it would be split, and then it's one of the texts above.
   for pattern in @form.patterns() {
     required_count = pattern.count(part => part.is_required)
     for part in pattern {
       can_be_alone = required_count == (if part.is_required { 1 } else { 0 })
       if not can_be_alone { continue }
-      writings.list += @values(schema, goals, part, edit budget)
-        .filter_map(value => @writing(schema, goals, [value], edit budget))
+      writings.list += @values(:list, schema, goals, part, edit budget).filter_map(value => {
+        if @splits(value) { none } else { @writing(:list, schema, goals, [value], edit budget) }
+      })
     }
   }
 
   writings
 }
 
-// Returns none if expansion would refuse these parts.
+// A part that's an extra in both stays one extra, so that the plan takes no more steps.
+fn Writings.merged_with(take self, take other: Writings) -> Writings {
+  @list += other.list
+  for extra in take other.extras {
+    match @extras.find_where(own => own.part == extra.part) {
+      some(at) => @extras[at].options += extra.options
+      none => @extras.push(extra)
+    }
+  }
+
+  self
+}
+
+fn Rule.writings_in(
+  self,
+  notation: Notation,
+  schema: Schema,
+  goals: Map<Text, Goal>,
+  edit budget: Budget,
+) -> Writings {
+  match @form {
+    :positional(patterns) => @positional_writings(notation, schema, goals, patterns, edit budget)
+    :any_order(parts) => @any_order_writings(notation, schema, goals, parts, edit budget)
+  }
+}
+
+// Returns none if these parts can't be written in this notation, or expansion would refuse them.
 fn Rule.writing(
   self,
+  notation: Notation,
   schema: Schema,
   goals: Map<Text, Goal>,
   take parts: List<read Tree?>,
   edit budget: Budget,
   takes_extras: Bool = false,
 ) -> Writing? {
-  count = parts.count(part => part is not none)
-  budget.spend(@steps_to_read(count, parts.sum(part => part.map(value => weight(value)) else 0)))
-
   // Even a lone part needs brackets once another is added.
-  value: Tree = if takes_extras { :list(values_in(parts)) } else { @value_of(parts) }
-  offered = @read(schema, value) catch _ {
-    // Finding out why it's refused takes a matching of all the parts, for each value.
-    if @form is :any_order(all) { budget.spend((count + 1) * all.size * all.size) }
-    return none
+  value: Tree = if takes_extras and notation is :list {
+    :list(values_in(parts))
+  } else {
+    try @written_in(notation, parts)
   }
 
+  offered = try @read_back(schema, parts, value, edit budget)
   budget.keep(15 + parts.size / 2 + 2 * offered.size)
-  var option = Option { cost: member_cost(@name, value), right: Set(), wrong: Set(), takes_extras }
+  var option = Option {
+    cost: member_cost(@name, value),
+    right: Set(),
+    wrong: Set(),
+    takes_extras,
+    notation,
+  }
+
   for name, given in offered {
     goal = goals[name]
     if given == goal.value {
@@ -65,6 +99,26 @@ fn Rule.writing(
   }
 
   Writing { parts, option }
+}
+
+// Returns what the parts offer when they're written as `written`, or none if that's refused.
+fn Rule.read_back(
+  self,
+  schema: Schema,
+  parts: [read Tree?],
+  written: Tree,
+  edit budget: Budget,
+) -> Map<Text, Tree>? {
+  count = parts.count(part => part is not none)
+  steps = @steps_to_read(count, parts.sum(part => part.map(value => weight(value)) else 0))
+
+  // A text is also joined and split, and a piece may be tested both as a literal and as text.
+  budget.spend(if @splits(written) { 2 * steps } else { steps })
+  some(@read(schema, written)) catch _ {
+    // Finding out why it's refused takes a matching of all the parts, for each value.
+    if @form is :any_order(all) { budget.spend((count + 1) * all.size * all.size) }
+    none
+  }
 }
 
 // About how long `read` takes to accept `count` values, which weigh this much in all.
@@ -79,17 +133,9 @@ fn Rule.steps_to_read(self, count: Size, total_weight: Int) -> Int {
   }
 }
 
-fn values_in(parts: [read Tree?]) -> List<Tree> { parts.filter_map(part => copy part) }
-
-fn Rule.value_of(self, parts: [read Tree?]) -> Tree {
-  values = values_in(parts)
-  if values is [only] and only is not :list(_) and not @splits(only) { only } else { :list(values) }
-}
-
-fn Rule.splits(self, value: Tree) -> Bool { value is :text(_) and @separator is not none }
-
 fn Rule.positional_writings(
   self,
+  notation: Notation,
   schema: Schema,
   goals: Map<Text, Goal>,
   patterns: [List<Part>],
@@ -98,15 +144,18 @@ fn Rule.positional_writings(
   drafts = patterns.flat_map(pattern => {
     budget.spend(patterns.size)
     has_rival = patterns.count(other => other.size == pattern.size) > 1
-    @positional_drafts(schema, goals, pattern, has_rival, edit budget)
+    @positional_drafts(notation, schema, goals, pattern, has_rival, edit budget)
   })
 
-  Writings { list: drafts.filter_map(draft => @writing(schema, goals, copy draft, edit budget)) }
+  Writings {
+    list: drafts.filter_map(draft => @writing(notation, schema, goals, copy draft, edit budget)),
+  }
 }
 
 // Where another pattern has the same length, any part may be the one that tells them apart.
 fn Rule.positional_drafts(
   self,
+  notation: Notation,
   schema: Schema,
   goals: Map<Text, Goal>,
   pattern: [Part],
@@ -115,8 +164,8 @@ fn Rule.positional_drafts(
 ) -> List<List<read Tree?>> {
   var drafts: List<List<read Tree?>> = [[]]
   for part in pattern {
-    var values = @values(schema, goals, part, edit budget)
-    values.sort_by_int(value => @cost_alone(goals, part, value))
+    var values = @values(notation, schema, goals, part, edit budget)
+    values.sort_by_int(value => @cost_alone(notation, goals, part, value))
     if not has_rival and not part.is_contested(goals) { values.truncate(1) }
     size = drafts.size * values.size * (2 + pattern.size / 2)
     budget.spend(size)
@@ -130,12 +179,13 @@ fn Rule.positional_drafts(
 
 fn Rule.any_order_writings(
   self,
+  notation: Notation,
   schema: Schema,
   goals: Map<Text, Goal>,
   parts: [Part],
   edit budget: Budget,
 ) -> Writings {
-  slots = List.filled_by(parts.size, at => @slot(schema, goals, parts, at, edit budget))
+  slots = List.filled_by(parts.size, at => @slot(notation, schema, goals, parts, at, edit budget))
   extra_picks = @extra_picks(schema, slots)
   var drafts = drafting.unambiguous_drafts(slots, extra_picks, edit budget), extras = List<Extra>()
   for part, pick in extra_picks {
@@ -144,17 +194,18 @@ fn Rule.any_order_writings(
     extras.push(Extra {
       part,
       value,
-      option: Option { cost: part_cost(value), right, wrong: Set() },
+      options: [Option { cost: @part_cost(notation, value), right, wrong: Set(), notation }],
     })
 
-    // An extra is charged for a comma, which a first part doesn't need. So it also starts a draft.
+    // An extra is charged for a comma or a separator, which a first part doesn't need. So it also
+    // starts a draft.
     drafts.push(List.filled_by(parts.size, at => if at == part { some(pick) } else { none }))
   }
 
   takes_extras = not extras.is_empty()
   list = drafts.filter_map(draft => {
     values = List.filled_by(parts.size, part => slots[part].picks[try draft[part]].value)
-    @writing(schema, goals, values, edit budget, takes_extras)
+    @writing(notation, schema, goals, values, edit budget, takes_extras)
   })
 
   Writings { list, extras }
@@ -183,6 +234,7 @@ fn Rule.extra_picks(self, schema: Schema, slots: [Slot]) -> Map<Size, Size> {
 // What could be written for the part `own`, when the parts come in any order.
 fn Rule.slot(
   self,
+  notation: Notation,
   schema: Schema,
   goals: Map<Text, Goal>,
   parts: [Part],
@@ -191,16 +243,16 @@ fn Rule.slot(
 ) -> Slot {
   part = parts[own]
   var values: List<read Tree?> = if part.is_required { [] } else { [none] }
-  for value in @values(schema, goals, part, edit budget) {
+  for value in @values(notation, schema, goals, part, edit budget) {
     budget.spend(weight(value) * @covered.size * @test_steps)
     values.push(value)
   }
 
   var picks = values.map(value => Pick {
     value,
-    cost: @cost_alone(goals, part, value),
+    cost: @cost_alone(notation, goals, part, value),
     is_complete: @explicit_cost(goals, part, value) == 0,
-    also_fits: also_fits(schema, parts, own, value),
+    also_fits: @also_fits(notation, schema, parts, own, value),
   })
 
   // A value that fits no other part never adds a reading, so nothing dearer is worth trying.
@@ -212,11 +264,19 @@ fn Rule.slot(
 }
 
 // Returns the other parts that a pick for the part `own` could be taken for.
-fn also_fits(schema: Schema, parts: [Part], own: Size, pick: read Tree?) -> List<Size> {
+fn Rule.also_fits(
+  self,
+  notation: Notation,
+  schema: Schema,
+  parts: [Part],
+  own: Size,
+  pick: read Tree?,
+) -> List<Size> {
   value = pick else return []
+  token = @token_for(notation, value) else panic("each pick can be written")
   var others = List<Size>()
   for at, part in parts {
-    if at != own and part.accepts(schema, value) { others.push(at) }
+    if at != own and part.accepts_token(schema, token) { others.push(at) }
   }
 
   others
@@ -224,8 +284,14 @@ fn also_fits(schema: Schema, parts: [Part], own: Size, pick: read Tree?) -> List
 
 // Counts the part and the explicit fields that it still needs, as if no other shorthand were
 // written.
-fn Rule.cost_alone(self, goals: Map<Text, Goal>, part: Part, pick: read Tree?) -> Int {
-  own_cost = if pick is some(value) { part_cost(value) } else { 0 }
+fn Rule.cost_alone(
+  self,
+  notation: Notation,
+  goals: Map<Text, Goal>,
+  part: Part,
+  pick: read Tree?,
+) -> Int {
+  own_cost = if pick is some(value) { @part_cost(notation, value) } else { 0 }
   own_cost + @explicit_cost(goals, part, pick)
 }
 
@@ -243,6 +309,7 @@ fn Rule.explicit_cost(self, goals: Map<Text, Goal>, part: Part, pick: read Tree?
 
 fn Rule.values(
   self,
+  notation: Notation,
   schema: Schema,
   goals: Map<Text, Goal>,
   part: Part,
@@ -254,6 +321,11 @@ fn Rule.values(
   for name in part.fields { values.push_unique(goals[name].value) }
   budget.spend(values.sum(value => weight(value)) * part.fields.size * (@test_steps + 5))
   values.retain(value => part.accepts(schema, value))
+  if notation is :text {
+    budget.spend(100 * values.sum(value => weight(value)))
+    values.retain(value => @survives_text(schema, part, value))
+  }
+
   values
 }
 

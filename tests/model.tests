@@ -273,6 +273,16 @@ fn Model.part_lists(self, shorthand: Shorthand, full: Record) -> List<List<Text>
   found.keys().filter(values => @readings(shorthand, values).size == 1)
 }
 
+// The shortest way to write these parts that's read back as just them. A text wins a tie.
+fn Model.best_value(self, shorthand: Shorthand, values: List<Text>, is_bare: Bool) -> Text {
+  var forms: List<Text> = [value_of(values, is_bare), list_of(values)]
+  separator = shorthand.separator else return forms[0]
+  forms.insert(0, text_of(values, "{separator}"))
+  forms.sort_by(form => form.size)
+  forms.first_where(form => @meanings(shorthand, form) == [values])
+    else panic("each list of parts is readable")
+}
+
 fn Field.shortest(self, value: Str, base: Record) -> Text {
   match @content {
     :plain(_) => value
@@ -293,8 +303,16 @@ fn Field.shortest(self, value: Str, base: Record) -> Text {
 
 pub fn Model.shortest(self, full: Record, base: Record) -> Text {
   var combinations: List<Map<Text, List<Text>>> = [Map()]
+  var best = Map<(Text, List<Text>), Text>(), best_bare = Map<List<Text>, Text>()
   for shorthand in @shorthands {
     lists = @part_lists(shorthand, full)
+    for values in lists {
+      best[(shorthand.name, values)] = @best_value(shorthand, values, is_bare: false)
+      if @bare == shorthand.name {
+        best_bare[values] = @best_value(shorthand, values, is_bare: true)
+      }
+    }
+
     for combination in copy combinations {
       for values in lists {
         var extended = copy combination
@@ -310,9 +328,11 @@ pub fn Model.shortest(self, full: Record, base: Record) -> Text {
     implied = @implied(shorthands, base)
     var explicit = copy longhands
     explicit.retain((name, _) => implied[name] != [full[name]])
-    writings.push(Written { explicit, shorthands }.json())
+    var members = copy explicit
+    for name, values in shorthands { members[name] = best[(name, values)] }
+    writings.push(object_of(members))
     if @bare is some(bare) and explicit.is_empty() and shorthands.keys() == [bare] {
-      writings.push(value_of(shorthands[bare], is_bare: true))
+      writings.push(best_bare[shorthands[bare]])
     }
   }
 
@@ -349,6 +369,11 @@ pub fn Model.flaws(self, short: Str, full: Record) -> List<Text> {
     parts = if shorthand.is_any_order { values.sorted() } else { values }
     if not @part_lists(shorthand, full).has(parts) {
       flaws.push("{shorthand.name} has a filler in {short}")
+    }
+
+    member = members_of(short).get(shorthand.name)
+    if (member else short) != @best_value(shorthand, values, is_bare: member is none) {
+      flaws.push("{shorthand.name} is in the wrong notation in {short}")
     }
 
     given[shorthand.name] = @readings(shorthand, values)[0]

@@ -1,7 +1,9 @@
 // Compares the package with the model, on small schemas whose shorthands have separators.
 import random
-import ./comparison { check_expansion }
-import ./drawing { random_model, random_record, random_texts, with_separators }
+import ./comparison { check_contraction, check_expansion }
+import ./drawing { any_order_model, random_model, random_record, random_texts, with_separators }
+import ./helpers { tree }
+import ./model { object_of }
 
 test "texts expand, or are refused, as in the model" {
   set_time_limit(120s)
@@ -22,4 +24,15 @@ test "texts expand, or are refused, as in the model" {
   expect accepted > 1_000
   expect ambiguous > 500
   expect misfits > 1_000
+}
+
+test "a contraction is the shortest with texts or without, and has a text wherever that's as short" {
+  set_time_limit(120s)
+  for seed in 0..6_000 {
+    var rng = random.new(seed)
+    shape = if seed % 3 == 0 { any_order_model(edit rng) } else { random_model(edit rng) }
+    model = with_separators(edit rng, shape)
+    base = if rng.chance(0.5) { some(random_record(edit rng, model)) } else { none }
+    check_contraction(seed, model, tree(object_of(random_record(edit rng, model))), base)
+  }
 }

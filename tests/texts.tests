@@ -4,7 +4,7 @@ import shorthand {
   Error, Schema, SeparatorError, any_order, field, four_sides, in_order, optional, positional,
   section_list,
 }
-import ./helpers { expanded, expanded_over, integers, tree }
+import ./helpers { contracted, contracted_over, expanded, expanded_over, integers, tree }
 
 fn box(separator: Char? = ' ') -> Schema {
   sides = ["top", "right", "bottom", "left"].map(side => field(side, :number, tree("0")))
@@ -159,4 +159,60 @@ test "a shorthand has just its last separator" {
   schema = Schema(integers("a b"), [in_order("s", ["a", "b"]).separated_by(',').separated_by('x')])
   expect expanded(schema, `{"s":"1x2"}`) == `{"a":1,"b":2}`
   expect expanded(schema, `{"s":"1,2"}`).starts_with("s: expected [")
+}
+
+test "a margin contracts to a text, or to a lone number" {
+  expect contracted(box(), `{"top":4,"right":8,"bottom":4,"left":0}`) == `{"margin":"4 8 4 0"}`
+  expect contracted(box(), `{"margin":"1.50"}`) == `{"margin":1.50}`
+}
+
+test "a border contracts to a text, which may hold brackets, or to a lone number" {
+  expect contracted(border(), `{"border":"solid rgb(1, 2, 3) 1px"}`)
+    == `{"border":"1px solid rgb(1, 2, 3)"}`
+  expect contracted_over(border(), `{"border":[]}`, `{"border":"1px solid #f00"}`) == `{"border":0}`
+}
+
+test "no parts are a blank text only if a space separates" {
+  (separator, short) = each((Char(' '), `{"s":""}`), (Char(':'), `{"s":[]}`))
+  reset = any_order("s", [optional(["label"])], :reset).separated_by(separator)
+  schema = Schema([field("label", :text, :text("untitled"))], [reset])
+  expect contracted_over(schema, `{"label":"untitled"}`, `{"label":"x"}`) == short
+}
+
+test "bare values contract to texts" {
+  expect contracted(service(), `{"ports":["80","8080:80","[::1]:8080:80"]}`)
+    == `{"ports":[80,"8080:80","[::1]:8080:80"]}`
+  for text in [`"python:3.10"`, `"redis"`, `"redis:"`] { expect contracted(image(), text) == text }
+  for text in [`"n=80"`, `"n=true"`, `"n=080"`, `"n=[1]"`] {
+    expect contracted(setting(), text) == text
+  }
+}
+
+test "values stay in a list if a text would split, join or convert them" {
+  expect contracted(image(), `{"name":"host:5000/app"}`) == `["host:5000/app"]`
+  expect contracted(image(), `{"name":"a(","tag":"b)"}`) == `["a(","b)"]`
+  expect contracted(setting(), `{"name":"n","value":"80"}`) == `["n","80"]`
+  expect contracted(setting(), `{"name":"n","value":[1]}`) == `["n",[1]]`
+  expect contracted(font(), `{"size":12,"family":"Times New Roman"}`)
+    == `{"font":[12,"Times New Roman"]}`
+  expect contracted(font(), `{"size":12,"family":""}`) == `{"font":[12,""]}`
+}
+
+test "values stay in a list if a text would be ambiguous" {
+  expect contracted(font(), `{"size":12,"family":"3270"}`) == `{"font":[12,"3270"]}`
+}
+
+test "a text's saving can decide whether a shorthand is used, and counts the separator's bytes" {
+  record = `{"a":"x","b":"y"}`
+  expect contracted(pair(none), record) == record
+  expect contracted(pair(','), record) == `{"pair":"x,y"}`
+  expect contracted(pair('×'), record) == `{"pair":"x×y"}`
+  expect contracted(pair('"'), record) == `{"pair":"x\"y"}`
+  expect contracted(pair('\u{1}'), record) == record
+  expect contracted(box('×'), `{"margin":"4×8"}`) == `{"margin":[4,8]}`
+}
+
+test "a bare null is as short in a text as in a list" {
+  schema = Schema([field("a", :anything)], [in_order("s", ["a"]).separated_by(',')], bare: "s")
+  expect contracted(schema, `{"a":null}`) == `"null"`
 }

@@ -1,0 +1,58 @@
+// A shorthand's parts are written in a list or, if it has a separator, in a text. The two differ in
+// which values they can hold, what each costs, and which other parts it could be taken for.
+part of shorthand
+
+// Returns none if no text can hold these parts. A lone part is left out of its list if it can be.
+fn Rule.written_in(self, notation: Notation, parts: [read Tree?]) -> Tree? {
+  match notation {
+    :list => @listed(parts)
+    :text => Tree.text(try pieces.join(values_in(parts), try @separator))
+  }
+}
+
+fn Rule.listed(self, parts: [read Tree?]) -> Tree {
+  values = values_in(parts)
+  if values is [only] and only is not :list(_) and not @splits(only) { only } else { :list(values) }
+}
+
+fn Rule.splits(self, value: Tree) -> Bool { value is :text(_) and @separator is not none }
+
+fn values_in(parts: [read Tree?]) -> List<Tree> { parts.filter_map(part => copy part) }
+
+// Returns what a reader would find where the value was written, or none if it can't be.
+fn Rule.token_for(self, notation: Notation, value: Tree) -> Token? {
+  match notation {
+    :list => Token { value }
+    :text => piece_token(try pieces.join([value], try @separator))
+  }
+}
+
+// Whether the part would get this very value from its piece of a text.
+fn Rule.survives_text(self, schema: Schema, part: Part, value: Tree) -> Bool {
+  @token_for(:text, value) is some(token) and part.value_of(schema, token) == value
+}
+
+// Includes a comma or a separator.
+fn Rule.part_cost(self, notation: Notation, value: Tree) -> Size {
+  if notation is :list { return length(value) + ",".size }
+  separator = @separator else panic("only a shorthand with a separator is written as a text")
+  piece_length(value) + piece_length(:text("{separator}"))
+}
+
+fn piece_length(value: Tree) -> Size {
+  if value is :text(_) { length(value) - `""`.size } else { length(value) }
+}
+
+// Returns the parts as a text, if that means the same as `listed` and is no longer.
+fn Rule.prefer_text(
+  self,
+  schema: Schema,
+  parts: [read Tree?],
+  take listed: Tree,
+  edit budget: Budget,
+) -> Tree {
+  text = @written_in(:text, parts) else return listed
+  if length(text) > length(listed) { return listed }
+  offered = @read_back(schema, parts, text, edit budget)
+  if offered == @read_back(schema, parts, listed, edit budget) { text } else { listed }
+}
