@@ -2,7 +2,9 @@
 // limit, to stop their searches at every stage.
 import random { Rng }
 import ./tests/comparison { check_limited_contraction, schema_of }
-import ./tests/drawing { nested_model, overlapping_model, random_model, random_record }
+import ./tests/drawing {
+  nested_model, overlapping_model, random_model, random_record, with_separators,
+}
 import ./tests/helpers { tree }
 import ./tests/model { Record, object_of }
 
@@ -17,15 +19,17 @@ fn random_limit(edit rng: Rng) -> Budget {
 
 test "wherever a search stops, its writing is permitted, and only called the shortest if it is" {
   set_time_limit(120s)
+  has_separators = each(false, true)
   var finished = 0, stopped = 0
   for seed in 0..4_000 {
     var rng = random.new(seed)
-    model = match seed % 3 {
+    var model = match seed % 3 {
       0 => random_model(edit rng)
       1 => overlapping_model(edit rng)
       else => nested_model(edit rng, depth: 2)
     }
 
+    if has_separators { model = with_separators(edit rng, model) }
     full = random_record(edit rng, model)
     inherited = if rng.chance(0.5) { random_record(edit rng, model) } else { Record() }
     base = if inherited.is_empty() { none } else { some(tree(object_of(inherited))) }

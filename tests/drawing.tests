@@ -157,13 +157,21 @@ const lookalikes: List<List<Text>> = [
 // These take from one to six bytes in JSON, and some of them are in those values.
 const separators: List<Char> = [' ', ' ', ' ', ':', ':', '.', '"', '\n', '×', '→', '😀', '\u{1}']
 
-// Gives most of a flat model's shorthands a separator, and its fields new values to try them with.
+// Gives most shorthands a separator, at any depth, and the fields new values to try them with.
 pub fn with_separators(edit rng: Rng, take model: Model) -> Model {
   pool = rng.sample(lookalikes, rng.between(3, 5)).join([])
   for edit field in model.fields {
-    allowed = rng.sample(pool, rng.between(1, 3))
-    if field.default is not none { field.default = pick(edit rng, allowed) }
-    field.content = :plain(allowed)
+    field.content = match field.content {
+      :plain(_) => :plain(rng.sample(pool, rng.between(1, 3)))
+      :section(inner) => :section(with_separators(edit rng, inner))
+      :optional_section(inner) => :optional_section(with_separators(edit rng, inner))
+      :list(inner) => :list(with_separators(edit rng, inner))
+      :map(inner) => :map(with_separators(edit rng, inner))
+    }
+
+    if field.default is none { continue }
+    if field.content is :plain(allowed) { field.default = pick(edit rng, allowed) }
+    if field.content is :section(inner) { field.default = inner.expand(`{}`, Record()) }
   }
 
   for edit short in model.shorthands {

@@ -1,7 +1,9 @@
 // Compares the package with the model, on small schemas whose shorthands have separators.
 import random
-import ./comparison { check_contraction, check_expansion }
-import ./drawing { any_order_model, random_model, random_record, random_texts, with_separators }
+import ./comparison { check_contraction, check_expansion, check_padded_contraction }
+import ./drawing {
+  any_order_model, overlapping_model, random_model, random_record, random_texts, with_separators,
+}
 import ./helpers { tree }
 import ./model { object_of }
 
@@ -34,5 +36,16 @@ test "a contraction is the shortest with texts or without, and has a text wherev
     model = with_separators(edit rng, shape)
     base = if rng.chance(0.5) { some(random_record(edit rng, model)) } else { none }
     check_contraction(seed, model, tree(object_of(random_record(edit rng, model))), base)
+  }
+}
+
+test "shorthands that are too long for the model choose between texts and lists as short ones do" {
+  set_time_limit(120s)
+  for seed in 0..2_000 {
+    var rng = random.new(seed)
+    shape = overlapping_model(edit rng)
+    model = with_separators(edit rng, shape)
+    base = if rng.chance(0.5) { some(random_record(edit rng, model)) } else { none }
+    check_padded_contraction(seed, model, random_record(edit rng, model), base)
   }
 }
