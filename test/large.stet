@@ -18,6 +18,10 @@ fn round_trip(title: Str, schema: Schema, record: Tree) {
   Console.print("{title}: {full.json().size} bytes to {short.written.json().size}, in {elapsed}")
 }
 
+fn separated(shorthands: [Shorthand], separator: Char?) -> List<Shorthand> {
+  shorthands.map(declared => if separator is some(c) { declared.separated_by(c) } else { declared })
+}
+
 fn record_of(names: [Text], value_at: fn(Int, Str) -> Tree) -> Tree {
   var record = json.from_members([])
   for at, name in names { _ = record.put(name, value_at(at, name)) }
@@ -37,7 +41,7 @@ fn integers(names: [Text]) -> List<Field> {
 }
 
 // Twelve fields that all differ, under CSS's eight crossing shorthands.
-fn borders() {
+fn borders(separator: Char?) {
   var fields = List<Field>(), record = json.from_members([])
   for aspect in aspects {
     for at, side in sides {
@@ -55,47 +59,56 @@ fn borders() {
     sides.map(side => any_order(side, aspects.map(aspect => optional(["{aspect}_{side}"])), :reset))
   round_trip(
     "borders",
-    Schema(fields, [whole] + by_side + aspects.map(aspect => sides_of(aspect))),
+    Schema(
+      fields,
+      separated([whole] + by_side + aspects.map(aspect => sides_of(aspect)), separator),
+    ),
     record,
   )
 }
 
 // Every part also accepts "normal", so each could be confused with all of the others.
-fn flags(count: Size) {
+fn flags(count: Size, separator: Char?) {
   names = List.filled_by(count, at => "flag{at}")
   fields = names.map(name => field(name, :word([name, "normal"]), :text("normal")))
-  schema = Schema(fields, [any_order("flags", names.map(name => optional([name])), :reset)])
+  all = any_order("flags", names.map(name => optional([name])), :reset)
+  schema = Schema(fields, separated([all], separator))
   record = record_of(names, (at, name) => :text(if at % 3 == 0 { "normal" } else { name }))
   round_trip("{count} flags", schema, record)
 }
 
 // Two names for one shorthand, so that every part could go in either.
-fn aliases(count: Size) {
+fn aliases(count: Size, separator: Char?) {
   names = List.filled_by(count, at => "flag{at}")
   fields = names.map(name => field(name, :word([name, "no_{name}"]), :text("no_{name}")))
   parts = names.map(name => optional([name]))
-  schema = Schema(fields, [any_order("flags", parts), any_order("f", parts)])
+  schema = Schema(fields, separated([any_order("flags", parts), any_order("f", parts)], separator))
   round_trip("{count} aliased flags", schema, record_of(names, (_, name) => :text(name)))
 }
 
-fn boxes(count: Size) {
+fn boxes(count: Size, separator: Char?) {
   groups = List.filled_by(count, at => "box{at}")
   names = groups.flat_map(group => sides.map(side => "{group}_{side}"))
-  schema =
-    Schema(integers(names), groups.map(group => sides_of(group)) + [positional("all", [[names]])])
+  shorthands = groups.map(group => sides_of(group)) + [positional("all", [[names]])]
+  schema = Schema(integers(names), separated(shorthands, separator))
   round_trip("{count} boxes", schema, record_of(names, (at, _) => json.from_int(at / 6 % 7)))
 }
 
-fn long_list(count: Size) {
-  box = Schema(integers(sides), [four_sides("all", "top", "right", "bottom", "left")], bare: "all")
+fn long_list(count: Size, separator: Char?) {
+  all = four_sides("all", "top", "right", "bottom", "left")
+  box = Schema(integers(sides), separated([all], separator), bare: "all")
   items = List.filled_by(count, item => record_of(sides, (at, _) => json.from_int(item * at % 4)))
   round_trip("{count} sections", Schema([section_list("boxes", box)], bare: "boxes"), :list(items))
 }
 
 fn main() {
-  borders()
-  flags(100)
-  aliases(11)
-  boxes(500)
-  long_list(100_000)
+  separators: List<Char?> = [none, ' ']
+  for separator in separators {
+    Console.print(if separator is none { "With no separator:" } else { "Separated by a space:" })
+    borders(separator)
+    flags(100, separator)
+    aliases(11, separator)
+    boxes(500, separator)
+    long_list(100_000, separator)
+  }
 }

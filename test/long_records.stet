@@ -21,13 +21,16 @@ fn schema() -> Schema {
   shorthands = [
     any_order("any_order", [required(["width"]), optional(["style"]), optional(["tags"])]),
     in_order("in_order", ["tags", "style"]),
+    any_order("spaced", [optional(["width"]), optional(["style"])]).separated_by(' '),
+    in_order("with_colons", ["style", "width"]).separated_by(':'),
   ]
 
   Schema([section_map("entries", Schema(fields, shorthands))])
 }
 
 const places: List<Text> = [
-  "style", "tags", "section", "list", "map", "any_order", "in_order", "unknown",
+  "style", "tags", "section", "list", "map", "any_order", "in_order", "spaced", "with_colons",
+  "unknown",
 ]
 
 fn long_values() -> List<(Text, Tree)> {
@@ -36,6 +39,11 @@ fn long_values() -> List<(Text, Tree)> {
   for at in 0..100_000 { _ = object.put("{at}", json.from_int(at)) }
   [
     ("text", :text("x".repeat(2_000_000))),
+    ("text of digits", :text("1".repeat(2_000_000))),
+    ("text of pieces", :text("1 x:".repeat(500_000))),
+    ("text of separators", :text(" ".repeat(1_000_000) + ":".repeat(1_000_000))),
+    ("text of brackets", :text("([ :".repeat(500_000) + "])".repeat(500_000))),
+    ("text of open brackets", :text("(".repeat(2_000_000))),
     ("list", mixed),
     ("list in a list", :list([mixed])),
     ("object", object),

@@ -2,7 +2,7 @@
 // few seconds and a few hundred megabytes. This draws such records, and fails if a contraction
 // needs more, changes its record, or is longer than the explicit fields.
 //
-// To draw more of them, pass a count.
+// Every fourth is also tried with a separator. To draw more of them, pass a count.
 import json { Tree }
 import random { Rng }
 import shorthand {
@@ -12,6 +12,9 @@ import shorthand {
 import tasks
 
 const limits = tasks.Limits { cpu: :total(8s), memory: 500 << 20 }
+
+// The last is in some of the values.
+const separators: List<Char> = [' ', '→', '1']
 
 // Which fields take the same values.
 type Sharing = numbers | lists | own_words | keyword | catch_all | nested | long_word_lists
@@ -80,7 +83,7 @@ fn Form.draw(self, edit rng: Rng, name: Str, covered: List<Text>, width: Int) ->
 
 fn one_of<T: Owned + Copy>(edit rng: Rng, items: [T]) -> T { items[rng.below(items.size)] }
 
-fn draw_schema(edit rng: Rng, names: [Text], sharing: Sharing) -> Schema {
+fn draw_schema(edit rng: Rng, names: [Text], sharing: Sharing, separator: Char?) -> Schema {
   fields =
     List.filled_by(names.size, at => field(names[at], sharing.kind(at), sharing.values(at)[0]))
   covers = rng.sample(Cover.all, rng.between(1, 2))
@@ -88,7 +91,8 @@ fn draw_schema(edit rng: Rng, names: [Text], sharing: Sharing) -> Schema {
   width = one_of(edit rng, [1, 1, 1, 2, 5])
   shorthands = List.filled_by(one_of(edit rng, [1, 2, 10, 50, 50]), at => {
     covered = one_of(edit rng, covers).draw(edit rng, names)
-    one_of(edit rng, forms).draw(edit rng, "s{at}", covered, width)
+    declared = one_of(edit rng, forms).draw(edit rng, "s{at}", covered, width)
+    if separator is some(c) { declared.separated_by(c) } else { declared }
   })
 
   Schema(fields, shorthands, if rng.chance(0.2) { "s0" } else { none })
@@ -106,11 +110,11 @@ fn draw_record(edit rng: Rng, names: [Text], sharing: Sharing, chance: F64) -> T
 }
 
 // Returns what's wrong with the contraction that this seed draws.
-fn fault_at(seed: Int) -> Text? {
+fn fault_at(seed: Int, separator: Char?) -> Text? {
   var rng = random.new(seed)
   names = List.filled_by(one_of(edit rng, [30, 80, 200, 200]), at => "field{at}")
   sharing = Sharing.all[seed % Sharing.all.size]
-  schema = draw_schema(edit rng, names, sharing)
+  schema = draw_schema(edit rng, names, sharing, separator)
   base = draw_record(edit rng, names, sharing, one_of(edit rng, [0.0, 0.5]))
   full = draw_record(edit rng, names, sharing, one_of(edit rng, [0.1, 0.5, 1.0]))
   short = tasks.isolated(
@@ -159,8 +163,13 @@ fn main() -> u8 {
   }
 
   for seed in 0..count {
-    if fault_at(seed) is some(fault) {
+    if fault_at(seed, none) is some(fault) {
       Console.print("seed {seed}: {fault}")
+      status = 1
+    }
+
+    if seed % 4 == 0 and fault_at(seed, separators[seed % separators.size]) is some(fault) {
+      Console.print("seed {seed}, with a separator: {fault}")
       status = 1
     }
   }

@@ -4,7 +4,7 @@ import shorthand {
   Contraction, Schema, any_order, field, in_order, optional, four_sides, section, section_list,
 }
 import tasks
-import ./helpers { integers, tree }
+import ./helpers { integers, separated, tree }
 
 // A row's or a column's cells, which `cell` names.
 fn cells(size: Size, cell: fn(Int) -> Text) -> List<Text> { List.filled_by(size, at => cell(at)) }
@@ -13,11 +13,11 @@ fn cell_names(size: Size) -> List<Text> {
   List.filled_by(size * size, at => "r{at / size}c{at % size}")
 }
 
-fn grid(size: Size) -> Schema {
+fn grid(size: Size, separator: Char? = none) -> Schema {
   rows = List.filled_by(size, row => in_order("row{row}", cells(size, at => "r{row}c{at}")))
   columns =
     List.filled_by(size, column => in_order("col{column}", cells(size, at => "r{at}c{column}")))
-  Schema(integers(cell_names(size).join(" ")), rows + columns)
+  Schema(integers(cell_names(size).join(" ")), separated(rows + columns, separator))
 }
 
 fn filled_grid(size: Size, value: Int) -> Tree {
@@ -26,13 +26,11 @@ fn filled_grid(size: Size, value: Int) -> Tree {
   record
 }
 
-fn labeled_flags(count: Size) -> Schema {
+fn labeled_flags(count: Size, separator: Char? = none) -> Schema {
   flags = List.filled_by(count, at => field("flag{at}", :word(["off", "on{at}"]), :text("off")))
   parts = List.filled_by(count, at => optional(["flag{at}"])) + [optional(["label"])]
-  Schema(flags + [field("label", :text, :text(""))], [
-    any_order("flags", parts),
-    any_order("style", parts),
-  ])
+  shorthands = separated([any_order("flags", parts), any_order("style", parts)], separator)
+  Schema(flags + [field("label", :text, :text(""))], shorthands)
 }
 
 fn flags_on(count: Size) -> Tree {
@@ -75,6 +73,19 @@ test "a small grid, and ten flags with a label, are within the limit" {
   expect cells_short.written.json().size == 127 and cells_short.is_shortest
   flags_short = labeled_flags(10).contraction(flags_on(10))
   expect flags_short.written.json().size == 75 and flags_short.is_shortest
+}
+
+test "they're within it with separators too" {
+  cells_short = grid(6, ' ').contraction(filled_grid(6, 1))
+  expect cells_short.written.json().size == 127 and cells_short.is_shortest
+  flags_short = labeled_flags(10, ' ').contraction(flags_on(10))
+  expect flags_short.written.json().size == 53 and flags_short.is_shortest
+}
+
+test "a large grid reaches the limit with separators too" {
+  full = filled_grid(12, 1)
+  expect tasks.isolated(limits, () => grid(12, ' ').contraction(full))
+    == Contraction { written: full, is_shortest: false }
 }
 
 test "at the limit, the fields that differ are written explicitly, and not called the shortest" {

@@ -5,7 +5,7 @@ import random { Rng }
 import shorthand {
   Field, Omitted, Schema, Shorthand, any_order, field, in_order, optional, positional, required,
 }
-import ./helpers { contracted, integers }
+import ./helpers { contracted, integers, separated }
 
 const count = 40
 
@@ -64,6 +64,12 @@ fn in_any_order(name: Str, fields: [Text], omitted: Omitted = :keep) -> Shorthan
   any_order(name, fields.map(filled => optional([filled])), omitted)
 }
 
+// Has the test run twice.
+fn with_and_without_separator(shorthands: [Shorthand]) -> List<Shorthand> {
+  separator: Char? = each(none, some(' '))
+  separated(shorthands, separator)
+}
+
 test "one flag is set to a word that they all take" {
   schema = Schema(flags(:keyword), [in_any_order("flags", names())])
   expect contracted(schema, `{"flag0":"inherit"}`) == `{"flag0":"inherit"}`
@@ -71,7 +77,8 @@ test "one flag is set to a word that they all take" {
 
 test "a lone shorthand is contracted, in whichever way its parts share words" {
   sharing = each(Sharing.all)
-  schema = Schema(flags(sharing), [in_any_order("flags", names(), each(Omitted.all))])
+  only = in_any_order("flags", names(), each(Omitted.all))
+  schema = Schema(flags(sharing), with_and_without_separator([only]))
   var rng = random.new(1)
   for changes in [0, 1, 3, count / 4, count / 2, count - 1, count] {
     check_round_trip(schema, random_flags(edit rng, sharing, changes))
@@ -100,7 +107,7 @@ test "a long shorthand is contracted, in whichever way others overlap it" {
   overlap = each(Overlap.all)
   shorthands =
     [in_any_order("flags", names(), each(Omitted.all))] + overlap.shorthands(each(Omitted.all))
-  schema = Schema(flags(:keyword) + integers("level"), shorthands)
+  schema = Schema(flags(:keyword) + integers("level"), with_and_without_separator(shorthands))
   var rng = random.new(1)
   for changes in [0, 1, 3, count / 2, count] {
     check_round_trip(schema, random_flags(edit rng, :keyword, changes))
@@ -134,7 +141,8 @@ test "many shorthands are contracted, in whichever way they share a few fields" 
   form = each(Form.all)
   omitted = each(Omitted.all)
   fields = flags(:keyword) + [field("label", :text, :text(""))] + integers("level")
-  schema = Schema(fields, names().map(name => form.shorthand(name, omitted)))
+  shorthands = names().map(name => form.shorthand(name, omitted))
+  schema = Schema(fields, with_and_without_separator(shorthands))
   var rng = random.new(1)
   for changes in [0, 1, count / 2, count] {
     var record = random_flags(edit rng, :keyword, changes)

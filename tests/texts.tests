@@ -4,12 +4,12 @@ import shorthand {
   Error, Schema, SeparatorError, any_order, field, four_sides, in_order, optional, positional,
   section_list,
 }
-import ./helpers { contracted, contracted_over, expanded, expanded_over, integers, tree }
+import ./helpers { contracted, contracted_over, expanded, expanded_over, integers, separated, tree }
 
 fn box(separator: Char? = ' ') -> Schema {
   sides = ["top", "right", "bottom", "left"].map(side => field(side, :number, tree("0")))
   margin = four_sides("margin", "top", "right", "bottom", "left")
-  Schema(sides, [if separator is some(c) { margin.separated_by(c) } else { margin }])
+  Schema(sides, separated([margin], separator))
 }
 
 fn is_pixels(value: Tree) -> Bool { value is :text(text) and text.ends_with("px") }
@@ -63,7 +63,7 @@ fn font() -> Schema {
 fn pair(separator: Char?) -> Schema {
   fields = [field("a", :text, :text("")), field("b", :text, :text(""))]
   both = in_order("pair", ["a", "b"])
-  Schema(fields, [if separator is some(c) { both.separated_by(c) } else { both }])
+  Schema(fields, separated([both], separator))
 }
 
 test "a margin is split at whitespace, and its numbers keep their spelling" {
