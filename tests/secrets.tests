@@ -4,7 +4,7 @@ import random
 import shorthand { Error, Schema, any_order, field, positional, required }
 import ./comparison { fault_of, schema_of }
 import ./drawing { nested_model, random_model, random_source }
-import ./helpers { contracted, expanded, tree }
+import ./helpers { contracted, contracted_over, expanded, expanded_over, tree }
 import ./model { Content, Field, Model, Reason }
 
 test "an ambiguous login gives its parts' positions" {
@@ -26,6 +26,25 @@ test "a value that fits two patterns is given by its position" {
   schema = Schema([field("user", :text), field("token", :text)], [login])
   expect expanded(schema, `{"login":"hunter2"}`)
     == "login: ambiguous: could mean (user = part 1) or (token = part 1)"
+}
+
+test "a refused text's error never has a piece of it" {
+  login = any_order("login", [required(["user"]), required(["password"])]).separated_by(':')
+  schema = Schema([field("user", :text), field("password", :text)], [login], bare: "login")
+  (written, message): (Text, Text) = each(
+    (
+      `"ann:hunter2"`,
+      "login: ambiguous: could mean (user = part 1, password = part 2) "
+        + "or (password = part 1, user = part 2)",
+    ),
+    (`"ann:hunter:2"`, "login: expected [text, text] in any order"),
+    (`"ann:hunter(2"`, "login: expected a text whose brackets pair up"),
+  )
+
+  expect expanded(schema, written) == message
+  expect contracted(schema, written) == message
+  expect expanded_over(schema, `{}`, written) == "(base).{message}"
+  expect contracted_over(schema, `{}`, written) == "(base).{message}"
 }
 
 // Changes each text, number and Boolean, and leaves the names and the nesting as they are.
