@@ -12,7 +12,7 @@ pub fn schema_of(model: Model) -> Schema {
 // Adds the same parts to each shorthand, which are never worth writing. Another shorthand could
 // give them wrong values, so they're contested, and the package searches as it does for a long one.
 fn padded_schema_of(model: Model) -> Schema {
-  pads = List.filled_by(10, at => "pad{at}")
+  pads = List.filled_by(10, at => "a_very_long_pad{at}")
   fields = (pads + ["pad"]).map(name => shorthand.field(name, :word([name, "pad"]), :text(name)))
   var shorthands = copy model.shorthands
   for edit short in shorthands {

@@ -160,9 +160,18 @@ const separators: List<Char> = [' ', ' ', ' ', ':', ':', '.', '"', '\n', '×', '
 // Gives most shorthands a separator, at any depth, and the fields new values to try them with.
 pub fn with_separators(edit rng: Rng, take model: Model) -> Model {
   pool = rng.sample(lookalikes, rng.between(3, 5)).join([])
+
+  // With words of their own, many parts can be written at once without being confused.
+  has_own_words = rng.chance(0.3)
   for edit field in model.fields {
+    own: List<Text> = if has_own_words {
+      List.filled_by(20, at => json.quote("{field.name}{at}"))
+    } else {
+      []
+    }
+
     field.content = match field.content {
-      :plain(_) => :plain(rng.sample(pool, rng.between(1, 3)))
+      :plain(_) => :plain(rng.sample(own + pool, rng.between(1, 3)))
       :section(inner) => :section(with_separators(edit rng, inner))
       :optional_section(inner) => :optional_section(with_separators(edit rng, inner))
       :list(inner) => :list(with_separators(edit rng, inner))

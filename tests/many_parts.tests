@@ -118,6 +118,15 @@ test "a long shorthand is contracted, in whichever way others overlap it" {
   ]))
 }
 
+test "of two long shorthands, the one with the longer name wins if its text saves enough" {
+  (separator, winner) = each((Char(' '), "flags"), (Char('×'), "flags"), (Char('→'), "f"))
+  shorthands = [in_any_order("flags", names()).separated_by(separator), in_any_order("f", names())]
+  record = json.from_members([("f", :list(List.filled_by(count, at => Tree.text("on{at}"))))])
+  text = List.filled_by(count, at => "on{at}").join("{separator}")
+  expected = if winner == "f" { record } else { json.from_members([("flags", :text(text))]) }
+  expect contracted(Schema(flags(:keyword), shorthands), record.json()) == expected.json()
+}
+
 test "one field is set, which many shorthands would reset" {
   shorthands = names().map(name => in_order("set_{name}", [name, "level"], omitted: :reset))
   schema = Schema(flags(:keyword) + integers("level"), shorthands)

@@ -216,3 +216,11 @@ test "a bare null is as short in a text as in a list" {
   schema = Schema([field("a", :anything)], [in_order("s", ["a"]).separated_by(',')], bare: "s")
   expect contracted(schema, `{"a":null}`) == `"null"`
 }
+
+test "a part takes the value that saves its quotes, where a list would take the other" {
+  fields = [field("a", :anything), field("bb", :anything), field("third", :text)]
+  s = positional("s", [[["a", "bb"], ["third"]]])
+  record = `{"a":"x","bb":1,"third":"y"}`
+  expect contracted(Schema(fields, [s]), record) == `{"s":[1,"y"],"a":"x"}`
+  expect contracted(Schema(fields, [s.separated_by(' ')]), record) == `{"s":"x y","bb":1}`
+}
