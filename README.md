@@ -40,11 +40,38 @@ A kind is `:anything`, `:null`, `:bool`, `:integer`, `:number`, `:text`, `:word(
 | `in_order("listen", ["port", "host"], at_least: 1)` | `80` or `[80, "example.org"]` |
 | `any_order("border", [required(["style"]), optional(["width"])])` | `"solid"`, `[2, "solid"]` or `["solid", 2]`. Parts are recognized by their fields' kinds |
 
-A shorthand's value is a list of parts, and a single part needs no brackets unless it's a list itself. Text is never split at spaces. A shorthand fills plain fields of its own record.
+A shorthand's value is a list of parts, and a single part needs no brackets unless it's a list itself. A text is one part, unless the shorthand has [a separator](#parts-in-one-text). A shorthand fills plain fields of its own record.
 
 A part that's left out says nothing about its fields. Pass `omitted: :reset` to have it give them their defaults instead.
 
 With `bare: "name"`, any value but an object or null stands for `{"name": value}`. It can name a plain field, a section list or a shorthand.
+
+## Parts in one text
+A shorthand of any form can be given a separator. It has just one, so it can't split `"8080:80/tcp"` at both `:` and `/`, and a second call replaces the first.
+
+```stet
+image = in_order("image", ["name", "tag"]).separated_by(':')
+schema = Schema([field("name", :text), field("tag", :text, :text("latest"))], [image], bare: "image")
+```
+
+| Written | Expands to, and contracts from |
+|-|-|
+| `"python:3.10"` | `{"name":"python","tag":"3.10"}` |
+| `"redis"` | `{"name":"redis","tag":"latest"}` |
+| `"redis:"` | `{"name":"redis","tag":""}` |
+| `["host:5000/app"]` | `{"name":"host:5000/app","tag":"latest"}` |
+
+A separator is any one character but a round or square bracket. For those, `separated_by` fails with a `SeparatorError`, which names the shorthand.
+
+When such a shorthand's value is a text, as a member or bare, it's split into pieces, one for each part. A list's items and explicit fields are never split or converted.
+- If the separator is a space, any run of spaces, tabs, line feeds and carriage returns separates, and those at the ends are ignored. A blank text has no parts.
+- Any other separator separates each time that it appears. Nothing is trimmed, and a piece may be empty, so `""` is one empty piece.
+- Nothing separates inside round or square brackets, which may nest, and which stay in the piece, as in `"solid rgb(1, 2, 3)"`. If they don't pair up, the problem is `:parts_do_not_fit`, which prints as `border: expected a text whose brackets pair up`. There's no quoting or escaping.
+- A piece that's exactly a JSON number, `true`, `false` or `null` has that value for a part whose fields all accept it, and is otherwise text. So `80` is a number for a port and text for a tag. Numbers keep their spelling. A piece is never a list or an object.
+
+From there, pieces follow the rules for parts. One that fits a part as a number and another as text can make the shorthand ambiguous. An error may give a piece's position, but never the piece.
+
+A contraction writes a text, with one separator between pieces, only if it reads back in just one way, as the very values that it was made from. Otherwise it uses a list or explicit fields. Where the same parts are as short in a text as in a list, it writes the text.
 
 ## Expanding and contracting
 | Call | Returns |
@@ -63,14 +90,14 @@ Whatever the order of the members, a field takes the first of these that there i
 3. Its value in the base.
 4. Its default.
 
-"Shortest" is the fewest bytes of JSON with no spaces, among the writings in which each part is the real value of a field that it fills. A contraction leaves out defaults, so changing a default changes what a saved one means.
+"Shortest" is the fewest bytes of JSON with no spaces, escapes included, among the writings, with texts or without, in which each part is the real value of a field that it fills. A contraction leaves out defaults, so changing a default changes what a saved one means.
 
-For a given schema, each call's time grows in step with the size of the record. A margin takes about 15 microseconds to contract, CSS's eight crossing border shorthands take about 15 ms when all twelve values differ, and two shorthands over the same 40 optional parts take 0.1 to 0.6 s when all are set.
+For a given schema, each call's time grows in step with the size of the record. A margin takes about 15 microseconds to contract, CSS's eight crossing border shorthands take about 15 ms when all twelve values differ, and two shorthands over the same 40 optional parts take 0.1 to 0.6 s when all are set. A shorthand with a separator is searched both as a list and as a text, so with separators these take up to three times as long.
 
 ### The search's limit
-No exact search is quick for every schema, so the search for each record stops after 200 million steps, or when it needs room for over 3 million items. For up to 200 fields and 50 shorthands with short values, that's a few seconds and a few hundred megabytes at most, however they overlap. The worst of 6,000 drawn schemas took 3.6 s and 350 MB. Steps and items are counted, not measured, so the same call returns the same writing on any machine.
+No exact search is quick for every schema, so the search for each record stops after 200 million steps, or when it needs room for over 3 million items. For up to 200 fields and 50 shorthands with short values, that's a few seconds and a few hundred megabytes at most, however they overlap. The worst of 6,000 drawn schemas took 3.6 s and 350 MB, and none of 1,100 with separators took more. Steps and items are counted, not measured, so the same call returns the same writing on any machine.
 
-- Within the limit, a contraction is the shortest. The schemas above are well within it, and so is a shorthand for each row and column of a 6 by 6 grid.
+- Within the limit, a contraction is the shortest. The schemas above are within it, with separators or without, and so is a shorthand for each row and column of a 6 by 6 grid. A record that's near the limit with no separators may reach it with them.
 - At the limit, the call still succeeds. That record is written with explicit fields alone, leaving out those that it gets from the defaults or the base. A 9 by 9 grid with every cell set reaches it.
 - Each section has a limit of its own. So a long list of ordinary sections never reaches it, and a section that does leaves the others as short as ever, though each such section takes its own time.
 - `is_shortest` is true if neither the record nor any section in its writing reached the limit. If it's false, there may be a shorter writing.
@@ -78,12 +105,14 @@ No exact search is quick for every schema, so the search for each record stops a
 A long value counts as many short ones, so a shorthand's part that holds a million items or so can reach the limit too. A `:custom` kind's test is counted as a quick one, so a slow test makes the search take longer. Expansion has no such search.
 
 ## What's proved, checked and tested
-**Proved** of `expand` and `expand_over`, for members and bare values, and at any depth of sections, lists and maps:
+**Proved** of `expand` and `expand_over`, for members and bare values, with separators or without, and at any depth of sections, lists and maps:
 - A field that's written explicitly has that value, whatever shorthands are beside it.
 - A record is refused if a shorthand's parts can be assigned in two ways, or in none.
 - A shorthand gives each field the value of its own part. A part that's left out gives its fields their defaults if the shorthand was declared with `:reset`, and otherwise nothing.
 - A field that isn't written has what the narrowest shorthands give it, or else its value in the base, or else its default.
 - A record is accepted exactly when it's an object or a bare value, each name is known, each shorthand has one reading, each explicit value fits, and each other field has one agreed value. The calls that contract refuse the same records.
+
+It's proved that a piece has its number, Boolean or null just where its part takes that, and that nothing but a text is split or converted. If a shorthand accepts a text, it's proved to accept the list of its pieces' values too, and to give each field the same.
 
 It's also proved that reordering the outermost record's members changes neither whether it's accepted nor what it means. For the members of a section, that's only tested.
 
@@ -93,8 +122,9 @@ It's also proved that reordering the outermost record's members changes neither 
 - They cover the calls that return a record or an error. That no call panics or runs forever is only tested.
 - They say whether a record is refused, but not with which error. That an ambiguous one is refused as `ambiguous`, at the right path, is only tested.
 - They rely on `Kind.accepts` to say which values a kind takes, which is only tested.
+- They rely on [pieces.stet](pieces.stet) to find a text's pieces, whether its brackets pair up, and what a piece spells, which is only tested.
 - They start from a schema that `Schema(…)` accepted, and don't say which declarations it refuses. That, and the helpers that build declarations, such as `positional`, `four_sides`, `in_order` and `section` with its default, are only tested.
 
 **Checked on every call:** a contraction expands to the same full record as the record that it was made from, whether or not the limit was reached. If a bug broke that, the call would panic and not return a wrong answer.
 
-**Only tested:** that a full record expands to itself, and that a contraction passes that check, is the shortest when it's reported to be, is never longer than the explicit fields, has no filler for a part, and lists its members in order. Expansion and contraction, with their errors' paths and problems, are compared with an exhaustive model on thousands of small random schemas. Those have every kind, bare values, layers, and every sort of section up to three deep. Contraction is compared again under small limits, which stop its search at every stage. That an error holds no value is tested on such schemas too, by changing the values and expecting the same error. Mistakes in shorthands are tested on generated declarations, and the time and memory at the limit on generated tangles of shorthands. The wording of messages, mistakes in fields, what `four_sides` and `in_order` fill, and the time that large records and schemas take are tested by examples.
+**Only tested:** that a full record expands to itself, and that a contraction passes that check, is the shortest when it's reported to be, is never longer than the explicit fields, has no filler for a part, has a text wherever that's as short as a list, and lists its members in order. Expansion and contraction, with their errors' paths and problems, are compared with an exhaustive model on thousands of small random schemas. Those have every kind, bare values, layers, and every sort of section up to three deep. Others have separators of one to six bytes, and values that a text could split or confuse. Splitting is compared with the model on every text of up to five awkward characters. Contraction is compared again under small limits, which stop its search at every stage. That an error holds no value is tested on such schemas too, by changing the values and expecting the same error, and for texts by examples. Mistakes in shorthands are tested on generated declarations, and the time and memory at the limit on generated tangles of shorthands. The wording of messages, mistakes in fields, what `four_sides` and `in_order` fill, and the time that large records and schemas take are tested by examples.
