@@ -81,28 +81,66 @@ proof fn list_is_read_alike(rule: Rule, schema: Schema, written: Tree, values: L
 
   tokens = rule.written_tokens(written) else return
   items = rule.written_tokens(:list(values)) else return
+  prove every way: List<Size> {
+    if rule.form.yields(schema, tokens, way, values) {
+      rule.form.has_one_way(schema, items) and rule.gives_alike(schema, written, :list(values))
+    }
+  } by {
+    list_keeps_the_way(rule.form, schema, tokens, items, way, values)
+    gives_by_its_way(rule, schema, written, tokens, way, values)
+    gives_by_its_way(rule, schema, :list(values), items, way, values)
+  }
+}
+
+proof fn list_keeps_the_way(
+  form: Form,
+  schema: Schema,
+  tokens: [Token],
+  items: [Token],
+  way: List<Size>,
+  values: [Tree],
+) {
+  require form.has_one_way(schema, tokens), form.yields(schema, tokens, way, values)
+  require items == values.map(value => Token { value })
+
+  claim form.has_one_way(schema, items), form.yields(schema, items, way, values)
 
   // A part that takes a piece's value takes the piece, so the list adds no way to be read.
   prove every at, value in values { tokens[at].value == value or tokens[at].literal == value }
-  prove every way: List<Size> {
-    if rule.form.allows(schema, items, way) { rule.form.allows(schema, tokens, way) }
+  prove every other: List<Size> {
+    if form.allows(schema, items, other) { form.allows(schema, tokens, other) }
   }
 
-  // And it keeps the one way that there was.
-  prove every way: List<Size> {
-    if rule.form.yields(schema, tokens, way, values) { rule.form.allows(schema, items, way) }
+  prove form.allows(schema, items, way)
+}
+
+// What a shorthand gives a field, once its way and its parts' values are known.
+spec fn Rule.gives_by(self, way: [Size], values: [Tree], name: Str, value: Tree) -> Bool {
+  opaque
+
+  if (any at in 0..values.size { @form.sends(way, at, name) }) {
+    any at in 0..values.size { @form.sends(way, at, name) and values[at] == value }
+  } else {
+    @resets.get(name) == value
+  }
+}
+
+proof fn gives_by_its_way(
+  rule: Rule,
+  schema: Schema,
+  written: Tree,
+  tokens: List<Token>,
+  way: List<Size>,
+  values: [Tree],
+) {
+  require rule.written_tokens(written) == tokens
+  require rule.form.has_one_way(schema, tokens), rule.form.yields(schema, tokens, way, values)
+
+  claim every name: Text {
+    every value: Tree {
+      rule.gives(schema, written, name, value) == rule.gives_by(way, values, name, value)
+    }
   }
 
-  prove every way: List<Size> {
-    if rule.form.yields(schema, tokens, way, values) {
-      rule.gives_alike(schema, written, :list(values))
-    }
-  } by {
-    prove every other: List<Size> { rule.form.allows(schema, tokens, other) == (other == way) }
-    prove every other: List<Size> { rule.form.allows(schema, items, other) == (other == way) }
-    prove every at in 0..values.size {
-      rule.form.part_at(way, at) is some(part)
-        and part.meaning(schema, tokens[at]) == part.meaning(schema, items[at])
-    }
-  }
+  prove every other: List<Size> { rule.form.allows(schema, tokens, other) == (other == way) }
 }
