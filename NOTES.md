@@ -1,5 +1,8 @@
 # Notes
 
+## Open question
+Should a bad separator and unpaired brackets get cases of their own in `Mistake` and `Problem`? A program that matches every case of either would stop building, and today's programs are to need no change. So for now the first is a `SeparatorError` from `separated_by`, and the second is `:parts_do_not_fit`, with a message that says why.
+
 ## Rules that must always hold
 1. Expanding a contracted record gives back the same full record, whether or not the search's limit was reached.
 2. An explicit field beats a shorthand that covers it.
