@@ -102,7 +102,7 @@ No exact search is quick for every schema, so the search for each record stops a
 - Each section has a limit of its own. So a long list of ordinary sections never reaches it, and a section that does leaves the others as short as ever, though each such section takes its own time.
 - `is_shortest` is true if neither the record nor any section in its writing reached the limit. If it's false, there may be a shorter writing.
 
-A long value counts as many short ones, so a shorthand's part that holds a million items or so can reach the limit too. A `:custom` kind's test is counted as a quick one, so a slow test makes the search take longer. Expansion has no such search.
+A long value counts as many short ones, so a shorthand's part that holds a million items or so can reach the limit too, and with a separator, so can a text of some tens of megabytes. A `:custom` kind's test is counted as a quick one, so a slow test makes the search take longer. Expansion has no such search.
 
 ## What's proved, checked and tested
 **Proved** of `expand` and `expand_over`, for members and bare values, with separators or without, and at any depth of sections, lists and maps:
