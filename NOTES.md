@@ -1,7 +1,7 @@
 # Notes
 
 ## Open question
-Should a bad separator and unpaired brackets get cases of their own in `Mistake` and `Problem`? A program that matches every case of either would stop building, and today's programs are to need no change. So for now the first is a `SeparatorError` from `separated_by`, and the second is `:parts_do_not_fit`, with a message that says why.
+Should saving a full record over a base have a call of its own? `contract_over` takes a full record or a layer, and with a merging map they now differ: an entry that a full record lacks is gone, and one that a layer lacks is kept. Reading both as layers would bring a removed entry back when it's saved, against rule 1. So for now a record that writes every field by name, at every depth, is taken as full, and any other as a layer. The catch is that a layer which happens to write every field, such as `{"services":{}}` where that's the only field, is taken as full, and its contraction removes the entries that it doesn't name. Expanding a record before contracting it always gives what was meant.
 
 ## Rules that must always hold
 1. Expanding a contracted record gives back the same full record, whether or not the search's limit was reached.
@@ -14,6 +14,8 @@ Should a bad separator and unpaired brackets get cases of their own in `Mistake`
 8. A contraction is never longer than the record written with explicit fields alone, leaving out those that it gets from the defaults or the base.
 9. A text means exactly what the list of its pieces' values means, or is refused.
 10. Saving never changes a value: the text `"80"` doesn't come back as a number, and a value that holds the separator doesn't come back in pieces.
+11. An entry of a merging map that my layer doesn't name is exactly as it was in the base.
+12. A map that I didn't declare to merge is still replaced whole.
 
 ## Other rules
 - `[1, 1]` is ambiguous where two parts in any order both take a number, although both ways give the same record.
@@ -30,3 +32,4 @@ Should a bad separator and unpaired brackets get cases of their own in `Mistake`
 - A separator's "one character" is one Unicode code point.
 - A text's brackets have to pair up even if it has no separator in it, and a pair can't cross another, as in `([)]`.
 - A shorthand that's separated by a space, and has no parts, contracts to `""`, which is as short as `[]`.
+- A contraction lists a merging map's entries in the record's order, and then those that it removes, in the base's order.
