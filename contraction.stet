@@ -89,7 +89,10 @@ fn contract_explicit(
     :optional_section(_) if value is :null => value
     :section(schema) | :optional_section(schema) =>
       contract_record(schema, value, inherited, edit searches)
-    :section_list(schema) | :section_map(schema) => contract_each(schema, value, edit searches)
+    :merging_map(schema) if inherited is some(base) =>
+      contract_entries(schema, value, base, edit searches)
+    :section_list(schema) | :section_map(schema) | :merging_map(schema) =>
+      contract_each(schema, value, edit searches)
   }
 }
 

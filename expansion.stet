@@ -128,7 +128,8 @@ fn expand_explicit(content: Content, written: Tree, inherited: read Tree?) -> Tr
     :optional_section(_) if written is :null => written
     :section(schema) | :optional_section(schema) => expand_record(schema, written, inherited)
     :section_list(schema) => expand_list(schema, written)
-    :section_map(schema) => expand_map(schema, written)
+    :merging_map(schema) if inherited is some(base) => expand_entries(schema, written, base)
+    :section_map(schema) | :merging_map(schema) => expand_map(schema, written)
   }
 }
 

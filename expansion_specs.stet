@@ -114,11 +114,36 @@ spec fn Content.means(self, written: Tree, inherited: read Tree?, full: Tree) ->
       and full is :list(records)
       and records.size == items.size
       and every at, item in items { is_expansion(schema, item, none, records[at]) }
-    :section_map(schema) => written is :object(items)
+    :merging_map(schema) if inherited is some(base) => is_merge(schema, written, base, full)
+    :section_map(schema) | :merging_map(schema) => written is :object(items)
       and full is :object(records)
       and records.names == items.names
       and every at, item in items.values { is_expansion(schema, item, none, records.values[at]) }
   }
+}
+
+// An entry that's written is expanded over the base's of that name, and any other is the base's.
+spec fn is_merge(schema: Schema, written: Tree, base: Tree, full: Tree) -> Bool {
+  full is :object(records)
+    and records.names == entry_order(written, base).filter(name => not removes(written, base, name))
+    and every at, name in records.names {
+      match written.member_named(name) {
+        some(entry) => is_expansion(schema, entry, base.member_named(name), records.values[at])
+        none => base.member_named(name) == records.values[at]
+      }
+    }
+}
+
+// The names in either map, counting those that are removed.
+spec fn entry_order(written: Tree, base: Tree) -> [Text] {
+  own = object_members(written).names
+  inherited = object_members(base).names
+  if every name in inherited { written.member_named(name) is not none } { return own }
+  inherited + own.filter(name => base.member_named(name) is none)
+}
+
+spec fn removes(written: Tree, base: Tree, name: Str) -> Bool {
+  written.member_named(name) is some(:null) and base.member_named(name) is not none
 }
 
 // A record is accepted just when this holds, and it includes each section that's written in it.
@@ -179,8 +204,16 @@ spec fn Content.admits(self, written: Tree, inherited: read Tree?) -> Bool {
     :section(schema) | :optional_section(schema) => is_acceptable(schema, written, inherited)
     :section_list(schema) => written is :list(items)
       and every item in items { is_acceptable(schema, item, none) }
-    :section_map(schema) => written is :object(items)
+    :merging_map(schema) if inherited is some(base) => can_merge(schema, written, base)
+    :section_map(schema) | :merging_map(schema) => written is :object(items)
       and every item in items.values { is_acceptable(schema, item, none) }
+  }
+}
+
+spec fn can_merge(schema: Schema, written: Tree, base: Tree) -> Bool {
+  written is :object(entries) and every at, name in entries.names {
+    removes(written, base, name)
+      or is_acceptable(schema, entries.values[at], base.member_named(name))
   }
 }
 

@@ -9,6 +9,7 @@ type Content =
   | optional_section(Schema)
   | section_list(Schema)
   | section_map(Schema)
+  | merging_map(Schema)
 
 // A field with no default has to be given.
 pub fn field(name: Str, take kind: Kind, take default: Tree? = none) -> Field {
@@ -35,6 +36,12 @@ pub fn section_list(name: Str, take schema: Schema) -> Field {
 // Sections under names that the author chooses, with none by default. A layer replaces them all.
 pub fn section_map(name: Str, take schema: Schema) -> Field {
   Field { name, content: :section_map(schema), default: json.from_members([]) }
+}
+
+// A map of sections in which a layer changes only the entries that it names. Each is merged with
+// the base's entry of that name, or removes it if it's null.
+pub fn merging_map(name: Str, take schema: Schema) -> Field {
+  Field { name, content: :merging_map(schema), default: json.from_members([]) }
 }
 
 fn Schema.default_record(self) -> Tree? {

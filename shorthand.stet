@@ -18,6 +18,7 @@ part reading
 part overlaps
 part expansion
 part contraction
+part merging
 part writings
 part notations
 part reading_specs, expansion_specs, proofs/readings, proofs/records, proofs/order

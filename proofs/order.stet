@@ -43,7 +43,7 @@ proof fn meaning_is_unique(
         expansion_is_unique(schema, item, none, first[at], second[at])
       }
     }
-    :section_map(schema) => if written is :object(items)
+    :section_map(schema) | :merging_map(schema) => if written is :object(items)
         and a is :object(first)
         and b is :object(second) {
       prove every at, item in items.values {
