@@ -217,6 +217,25 @@ spec fn can_merge(schema: Schema, written: Tree, base: Tree) -> Bool {
   }
 }
 
+// Every field is written by its own name, at any depth.
+spec fn is_full(schema: Schema, written: Tree) -> Bool {
+  written is :object(_) and every name, declared in schema.fields {
+    written.member_named(name) is some(value) and declared.content.is_filled_by(value)
+  }
+}
+
+spec fn Content.is_filled_by(self, written: Tree) -> Bool {
+  match self {
+    :value(_) => true
+    :section(schema) => is_full(schema, written)
+    :optional_section(schema) => written is :null or is_full(schema, written)
+    :section_list(schema) => written is :list(items)
+      and every item in items { is_full(schema, item) }
+    :section_map(schema) | :merging_map(schema) => written is :object(items)
+      and every item in items.values { is_full(schema, item) }
+  }
+}
+
 spec fn have_same_members(a: Tree, b: Tree) -> Bool {
   a is :object(_)
     and b is :object(_)

@@ -77,10 +77,16 @@ pub fn Schema.contract(self, record: Tree) -> Tree fails Error {
   @contraction(record).written
 }
 
-// Returns the shortest layer that means the same over `base` as `record` does, with the same limit.
+// Returns the shortest layer that gives `record` over `base`, with the same limit.
+//
+// A full record, which writes every field by name at every depth, is given just as it is. So the
+// layer removes each entry of a merging map that it lacks. Any other record is read as a layer.
 pub fn Schema.contract_over(self, record: Tree, base: Tree) -> Tree fails Error {
   claim succeeds == (@expand_over(record, base) succeeds)
-  claim if succeeds { @expand_over(result, base) == @expand_over(record, base) }
+  claim if succeeds {
+    @expand_over(result, base)
+      == if is_full(self, record) { @expand(record) } else { @expand_over(record, base) }
+  }
 
   @contraction_over(record, base).written
 }
@@ -101,10 +107,15 @@ pub fn Schema.contraction(self, record: Tree) -> Contraction fails Error {
 pub fn Schema.contraction_over(self, record: Tree, base: Tree) -> Contraction fails Error {
   claim succeeds == (@expand_over(record, base) succeeds)
   claim if succeeds {
-    @expand_over(result.written, base) == @expand_over(record, base)
+    @expand_over(result.written, base)
+      == if is_full(self, record) { @expand(record) } else { @expand_over(record, base) }
   }
 
-  contract_checked(self, @expand_over(record, base), @expand_base(base), search_limit)
+  inherited = @expand_base(base)
+
+  // As a layer, a full record would get back the entries that were removed from it.
+  full = if has_every_field(self, record) { @expand(record) } else { @expand_over(record, base) }
+  contract_checked(self, full, inherited, search_limit)
 }
 
 // The order of a record's members changes neither whether it's accepted nor what it means.

@@ -61,6 +61,33 @@ test "null removes an entry, and is refused if there's none to remove" {
   expect expanded_over(site(), `{"services":{"dv":null}}`, base) == "services.dv: expected a record"
 }
 
+test "an entry that a full record lacks stays removed when it's saved" {
+  (full, layer): (Text, Text) = each(
+    (services([web]), `{"services":{"db":null}}`),
+    (services([scaled_web]), `{"services":{"web":{"replicas":3},"db":null}}`),
+    (services([]), `{"services":{"db":null,"web":null}}`),
+  )
+
+  expect contracted_over(site(), full, base) == layer
+  expect expanded_over(site(), layer, base) == full
+}
+
+test "a record is full whatever the order of its members" {
+  full = `{"services":{"web":{"ports":[80],"replicas":2,"image":"nginx"}}}`
+  expect contracted_over(site(), full, base) == `{"services":{"db":null}}`
+}
+
+test "a record that leaves out any field is contracted as a layer, and keeps the other entries" {
+  layer =
+    each(`{"services":{"web":"caddy"}}`, `{"services":{"web":{"image":"caddy","replicas":2}}}`)
+  expect contracted_over(site(), layer, base) == `{"services":{"web":"caddy"}}`
+}
+
+test "a fault in the base is reported before one in a full record" {
+  expect contracted_over(site(), services([web.replace("2", "true")]), `{"services":{"db":{}}}`)
+    == "(base).services.db.image: a value is required"
+}
+
 test "the map itself has to be an object, and can't be bare" {
   expect expanded_over(site(), each(`{"services":null}`, `{"services":[]}`), base)
     == "services: expected a record"
