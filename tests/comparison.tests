@@ -36,6 +36,7 @@ fn fields_of(model: Model) -> List<shorthand.Field> {
     :optional_section(inner) => shorthand.optional_section(field.name, schema_of(inner))
     :list(inner) => shorthand.section_list(field.name, schema_of(inner))
     :map(inner) => shorthand.section_map(field.name, schema_of(inner))
+    :merging_map(inner) => shorthand.merging_map(field.name, schema_of(inner))
   })
 }
 
@@ -122,7 +123,8 @@ pub fn check_expansion(seed: Int, model: Model, written: Tree, base: Record?) ->
 pub fn check_contraction(seed: Int, model: Model, written: Tree, base: Record?) {
   schema = schema_of(model)
   inherited = base else Record()
-  full = model.expand(written.json(), inherited)
+  source = written.json()
+  full = model.expand(source, if model.is_full(source) { Record() } else { inherited })
   short = contract(schema, written, base).json()
   expect (seed, expand(schema, tree(short), base).json()) == (seed, full)
   check_shortest(seed, model, short, full, inherited)

@@ -108,11 +108,12 @@ pub fn nested_model(edit rng: Rng, depth: Int) -> Model {
     if depth == 0 or rng.chance(0.5) { return built_in_field(edit rng, name) }
     inner = nested_model(edit rng, depth - 1)
     defaults: Text? = some(inner.expand(`{}`, Record())) catch _ { none }
-    match rng.below(4) {
+    match rng.below(5) {
       0 => Field { name, content: :section(inner), default: defaults }
       1 => Field { name, content: :optional_section(inner), default: `null` }
       2 => Field { name, content: :list(inner), default: `[]` }
-      else => Field { name, content: :map(inner), default: `{}` }
+      3 => Field { name, content: :map(inner), default: `{}` }
+      else => Field { name, content: :merging_map(inner), default: `{}` }
     }
   })
 
@@ -176,6 +177,7 @@ pub fn with_separators(edit rng: Rng, take model: Model) -> Model {
       :optional_section(inner) => :optional_section(with_separators(edit rng, inner))
       :list(inner) => :list(with_separators(edit rng, inner))
       :map(inner) => :map(with_separators(edit rng, inner))
+      :merging_map(inner) => :merging_map(with_separators(edit rng, inner))
     }
 
     if field.default is none { continue }
@@ -212,10 +214,10 @@ fn random_value(edit rng: Rng, content: Content, record: fn(edit Rng, Model) -> 
     :section(inner) => record(edit rng, inner)
     :optional_section(inner) => if rng.chance(0.3) { `null` } else { record(edit rng, inner) }
     :list(inner) => list_of(List.filled_by(rng.below(3), _ => record(edit rng, inner)))
-    :map(inner) => {
+    :map(inner) | :merging_map(inner) => {
       // A map's own names mustn't be taken for fields or shorthands.
       names: List<Text> = ["a", "s", "key"]
-      object_of(Map.of(rng.sample(names, rng.below(3)), name => (name, record(edit rng, inner))))
+      object_of(Map.of(rng.sample(names, rng.below(4)), name => (name, record(edit rng, inner))))
     }
   }
 }
@@ -234,7 +236,11 @@ pub fn random_source(edit rng: Rng, model: Model) -> Text {
   written.shorthands.retain((_, _) => rng.chance(0.6))
   for field in model.fields {
     if field.content is not :plain(_) and rng.chance(0.7) {
-      written.explicit[field.name] = random_value(edit rng, field.content, random_source)
+      written.explicit[field.name] = if field.content is :merging_map(_) {
+        random_value(edit rng, field.content, random_entry)
+      } else {
+        random_value(edit rng, field.content, random_source)
+      }
     }
   }
 
@@ -249,6 +255,10 @@ pub fn random_source(edit rng: Rng, model: Model) -> Text {
   }
 
   object.json()
+}
+
+fn random_entry(edit rng: Rng, model: Model) -> Text {
+  if rng.chance(0.15) { `null` } else { random_source(edit rng, model) }
 }
 
 pub fn random_written(edit rng: Rng, model: Model) -> Written {

@@ -9,6 +9,7 @@ pub type Content =
   | optional_section(Model)
   | list(Model)
   | map(Model)
+  | merging_map(Model)
 
 pub data Field { name: Text, content: Content, default: Text? }
 pub data Part { fields: List<Text>, is_required: Bool }
@@ -248,9 +249,44 @@ fn Field.expand(self, source: Str, base: Record, path: Str) -> Text fails Refusa
           .map((name, item) => (name, inner.expand(item, Record(), inside(path, name))))
       )
     )
+    :merging_map(inner) if source.starts_with(`{`) =>
+      inner.merge(members_of(source), @inherited(base), path)
     :plain(_) | :list(_) => fail Refusal { faults: [Fault { path, reason: :wrong_kind }] }
-    :map(_) => fail Refusal { faults: [Fault { path, reason: :not_a_record }] }
+    :map(_) | :merging_map(_) => fail Refusal { faults: [Fault { path, reason: :not_a_record }] }
   }
+}
+
+// Makes each of a layer's changes in turn to the base's entries.
+fn Model.merge(self, layer: Record, base: Record, path: Str) -> Text fails Refusal {
+  var entries = copy base, faults = List<Fault>()
+  for name, item in layer {
+    if item == "null" and base.has(name) {
+      entries.retain((other, _) => other != name)
+    } else {
+      inherited = members_of(base.get(name) else "null")
+      entries[name] = @expand(item, inherited, inside(path, name)) catch refusal {
+        faults.extend(refusal.faults)
+        continue
+      }
+    }
+  }
+
+  if not faults.is_empty() { fail Refusal { faults } }
+  order = if base.all((name, _) => layer.has(name)) { layer.keys() } else { entries.keys() }
+  object_of(Map.of(order.filter(name => entries.has(name)), name => (name, entries[name])))
+}
+
+// A full record is saved as it is, whatever the base has.
+pub fn Model.is_full(self, source: Str) -> Bool {
+  source.starts_with(`{`) and @fields.all(field => {
+    value = members_of(source).get(field.name) else return false
+    match field.content {
+      :plain(_) => true
+      :section(inner) | :optional_section(inner) => value == "null" or inner.is_full(value)
+      :list(inner) | :map(inner) | :merging_map(inner) =>
+        (items_of(value) else members_of(value).values()).all(item => inner.is_full(item))
+    }
+  })
 }
 
 // Every readable list of parts in which each is the value of a field that it fills.
@@ -298,7 +334,30 @@ fn Field.shortest(self, value: Str, base: Record) -> Text {
         members_of(value).map((name, item) => (name, inner.shortest(members_of(item), Record())))
       )
     )
+    :merging_map(inner) => inner.shortest_entries(members_of(value), @inherited(base))
   }
+}
+
+// Tries every choice of entries to name, in every order.
+fn Model.shortest_entries(self, full: Record, base: Record) -> Text {
+  var layers: List<List<(Text, Text)>> = [[]]
+  for name in Set.of(full.keys() + base.keys()) {
+    short: Text = match full.get(name) {
+      some(item) => @shortest(members_of(item), members_of(base.get(name) else "null"))
+      none => "null"
+    }
+
+    for layer in copy layers {
+      for at in 0..=layer.size { layers.push(layer[..at] + [(name, short)] + layer[at..]) }
+    }
+  }
+
+  layers
+      .map(layer => Map.of_pairs(layer))
+      .filter(layer => (@merge(layer, base, "") == object_of(full)) catch _ { false })
+      .map(layer => object_of(layer))
+      .min_by(layer => layer.size)
+    else panic("a layer can give any map")
 }
 
 pub fn Model.shortest(self, full: Record, base: Record) -> Text {
@@ -354,6 +413,7 @@ pub fn Model.without_shorthands(self) -> Model {
       :optional_section(inner) => :optional_section(inner.without_shorthands())
       :list(inner) => :list(inner.without_shorthands())
       :map(inner) => :map(inner.without_shorthands())
+      :merging_map(inner) => :merging_map(inner.without_shorthands())
     },
   })
 
@@ -405,6 +465,16 @@ fn Field.flaws(self, short: Str, full: Str) -> List<Text> fails Refusal {
       fulls = items_of(full) else members_of(full).values()
       var flaws = List<Text>()
       for at, item in shorts { flaws += inner.flaws(item, members_of(fulls[at])) }
+      flaws
+    }
+    :merging_map(inner) => {
+      var flaws = List<Text>()
+      for name, item in members_of(short) {
+        if item != "null" {
+          flaws += inner.flaws(item, members_of(members_of(full)[name]))
+        }
+      }
+
       flaws
     }
   }

@@ -72,6 +72,7 @@ fn disguised_model(model: Model, mask: Str) -> Model {
       :optional_section(inner) => :optional_section(disguised_model(inner, mask))
       :list(inner) => :list(disguised_model(inner, mask))
       :map(inner) => :map(disguised_model(inner, mask))
+      :merging_map(inner) => :merging_map(disguised_model(inner, mask))
     }
 
     default = declared.default.map(value => disguised(tree(value), mask).json())
