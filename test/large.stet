@@ -2,7 +2,8 @@
 // search that tried every combination wouldn't finish.
 import json { Tree }
 import shorthand {
-  Field, Schema, Shorthand, any_order, field, four_sides, optional, positional, section_list,
+  Field, Schema, Shorthand, any_order, field, four_sides, merging_map, optional, positional,
+  section_list,
 }
 
 const sides: List<Text> = ["top", "right", "bottom", "left"]
@@ -101,6 +102,31 @@ fn long_list(count: Size, separator: Char?) {
   round_trip("{count} sections", Schema([section_list("boxes", box)], bare: "boxes"), :list(items))
 }
 
+// Matching entries in a time that grew with the square of their number wouldn't finish either.
+fn long_merging_map(count: Size) {
+  schema = Schema([merging_map("boxes", Schema(integers(sides)))])
+  names = List.filled_by(count, at => "box{at}")
+  plain = json.from_members([])
+  raised = json.from_members([("top", json.from_int(1))])
+  base = json.from_members([("boxes", record_of(names, (_, _) => plain))])
+  changes: List<(Text, Tree)> = [
+    ("one changed", record_of(["box7"], (_, _) => raised)),
+    ("half removed", record_of(names[..count / 2], (_, _) => :null)),
+    ("as many added", record_of(names.map(name => "new_{name}"), (_, _) => raised)),
+    ("reversed", record_of(names.reversed(), (_, _) => plain)),
+  ]
+
+  for (title, entries) in changes {
+    layer = json.from_members([("boxes", entries)])
+    start = Clock.monotonic()
+    short = schema.contraction_over(schema.expand_over(layer, base), base)
+    elapsed = Clock.monotonic() - start
+    if short.written != layer { panic("the layer changed") }
+    if not short.is_shortest { panic("the search reached its limit") }
+    Console.print("{count} entries, {title}: {layer.json().size} bytes, in {elapsed}")
+  }
+}
+
 fn main() {
   separators: List<Char?> = [none, ' ']
   for separator in separators {
@@ -111,4 +137,7 @@ fn main() {
     boxes(500, separator)
     long_list(100_000, separator)
   }
+
+  Console.print("Over a base:")
+  long_merging_map(100_000)
 }

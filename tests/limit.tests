@@ -1,7 +1,8 @@
 // Contracts records for which an exact search would take too long.
 import json { Tree }
 import shorthand {
-  Contraction, Schema, any_order, field, in_order, optional, four_sides, section, section_list,
+  Contraction, Schema, any_order, field, in_order, merging_map, optional, four_sides, section,
+  section_list,
 }
 import tasks
 import ./helpers { integers, separated, tree }
@@ -124,4 +125,13 @@ test "a section that's left out can't reach the limit" {
   _ = record.put("level", json.from_int(1))
   expect schema.contraction_over(record, base)
     == Contraction { written: tree(`{"level":1}`), is_shortest: true }
+}
+
+test "only the entries of a merging map that are written can reach the limit" {
+  schema = Schema([merging_map("grids", grid(12))])
+  base = json.from_members([("grids", json.from_members([("a", filled_grid(12, 1))]))])
+  (entry, is_shortest) = each((tree(`{}`), true), (filled_grid(12, 2), false))
+  layer = json.from_members([("grids", json.from_members([("b", entry)]))])
+  expect schema.contraction_over(schema.expand_over(layer, base), base)
+    == Contraction { written: layer, is_shortest }
 }
