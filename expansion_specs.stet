@@ -122,16 +122,24 @@ spec fn Content.means(self, written: Tree, inherited: read Tree?, full: Tree) ->
   }
 }
 
-// An entry that's written is expanded over the base's of that name, and any other is the base's.
 spec fn is_merge(schema: Schema, written: Tree, base: Tree, full: Tree) -> Bool {
   full is :object(records)
-    and records.names == entry_order(written, base).filter(name => not removes(written, base, name))
+    and records.names == remaining_names(written, base)
     and every at, name in records.names {
-      match written.member_named(name) {
-        some(entry) => is_expansion(schema, entry, base.member_named(name), records.values[at])
-        none => base.member_named(name) == records.values[at]
-      }
+      is_merged_entry(schema, written, base, name, records.values[at])
     }
+}
+
+// An entry that's written is expanded over the base's of that name, and any other is the base's.
+spec fn is_merged_entry(schema: Schema, written: Tree, base: Tree, name: Str, full: Tree) -> Bool {
+  match written.member_named(name) {
+    some(entry) => is_expansion(schema, entry, base.member_named(name), full)
+    none => base.member_named(name) == full
+  }
+}
+
+spec fn remaining_names(written: Tree, base: Tree) -> [Text] {
+  entry_order(written, base).filter(name => not removes(written, base, name))
 }
 
 // The names in either map, counting those that are removed.
@@ -211,10 +219,12 @@ spec fn Content.admits(self, written: Tree, inherited: read Tree?) -> Bool {
 }
 
 spec fn can_merge(schema: Schema, written: Tree, base: Tree) -> Bool {
-  written is :object(entries) and every at, name in entries.names {
-    removes(written, base, name)
-      or is_acceptable(schema, entries.values[at], base.member_named(name))
-  }
+  written is :object(_) and every name: Text { can_merge_entry(schema, written, base, name) }
+}
+
+spec fn can_merge_entry(schema: Schema, written: Tree, base: Tree, name: Str) -> Bool {
+  entry = written.member_named(name) else return true
+  removes(written, base, name) or is_acceptable(schema, entry, base.member_named(name))
 }
 
 // Every field is written by its own name, at any depth.
@@ -233,6 +243,19 @@ spec fn Content.is_filled_by(self, written: Tree) -> Bool {
       and every item in items { is_full(schema, item) }
     :section_map(schema) | :merging_map(schema) => written is :object(items)
       and every item in items.values { is_full(schema, item) }
+  }
+}
+
+spec fn never_merges(schema: Schema) -> Bool {
+  every _, declared in schema.fields { declared.content.never_merges() }
+}
+
+// A merging map that's inside a list, or a map that's replaced, has nothing to merge with.
+spec fn Content.never_merges(self) -> Bool {
+  match self {
+    :value(_) | :section_list(_) | :section_map(_) => true
+    :section(schema) | :optional_section(schema) => never_merges(schema)
+    :merging_map(_) => false
   }
 }
 

@@ -2,15 +2,22 @@
 part of shorthand
 
 fn expand_entries(schema: Schema, written: Tree, base: Tree) -> Tree fails Error {
+  claim succeeds == can_merge(schema, written, base)
+  claim if succeeds { is_merge(schema, written, base, result) }
+
   if written is not :object(_) { fail Error { path: "", problem: :not_a_record } }
   names = merged_names(written, base)
+  proof names_are_merged(written, base)
   var records = List<(Str, Tree)>()
-  for name in names {
-    record = match written.get(name) {
-      some(entry) => expand_record(schema, entry, base.get(name)) catch error {
-        fail error.under(member_path(name))
-      }
-      none => base.get(name) else panic("each name is the layer's or the base's")
+  for at, name in names {
+    invariant records.size == at and every done in 0..at {
+      records[done].0 == names[done]
+        and is_merged_entry(schema, written, base, names[done], records[done].1)
+        and can_merge_entry(schema, written, base, names[done])
+    }
+
+    record = expand_entry(schema, written, base, name) catch error {
+      fail error.under(member_path(name))
     }
 
     records.push((name, record))
@@ -19,8 +26,24 @@ fn expand_entries(schema: Schema, written: Tree, base: Tree) -> Tree fails Error
   json.from_members(records)
 }
 
+fn expand_entry(schema: Schema, written: Tree, base: Tree, name: Str) -> Tree fails Error {
+  proved require not removes(written, base, name)
+
+  claim succeeds == can_merge_entry(schema, written, base, name)
+  claim if succeeds { is_merged_entry(schema, written, base, name, result) }
+
+  inherited = base.get(name)
+  prove identical(inherited, base.member_named(name))
+  match written.get(name) {
+    some(entry) => expand_record(schema, entry, inherited)
+    none => inherited else panic("each name is the layer's or the base's")
+  }
+}
+
 // A null that has nothing to remove keeps its name, so that expanding it refuses it.
 fn merged_names(written: Tree, base: Tree) -> List<Text> {
+  claim result == remaining_names(written, base)
+
   names: List<Text> = if names_only_in(base, written).is_empty() {
     entry_names(written)
   } else {

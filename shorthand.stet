@@ -21,7 +21,7 @@ part contraction
 part merging
 part writings
 part notations
-part reading_specs, expansion_specs, proofs/readings, proofs/records, proofs/order
+part reading_specs, expansion_specs, proofs/readings, proofs/records, proofs/order, proofs/entries
 
 // A record's fields, and the shorter ways in which they may be written.
 pub type Schema { fields: Map<Text, Field>, rules: Map<Text, Rule>, bare: Text? }
@@ -82,7 +82,8 @@ pub fn Schema.contract(self, record: Tree) -> Tree fails Error {
 // A full record, which writes every field by name at every depth, is given just as it is. So the
 // layer removes each entry of a merging map that it lacks. Any other record is read as a layer.
 pub fn Schema.contract_over(self, record: Tree, base: Tree) -> Tree fails Error {
-  claim succeeds == (@expand_over(record, base) succeeds)
+  claim succeeds
+    == (is_acceptable(self, base, none) and is_acceptable(self, record, @expand_base(base)))
   claim if succeeds {
     @expand_over(result, base)
       == if is_full(self, record) { @expand(record) } else { @expand_over(record, base) }
@@ -105,13 +106,15 @@ pub fn Schema.contraction(self, record: Tree) -> Contraction fails Error {
 
 // Returns what `contract_over` does, and whether that's known to be the shortest.
 pub fn Schema.contraction_over(self, record: Tree, base: Tree) -> Contraction fails Error {
-  claim succeeds == (@expand_over(record, base) succeeds)
+  claim succeeds
+    == (is_acceptable(self, base, none) and is_acceptable(self, record, @expand_base(base)))
   claim if succeeds {
     @expand_over(result.written, base)
       == if is_full(self, record) { @expand(record) } else { @expand_over(record, base) }
   }
 
   inherited = @expand_base(base)
+  proof full_record_ignores_base(self, record, inherited)
 
   // As a layer, a full record would get back the entries that were removed from it.
   full = if has_every_field(self, record) { @expand(record) } else { @expand_over(record, base) }
@@ -154,6 +157,59 @@ pub proof fn text_means_its_list(schema: Schema, name: Str, text: Text, values: 
 
   if schema.rules.get(name) is some(rule) and rule.reads_values(schema, :text(text), values) {
     list_is_read_alike(rule, schema, :text(text), values)
+  }
+}
+
+// A layer loses no entry of a merging map that it doesn't name, and keeps none of any other map
+// that it writes.
+pub proof fn only_merging_maps_keep_entries(
+  schema: Schema,
+  layer: Tree,
+  base: Tree,
+  map: Str,
+  name: Str,
+) {
+  claim if schema.expand_over(layer, base) returns full
+      and schema.expand_base(base) returns inherited
+      and schema.fields.get(map) is some(declared)
+      and layer.member_named(map) is some(entries)
+      and entries.member_named(name) is none {
+    entry = full.member_named(map)?.member_named(name)
+    match declared.content {
+      :merging_map(_) => entry == inherited.member_named(map)?.member_named(name)
+      :section_map(_) => entry is none
+      else => true
+    }
+  }
+
+  if schema.expand_over(layer, base) returns full
+      and schema.fields.get(map) is some(declared)
+      and layer.member_named(map) is some(entries) {
+    member_is_found(layer, map)
+    inherited = schema.expand_base(base).member_named(map)
+    unnamed_entry_is_settled(
+      declared.content,
+      entries,
+      inherited,
+      full.member_named(map) else :null,
+      name,
+    )
+  }
+}
+
+// With no merging map, a full record means the same as a layer as it does alone. So a contraction
+// over a base always means what its record does over that base.
+pub proof fn full_record_is_its_own_layer(schema: Schema, record: Tree, base: Tree) {
+  require never_merges(schema), is_full(schema, record)
+
+  claim if schema.expand(record) returns alone
+      and schema.expand_over(record, base) returns layered {
+    is_same_json(alone, layered)
+  }
+
+  if schema.expand(record) returns alone and schema.expand_over(record, base) returns layered {
+    full_record_ignores_base(schema, record, schema.expand_base(base))
+    expansion_is_unique(schema, record, none, alone, layered)
   }
 }
 

@@ -43,6 +43,7 @@ proof fn meaning_is_unique(
         expansion_is_unique(schema, item, none, first[at], second[at])
       }
     }
+    :merging_map(schema) if inherited is some(base) => merge_is_unique(schema, written, base, a, b)
     :section_map(schema) | :merging_map(schema) => if written is :object(items)
         and a is :object(first)
         and b is :object(second) {
@@ -50,6 +51,29 @@ proof fn meaning_is_unique(
         is_same_json(first.values[at], second.values[at])
       } by {
         expansion_is_unique(schema, item, none, first.values[at], second.values[at])
+      }
+    }
+  }
+}
+
+proof fn merge_is_unique(schema: Schema, written: Tree, base: Tree, a: Tree, b: Tree) {
+  require can_merge(schema, written, base)
+  require is_merge(schema, written, base, a), is_merge(schema, written, base, b)
+
+  claim is_same_json(a, b)
+
+  names_are_merged(written, base)
+  if a is :object(first) and b is :object(second) {
+    prove every at, name in first.names { is_same_json(first.values[at], second.values[at]) } by {
+      prove can_merge_entry(schema, written, base, name)
+      if written.member_named(name) is some(entry) {
+        expansion_is_unique(
+          schema,
+          entry,
+          base.member_named(name),
+          first.values[at],
+          second.values[at],
+        )
       }
     }
   }

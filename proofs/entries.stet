@@ -1,0 +1,123 @@
+// Facts about the entries of merging maps.
+part of shorthand
+
+spec fn are_distinct(names: [Text]) -> Bool {
+  every later in 0..names.size {
+    every earlier in 0..later { names[earlier] != names[later] }
+  }
+}
+
+proof fn filter_is_distinct(names: [Text], is_kept: fn(Text) -> Bool) {
+  require are_distinct(names)
+
+  claim are_distinct(names.filter(is_kept))
+
+  if names.size > 0 { filter_is_distinct(names[..names.size - 1], is_kept) }
+}
+
+proof fn names_are_merged(written: Tree, base: Tree) {
+  claim are_distinct(remaining_names(written, base))
+  claim every name: Text {
+    remaining_names(written, base).has(name)
+      == ((written.member_named(name) is not none or base.member_named(name) is not none)
+        and not removes(written, base, name))
+  }
+
+  filter_is_distinct(object_members(written).names, name => base.member_named(name) is none)
+  filter_is_distinct(entry_order(written, base), name => not removes(written, base, name))
+}
+
+proof fn unnamed_entry_is_settled(
+  content: Content,
+  written: Tree,
+  inherited: read Tree?,
+  full: Tree,
+  name: Str,
+) {
+  require content.means(written, inherited, full)
+
+  claim if written.member_named(name) is none and content is :merging_map(_) {
+    full.member_named(name) == inherited?.member_named(name)
+  }
+
+  claim if written.member_named(name) is none and content is :section_map(_) {
+    full.member_named(name) is none
+  }
+
+  if content is :merging_map(schema)
+      and inherited is some(base)
+      and written.member_named(name) is none {
+    names_are_merged(written, base)
+    prove is_merge(schema, written, base, full)
+    prove remaining_names(written, base).has(name) == (base.member_named(name) is not none)
+    prove remaining_names(written, base).has(name) == (full.member_named(name) is not none)
+    prove if full.member_named(name) is some(entry) {
+      is_merged_entry(schema, written, base, name, entry)
+    }
+  }
+}
+
+proof fn full_record_ignores_base(schema: Schema, written: Tree, base: read Tree?) {
+  claim if is_full(schema, written) {
+    is_acceptable(schema, written, base) == is_acceptable(schema, written, none)
+  }
+
+  claim if is_full(schema, written) and never_merges(schema) {
+    every full: Tree {
+      is_expansion(schema, written, base, full) == is_expansion(schema, written, none, full)
+    }
+  }
+
+  if not is_full(schema, written) { return }
+  members = object_members(written)
+  prove every name, declared in schema.fields {
+    declared.is_settled(schema, name, members, base)
+        == declared.is_settled(schema, name, members, none)
+      and if never_merges(schema) {
+        every value: Tree {
+          declared.holds(schema, name, members, base, value)
+            == declared.holds(schema, name, members, none, value)
+        }
+      }
+  } by {
+    member_is_found(written, name)
+    if written.member_named(name) is some(explicit) {
+      full_value_ignores_base(declared.content, explicit, base?.member_named(name))
+    }
+  }
+}
+
+proof fn full_value_ignores_base(content: Content, written: Tree, inherited: read Tree?) {
+  require content.is_filled_by(written)
+
+  claim content.admits(written, inherited) == content.admits(written, none)
+  claim if content.never_merges() {
+    every full: Tree {
+      content.means(written, inherited, full) == content.means(written, none, full)
+    }
+  }
+
+  match content {
+    :section(schema) | :optional_section(schema) =>
+      full_record_ignores_base(schema, written, inherited)
+    :merging_map(schema) if inherited is some(base) =>
+      full_entries_ignore_base(schema, written, base)
+    else => {}
+  }
+}
+
+proof fn full_entries_ignore_base(schema: Schema, written: Tree, base: Tree) {
+  spec entries = object_members(written)
+
+  require written is :object(_), every entry in entries.values { is_full(schema, entry) }
+
+  claim can_merge(schema, written, base)
+    == every entry in entries.values { is_acceptable(schema, entry, none) }
+
+  prove every at, name in entries.names {
+    can_merge_entry(schema, written, base, name) == is_acceptable(schema, entries.values[at], none)
+  } by {
+    prove written.member_named(name) == entries.values[at]
+    full_record_ignores_base(schema, entries.values[at], base.member_named(name))
+  }
+}
