@@ -23,7 +23,6 @@ proof fn names_are_merged(written: Tree, base: Tree) {
         and not removes(written, base, name))
   }
 
-  filter_is_distinct(object_members(written).names, name => base.member_named(name) is none)
   filter_is_distinct(entry_order(written, base), name => not removes(written, base, name))
 }
 
@@ -47,13 +46,7 @@ proof fn unnamed_entry_is_settled(
   if content is :merging_map(schema)
       and inherited is some(base)
       and written.member_named(name) is none {
-    names_are_merged(written, base)
     prove is_merge(schema, written, base, full)
-    prove remaining_names(written, base).has(name) == (base.member_named(name) is not none)
-    prove remaining_names(written, base).has(name) == (full.member_named(name) is not none)
-    prove if full.member_named(name) is some(entry) {
-      is_merged_entry(schema, written, base, name, entry)
-    }
   }
 }
 
@@ -80,7 +73,6 @@ proof fn full_record_ignores_base(schema: Schema, written: Tree, base: read Tree
         }
       }
   } by {
-    member_is_found(written, name)
     if written.member_named(name) is some(explicit) {
       full_value_ignores_base(declared.content, explicit, base?.member_named(name))
     }
@@ -117,7 +109,6 @@ proof fn full_entries_ignore_base(schema: Schema, written: Tree, base: Tree) {
   prove every at, name in entries.names {
     can_merge_entry(schema, written, base, name) == is_acceptable(schema, entries.values[at], none)
   } by {
-    prove written.member_named(name) == entries.values[at]
     full_record_ignores_base(schema, entries.values[at], base.member_named(name))
   }
 }
