@@ -30,6 +30,7 @@ fn main() {
 | `optional_section(name, schema)` | A record or null | `null` |
 | `section_list(name, schema)` | A list of records | `[]` |
 | `section_map(name, schema)` | Records under any names | `{}` |
+| `merging_map(name, schema)` | The same, which a layer [changes entry by entry](#maps-that-merge) | `{}` |
 
 A kind is `:anything`, `:null`, `:bool`, `:integer`, `:number`, `:text`, `:word(["a", "b"])`, `:list(kind)`, `:either(kinds)` or `:custom("a color", is_color)`.
 
@@ -77,7 +78,7 @@ A contraction writes a text, with one separator between pieces, only if it reads
 | Call | Returns |
 |-|-|
 | `schema.expand(written)` | The full record, with its fields in the order declared |
-| `schema.expand_over(written, base)` | The same, inheriting from `base`. Sections are merged, and lists and maps are replaced |
+| `schema.expand_over(written, base)` | The same, inheriting from `base`. Sections and [merging maps](#maps-that-merge) are merged, and lists and other maps are replaced |
 | `schema.contract(record)` | The shortest writing of any record that `expand` accepts, within [the search's limit](#the-searchs-limit) |
 | `schema.contract_over(record, base)` | The shortest layer that gives that record over `base`, within the same limit |
 | `schema.contraction(record)`, `schema.contraction_over(record, base)` | A `Contraction`, with the same writing in `written`, and `is_shortest` |
@@ -92,7 +93,34 @@ Whatever the order of the members, a field takes the first of these that there i
 
 "Shortest" is the fewest bytes of JSON with no spaces, escapes included, among the writings, with texts or without, in which each part is the real value of a field that it fills. A contraction leaves out defaults, so changing a default changes what a saved one means.
 
-For a given schema, each call's time grows in step with the size of the record. A margin takes about 15 microseconds to contract, CSS's eight crossing border shorthands take about 15 ms when all twelve values differ, and two shorthands over the same 40 optional parts take 0.1 to 0.6 s when all are set. A shorthand with a separator is searched both as a list and as a text, so with separators these take up to three times as long.
+For a given schema, each call's time grows in step with the size of the record and its base. A margin takes about 15 microseconds to contract, CSS's eight crossing border shorthands take about 15 ms when all twelve values differ, and two shorthands over the same 40 optional parts take 0.1 to 0.6 s when all are set. A shorthand with a separator is searched both as a list and as a text, so with separators these take up to three times as long.
+
+### Maps that merge
+A layer replaces the whole of a `section_map`. In a `merging_map`, its entries are matched with the base's by name:
+- An entry that both have is merged, as a section is, whether it's written as an object or bare.
+- An entry that only the base has is kept.
+- An entry that only the layer has inherits nothing, so it needs its required fields.
+- An entry written as `null` is removed. If the base has none of that name, it's refused, as in `services.dv: expected a record`.
+
+The entries come in the base's order, with new ones after them in the order written. But if the layer names every one of the base's entries, counting those that it removes, they come in the layer's order.
+
+This works at any depth. Where there's nothing to inherit, as with no base, or inside a list or a map that's replaced, a merging map behaves like any other map.
+
+```stet
+service = Schema([field("image", :text), field("replicas", :integer, json.from_int(1))], bare: "image")
+schema = Schema([merging_map("services", service)])
+base = json.parse(`{"services":{"db":"postgres","web":"nginx"}}`).tree()
+```
+
+| The layer's `services` | Expands to, and contracts from |
+|-|-|
+| `{"web":{"replicas":3}}` | `{"db":{"image":"postgres","replicas":1},"web":{"image":"nginx","replicas":3}}` |
+| `{"db":null}` | `{"web":{"image":"nginx","replicas":1}}` |
+| `{"web":{},"db":"mysql"}` | `{"web":{"image":"nginx","replicas":1},"db":{"image":"mysql","replicas":1}}` |
+
+A contraction over a base names only the entries that were changed, added or removed, unless their order needs them all.
+
+`contract_over` and `contraction_over` take a full record or a layer. A record is full if it writes every field by name, at every depth. An entry that a full record lacks is removed, and one that any other record lacks is kept. So a layer that happens to write every field, as `{"services":{}}` does here, is taken as full. To be sure of what's saved, expand it first: a layer with `expand_over`, and a whole record with `expand`.
 
 ### The search's limit
 No exact search is quick for every schema, so the search for each record stops after 200 million steps, or when it needs room for over 3 million items. For up to 200 fields and 50 shorthands with short values, that's a few seconds and a few hundred megabytes at most, however they overlap. The worst of 6,000 drawn schemas took 3.6 s and 350 MB, and none of 1,100 with separators took more. Steps and items are counted, not measured, so the same call returns the same writing on any machine.
@@ -110,6 +138,8 @@ A long value counts as many short ones, so a shorthand's part that holds a milli
 - A record is refused if a shorthand's parts can be assigned in two ways, or in none.
 - A shorthand gives each field the value of its own part. A part that's left out gives its fields their defaults if the shorthand was declared with `:reset`, and otherwise nothing.
 - A field that isn't written has what the narrowest shorthands give it, or else its value in the base, or else its default.
+- A merging map has the entries and the order that [its rules](#maps-that-merge) give, so one that the layer doesn't name is exactly as it was in the base. It's accepted exactly when it's an object, and each entry is accepted over the base's or is a null that removes one.
+- Any other map that's written has just the entries that were written, and they inherit nothing.
 - A record is accepted exactly when it's an object or a bare value, each name is known, each shorthand has one reading, each explicit value fits, and each other field has one agreed value. The calls that contract refuse the same records.
 
 It's proved that a piece has its number, Boolean or null just where its part takes that, and that nothing but a text is split or converted. If a shorthand accepts a text, it's proved to accept the list of its pieces' values too, and to give each field the same.
@@ -125,6 +155,6 @@ It's also proved that reordering the outermost record's members changes neither 
 - They rely on [pieces.stet](pieces.stet) to find a text's pieces, whether its brackets pair up, and what a piece spells, which is only tested.
 - They start from a schema that `Schema(…)` accepted, and don't say which declarations it refuses. That, and the helpers that build declarations, such as `positional`, `four_sides`, `in_order` and `section` with its default, are only tested.
 
-**Checked on every call:** a contraction expands to the same full record as the record that it was made from, whether or not the limit was reached. If a bug broke that, the call would panic and not return a wrong answer.
+**Checked on every call:** a contraction expands to the same full record as the record that it was made from, whether or not the limit was reached. Over a base, it's proved that this check is against what a full record means alone, and what any other means over that base, and that with no merging map a full record means the same both ways. If a bug broke the round trip, the call would panic and not return a wrong answer.
 
-**Only tested:** that a full record expands to itself, and that a contraction passes that check, is the shortest when it's reported to be, is never longer than the explicit fields, has no filler for a part, has a text wherever that's as short as a list, and lists its members in order. Expansion and contraction, with their errors' paths and problems, are compared with an exhaustive model on thousands of small random schemas. Those have every kind, bare values, layers, and every sort of section up to three deep. Others have separators of one to six bytes, and values that a text could split or confuse. Splitting is compared with the model on every text of up to five awkward characters. Contraction is compared again under small limits, which stop its search at every stage. That an error holds no value is tested on such schemas too, by changing the values and expecting the same error, and for texts by examples. Mistakes in shorthands are tested on generated declarations, and the time and memory at the limit on generated tangles of shorthands. The wording of messages, mistakes in fields, what `four_sides` and `in_order` fill, and the time that large records and schemas take are tested by examples.
+**Only tested:** that a full record expands to itself, and that a contraction passes that check, is the shortest when it's reported to be, is never longer than the explicit fields, has no filler for a part, has a text wherever that's as short as a list, and lists its members in order. Expansion and contraction, with their errors' paths and problems, are compared with an exhaustive model on thousands of small random schemas. Those have every kind, bare values, layers, and every sort of section up to three deep. For a merging map, the model tries every choice of entries to name, in every order. Others have separators of one to six bytes, and values that a text could split or confuse. Splitting is compared with the model on every text of up to five awkward characters. Contraction is compared again under small limits, which stop its search at every stage. That an error holds no value is tested on such schemas too, by changing the values and expecting the same error, and for texts by examples. Mistakes in shorthands are tested on generated declarations, and the time and memory at the limit on generated tangles of shorthands. The wording of messages, mistakes in fields, what `four_sides` and `in_order` fill, and the time that large records and schemas take are tested by examples.
