@@ -125,7 +125,7 @@ A contraction over a base names only the entries that were changed, added or rem
 ### The search's limit
 No exact search is quick for every schema, so the search for each record stops after 200 million steps, or when it needs room for over 3 million items. For up to 200 fields and 50 shorthands with short values, that's a few seconds and a few hundred megabytes at most, however they overlap. The worst of 6,000 drawn schemas took 3.6 s and 350 MB, and none of 1,100 with separators took more. Steps and items are counted, not measured, so the same call returns the same writing on any machine.
 
-- Within the limit, a contraction is the shortest. The schemas above are within it, with separators or without, and so is a shorthand for each row and column of a 6 by 6 grid. A record that's near the limit with no separators may reach it with them.
+- Within the limit, a contraction is the shortest. The schemas above are within it, with separators or without, and so is a shorthand for each row and column of a 6 by 6 grid. A record that's near the limit with no separators may reach it with them. Parts whose kinds overlap can reach it much sooner: two shorthands over the same 12 flags and a label that takes any text do.
 - At the limit, the call still succeeds. That record is written with explicit fields alone, leaving out those that it gets from the defaults or the base. A 9 by 9 grid with every cell set reaches it.
 - Each section has a limit of its own. So a long list of ordinary sections never reaches it, and a section that does leaves the others as short as ever, though each such section takes its own time.
 - `is_shortest` is true if neither the record nor any section in its writing reached the limit. If it's false, there may be a shorter writing.
@@ -138,11 +138,11 @@ A long value counts as many short ones, so a shorthand's part that holds a milli
 - A record is refused if a shorthand's parts can be assigned in two ways, or in none.
 - A shorthand gives each field the value of its own part. A part that's left out gives its fields their defaults if the shorthand was declared with `:reset`, and otherwise nothing.
 - A field that isn't written has what the narrowest shorthands give it, or else its value in the base, or else its default.
-- A merging map has the entries and the order that [its rules](#maps-that-merge) give, so one that the layer doesn't name is exactly as it was in the base. It's accepted exactly when it's an object, and each entry is accepted over the base's or is a null that removes one.
+- A merging map keeps, merges, removes, orders and refuses entries as [its rules](#maps-that-merge) say. So an entry that the layer doesn't name is exactly as it was in the base.
 - Any other map that's written has just the entries that were written, and they inherit nothing.
 - A record is accepted exactly when it's an object or a bare value, each name is known, each shorthand has one reading, each explicit value fits, and each other field has one agreed value. The calls that contract refuse the same records.
-
-It's proved that a piece has its number, Boolean or null just where its part takes that, and that nothing but a text is split or converted. If a shorthand accepts a text, it's proved to accept the list of its pieces' values too, and to give each field the same.
+- A piece of a text is a number, a Boolean or null exactly when it spells one that its part accepts. Nothing but a shorthand's text is split or converted.
+- If a shorthand accepts a text, it also accepts the list of its pieces' values, and both mean the same.
 
 It's also proved that reordering the outermost record's members changes neither whether it's accepted nor what it means. For the members of a section, that's only tested.
 
@@ -153,8 +153,19 @@ It's also proved that reordering the outermost record's members changes neither 
 - They say whether a record is refused, but not with which error. That an ambiguous one is refused as `ambiguous`, at the right path, is only tested.
 - They rely on `Kind.accepts` to say which values a kind takes, which is only tested.
 - They rely on [pieces.stet](pieces.stet) to find a text's pieces, whether its brackets pair up, and what a piece spells, which is only tested.
-- They start from a schema that `Schema(…)` accepted, and don't say which declarations it refuses. That, and the helpers that build declarations, such as `positional`, `four_sides`, `in_order` and `section` with its default, are only tested.
+- They start from a schema that `Schema(…)` accepted, and don't say which declarations it refuses. That, and the helpers that build declarations, such as `positional`, `four_sides`, `in_order`, `merging_map` and `section` with its default, are only tested.
 
-**Checked on every call:** a contraction expands to the same full record as the record that it was made from, whether or not the limit was reached. Over a base, it's proved that this check is against what a full record means alone, and what any other means over that base, and that with no merging map a full record means the same both ways. If a bug broke the round trip, the call would panic and not return a wrong answer.
+**Checked on every call:** a contraction expands to the same full record as the record that it was made from, whether or not the limit was reached. If a bug broke that, the call would panic and not return a wrong answer.
 
-**Only tested:** that a full record expands to itself, and that a contraction passes that check, is the shortest when it's reported to be, is never longer than the explicit fields, has no filler for a part, has a text wherever that's as short as a list, and lists its members in order. Expansion and contraction, with their errors' paths and problems, are compared with an exhaustive model on thousands of small random schemas. Those have every kind, bare values, layers, and every sort of section up to three deep. For a merging map, the model tries every choice of entries to name, in every order. Others have separators of one to six bytes, and values that a text could split or confuse. Splitting is compared with the model on every text of up to five awkward characters. Contraction is compared again under small limits, which stop its search at every stage. That an error holds no value is tested on such schemas too, by changing the values and expecting the same error, and for texts by examples. Mistakes in shorthands are tested on generated declarations, and the time and memory at the limit on generated tangles of shorthands. The wording of messages, mistakes in fields, what `four_sides` and `in_order` fill, and the time that large records and schemas take are tested by examples.
+**That check doesn't protect a merging map's entries when you contract a layer.** `contract_over` and `contraction_over` take any record that writes every field by name as a full record, and remove the base's entries that it lacks. A layer can look like that, even one that they returned, so contracting a saved layer again can delete entries with no warning. Expand a layer with `expand_over` before you contract it. It's proved that this can't happen in a schema with no merging map.
+
+**Only tested:**
+- A full record expands to itself.
+- A contraction passes the check above, is the shortest when it's reported to be, and is never longer than the explicit fields.
+- Each part of a contraction is the real value of a field, a text is used wherever it's as short as a list, and members come in the order of the fields.
+- An error has the right path, problem and wording, and never holds a value.
+- The search's limit bounds its time and memory, and large records and schemas are quick.
+
+Expansion and contraction are compared with an exhaustive model on thousands of small random schemas. Those have every kind, bare values, layers, separators, values that a text could split or confuse, and every sort of section up to three deep. Contraction is compared again under small limits, which stop its search at every stage. Splitting is compared on every text of up to five awkward characters.
+
+That an error holds no value is tested by changing the values and expecting the same error, and for texts by examples. Mistakes in shorthands are tested on generated declarations, and the time and memory at the limit on generated tangles of shorthands. The rest is tested by examples.
