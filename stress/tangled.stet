@@ -2,7 +2,7 @@
 // few seconds and a few hundred megabytes. This draws such records, and fails if a contraction
 // needs more, changes its record, or is longer than the explicit fields.
 //
-// Every fourth is also tried with a separator. To draw more of them, pass a count.
+// Every fourth is also tried with a separator. To draw more of them, pass test/tangled.sh a count.
 import json { Tree }
 import random { Rng }
 import shorthand {
