@@ -92,6 +92,15 @@ pub fn Schema.contract_over(self, record: Tree, base: Tree) -> Tree fails Error 
   @contraction_over(record, base).written
 }
 
+// Returns the shortest layer that gives, over `base`, just what `record` means alone, with the same
+// limit. So the layer removes each entry of a merging map that the record lacks.
+pub fn Schema.contract_whole_over(self, record: Tree, base: Tree) -> Tree fails Error {
+  claim succeeds == (is_acceptable(self, base, none) and is_acceptable(self, record, none))
+  claim if succeeds { @expand_over(result, base) == @expand(record) }
+
+  @contraction_whole_over(record, base).written
+}
+
 // `is_shortest` is false if the search for the record, or for any section in it, reached its limit.
 // The writing then means the same, but there may be a shorter one.
 pub data Contraction { written: Tree, is_shortest: Bool }
@@ -119,6 +128,15 @@ pub fn Schema.contraction_over(self, record: Tree, base: Tree) -> Contraction fa
   // As a layer, a full record would get back the entries that were removed from it.
   full = if has_every_field(self, record) { @expand(record) } else { @expand_over(record, base) }
   contract_checked(self, full, inherited, search_limit)
+}
+
+// Returns what `contract_whole_over` does, and whether that's known to be the shortest.
+pub fn Schema.contraction_whole_over(self, record: Tree, base: Tree) -> Contraction fails Error {
+  claim succeeds == (is_acceptable(self, base, none) and is_acceptable(self, record, none))
+  claim if succeeds { @expand_over(result.written, base) == @expand(record) }
+
+  inherited = @expand_base(base)
+  contract_checked(self, @expand(record), inherited, search_limit)
 }
 
 // The order of a record's members changes neither whether it's accepted nor what it means.

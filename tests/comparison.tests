@@ -130,6 +130,20 @@ pub fn check_contraction(seed: Int, model: Model, written: Tree, base: Record?) 
   check_shortest(seed, model, short, full, inherited)
 }
 
+// The record may be one that's refused.
+pub fn check_whole_contraction(seed: Int, model: Model, record: Tree, base: Record) {
+  schema = schema_of(model)
+  inherited = tree(object_of(base))
+  _ = schema.expand(record) catch error {
+    expect schema.contraction_whole_over(record, inherited) fails error
+    return
+  }
+
+  short = schema.contraction_whole_over(record, inherited)
+  expect short.is_shortest
+  check_shortest(seed, model, short.written.json(), model.expand(record.json(), Record()), base)
+}
+
 pub fn check_padded_contraction(seed: Int, model: Model, full: Record, base: Record?) {
   short = contract(padded_schema_of(model), tree(object_of(full)), base).json()
   check_shortest(seed, model, short, object_of(full), base else Record())

@@ -28,6 +28,13 @@ pub fn contracted_over(schema: Schema, record: Str, base: Str) -> Text {
   written.json()
 }
 
+pub fn contracted_whole_over(schema: Schema, record: Str, base: Str) -> Text {
+  written = schema.contract_whole_over(tree(record), tree(base)) catch e { return "{e}" }
+  expect schema.contraction_whole_over(tree(record), tree(base))
+    == Contraction { written, is_shortest: true }
+  written.json()
+}
+
 pub fn is_color(value: Tree) -> Bool { value is :text(text) and text.starts_with("#") }
 
 // An integer field for each word, whose default is 0.

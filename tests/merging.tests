@@ -1,7 +1,9 @@
 import shorthand {
   Schema, SchemaError, field, merging_map, optional_section, section, section_list, section_map,
 }
-import ./helpers { contracted, contracted_over, expanded, expanded_over, integers, tree }
+import ./helpers {
+  contracted, contracted_over, contracted_whole_over, expanded, expanded_over, integers, tree,
+}
 
 fn service() -> Schema {
   fields = [
@@ -23,6 +25,9 @@ const base = `{"services":{"db":"postgres","web":{"image":"nginx","replicas":2,"
 const db = `"db":{"image":"postgres","replicas":1,"ports":[]}`
 const web = `"web":{"image":"nginx","replicas":2,"ports":[80]}`
 const scaled_web = `"web":{"image":"nginx","replicas":3,"ports":[80]}`
+
+// An entry in full that the base lacks.
+const cache = `"cache":{"image":"redis","replicas":2,"ports":[6379]}`
 
 test "a layer changes one entry, and that's all that is saved" {
   layer = `{"services":{"web":{"replicas":3}}}`
@@ -68,13 +73,32 @@ test "an entry that a full record lacks stays removed when it's saved" {
     (services([]), `{"services":{"db":null,"web":null}}`),
   )
 
-  expect contracted_over(site(), full, base) == layer
+  expect contracted_whole_over(site(), full, base) == layer
   expect expanded_over(site(), layer, base) == full
 }
 
-test "a record is full whatever the order of its members" {
-  full = `{"services":{"web":{"ports":[80],"replicas":2,"image":"nginx"}}}`
-  expect contracted_over(site(), full, base) == `{"services":{"db":null}}`
+test "a whole record is saved as what it means alone, however it's written" {
+  (record, layer): (Text, Text) = each(
+    (services([cache]), services([cache, `"db":null`, `"web":null`])),
+    (services([web, `"cache":"redis"`]), `{"services":{"cache":"redis","db":null}}`),
+    (services([`"web":{"ports":[80],"replicas":2,"image":"nginx"}`]), `{"services":{"db":null}}`),
+    (
+      services([`"web":{"image":"nginx","replicas":2}`]),
+      `{"services":{"web":{"ports":[]},"db":null}}`,
+    ),
+    (`{}`, `{"services":{"db":null,"web":null}}`),
+    (base, `{}`),
+  )
+
+  expect contracted_whole_over(site(), record, base) == layer
+  expect expanded_over(site(), layer, base) == expanded(site(), record)
+}
+
+test "a whole record can't inherit a required field, or remove an entry by null" {
+  expect contracted_whole_over(site(), `{"services":{"web":{"replicas":3}}}`, base)
+    == "services.web.image: a value is required"
+  expect contracted_whole_over(site(), `{"services":{"db":null}}`, base)
+    == "services.db: expected a record"
 }
 
 test "a record that leaves out any field is contracted as a layer, and keeps the other entries" {
@@ -83,9 +107,11 @@ test "a record that leaves out any field is contracted as a layer, and keeps the
   expect contracted_over(site(), layer, base) == `{"services":{"web":"caddy"}}`
 }
 
-test "a fault in the base is reported before one in a full record" {
-  expect contracted_over(site(), services([web.replace("2", "true")]), `{"services":{"db":{}}}`)
-    == "(base).services.db.image: a value is required"
+test "a fault in the base is reported before one in a layer or a whole record" {
+  (record, bad_base) = (services([web.replace("2", "true")]), `{"services":{"db":{}}}`)
+  message = "(base).services.db.image: a value is required"
+  expect contracted_over(site(), record, bad_base) == message
+  expect contracted_whole_over(site(), record, bad_base) == message
 }
 
 test "the map itself has to be an object, and can't be bare" {

@@ -1,6 +1,6 @@
 // Compares the package with the model, on schemas with sections of every sort inside each other.
 import random
-import ./comparison { check_contraction, check_expansion }
+import ./comparison { check_contraction, check_expansion, check_whole_contraction }
 import ./drawing { nested_model, random_record, random_source }
 import ./helpers { tree }
 import ./model { Reason, Record, object_of }
@@ -12,7 +12,9 @@ test "nested records and layers expand, contract or are refused as in the model"
     var rng = random.new(seed)
     model = nested_model(edit rng, depth: 2)
     written = tree(random_source(edit rng, model))
-    bases: List<Record?> = [none, some(random_record(edit rng, model))]
+    inherited = random_record(edit rng, model)
+    check_whole_contraction(seed, model, written, inherited)
+    bases: List<Record?> = [none, some(inherited)]
     for base in bases {
       if check_expansion(seed, model, written, base) is some(fault) {
         if fault.path.contains(".") { inner_faults.push(fault.reason) }
@@ -40,6 +42,8 @@ test "a full nested record contracts as in the model, alone and over an unrelate
     model = nested_model(edit rng, depth: 1 + seed % 3)
     full = tree(object_of(random_record(edit rng, model)))
     check_contraction(seed, model, full, none)
-    check_contraction(seed, model, full, random_record(edit rng, model))
+    base = random_record(edit rng, model)
+    check_contraction(seed, model, full, base)
+    check_whole_contraction(seed, model, full, base)
   }
 }

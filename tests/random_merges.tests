@@ -1,6 +1,6 @@
 // Compares the package with the model, on layers that change some entries of a merging map.
 import random { Rng }
-import ./comparison { check_contraction, check_expansion }
+import ./comparison { check_contraction, check_expansion, check_whole_contraction }
 import ./drawing { nested_model, random_record, random_source }
 import ./helpers { tree }
 import ./model { Field, Model, members_of }
@@ -18,11 +18,13 @@ test "a layer expands as in the model, and both it and its full record contract 
     model = merging_model(edit rng, depth: seed % 2)
     base = random_record(edit rng, model)
     layer = random_source(edit rng, model)
+    check_whole_contraction(seed, model, tree(layer), base)
     if check_expansion(seed, model, tree(layer), base) is not none { continue }
 
     full = model.expand(layer, base)
     check_contraction(seed, model, tree(layer), base)
     check_contraction(seed, model, tree(full), base)
+    check_whole_contraction(seed, model, tree(full), base)
 
     before = members_of(base["m"])
     after = members_of(members_of(full)["m"])

@@ -92,6 +92,7 @@ fn errors_in_disguise(model: Model, written: Tree, base: Tree, mask: Str) -> Lis
   _ = schema.contract(record) catch error { errors.push(error) }
   _ = schema.expand_over(record, inherited) catch error { errors.push(error) }
   _ = schema.contract_over(record, inherited) catch error { errors.push(error) }
+  _ = schema.contract_whole_over(record, inherited) catch error { errors.push(error) }
   errors
 }
 
