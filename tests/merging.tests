@@ -107,6 +107,25 @@ test "a record that leaves out any field is contracted as a layer, and keeps the
   expect contracted_over(site(), layer, base) == `{"services":{"web":"caddy"}}`
 }
 
+test "a saved layer that adds a service can be saved again" {
+  saved = contracted_whole_over(site(), services([db, web, cache]), base)
+  expect saved == services([cache])
+  expect contracted_over(site(), saved, base) == saved
+}
+
+test "a layer keeps the entries that it doesn't name, even if it writes every field" {
+  caddy = services([`"web":{"image":"caddy","replicas":3,"ports":[443]}`])
+  (layer, short): (Text, Text) = each(
+    (caddy, caddy),
+    (services([]), `{}`),
+    (services([web]), `{}`),
+    (services([web, `"cache":"redis"`]), `{"services":{"cache":"redis"}}`),
+    (services([`"web":{"image":"nginx","replicas":2}`]), `{}`),
+  )
+
+  expect contracted_over(site(), layer, base) == short
+}
+
 test "a fault in the base is reported before one in a layer or a whole record" {
   (record, bad_base) = (services([web.replace("2", "true")]), `{"services":{"db":{}}}`)
   message = "(base).services.db.image: a value is required"
