@@ -84,10 +84,7 @@ pub fn Schema.contract(self, record: Tree) -> Tree fails Error {
 pub fn Schema.contract_over(self, record: Tree, base: Tree) -> Tree fails Error {
   claim succeeds
     == (is_acceptable(self, base, none) and is_acceptable(self, record, @expand_base(base)))
-  claim if succeeds {
-    @expand_over(result, base)
-      == if is_full(self, record) { @expand(record) } else { @expand_over(record, base) }
-  }
+  claim if succeeds { @expand_over(result, base) == @expand_over(record, base) }
 
   @contraction_over(record, base).written
 }
@@ -118,8 +115,7 @@ pub fn Schema.contraction_over(self, record: Tree, base: Tree) -> Contraction fa
   claim succeeds
     == (is_acceptable(self, base, none) and is_acceptable(self, record, @expand_base(base)))
   claim if succeeds {
-    @expand_over(result.written, base)
-      == if is_full(self, record) { @expand(record) } else { @expand_over(record, base) }
+    @expand_over(result.written, base) == @expand_over(record, base)
   }
 
   inherited = @expand_base(base)

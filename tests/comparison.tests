@@ -123,10 +123,10 @@ pub fn check_expansion(seed: Int, model: Model, written: Tree, base: Record?) ->
 pub fn check_contraction(seed: Int, model: Model, written: Tree, base: Record?) {
   schema = schema_of(model)
   inherited = base else Record()
-  source = written.json()
-  full = model.expand(source, if model.is_full(source) { Record() } else { inherited })
+  full = model.expand(written.json(), inherited)
   short = contract(schema, written, base).json()
   expect (seed, expand(schema, tree(short), base).json()) == (seed, full)
+  expect (seed, contract(schema, tree(short), base).json()) == (seed, short)
   check_shortest(seed, model, short, full, inherited)
 }
 

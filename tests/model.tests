@@ -276,19 +276,6 @@ fn Model.merge(self, layer: Record, base: Record, path: Str) -> Text fails Refus
   object_of(Map.of(order.filter(name => entries.has(name)), name => (name, entries[name])))
 }
 
-// A full record is saved as it is, whatever the base has.
-pub fn Model.is_full(self, source: Str) -> Bool {
-  source.starts_with(`{`) and @fields.all(field => {
-    value = members_of(source).get(field.name) else return false
-    match field.content {
-      :plain(_) => true
-      :section(inner) | :optional_section(inner) => value == "null" or inner.is_full(value)
-      :list(inner) | :map(inner) | :merging_map(inner) =>
-        (items_of(value) else members_of(value).values()).all(item => inner.is_full(item))
-    }
-  })
-}
-
 // Every readable list of parts in which each is the value of a field that it fills.
 fn Model.part_lists(self, shorthand: Shorthand, full: Record) -> List<List<Text>> {
   var found = Set<List<Text>>()
