@@ -1,8 +1,5 @@
 # Notes
 
-## Open question
-Should saving a full record over a base have a call of its own? `contract_over` takes a full record or a layer, and with a merging map they now differ: an entry that a full record lacks is gone, and one that a layer lacks is kept. Reading both as layers would bring a removed entry back when it's saved, against rule 1. So for now a record that writes every field by name, at every depth, is taken as full, and any other as a layer. The catch is that a layer which happens to write every field, such as `{"services":{}}` where that's the only field, is taken as full, and its contraction removes the entries that it doesn't name. Expanding a record before contracting it always gives what was meant.
-
 ## Rules that must always hold
 1. Expanding a contracted record gives back the same full record, whether or not the search's limit was reached.
 2. An explicit field beats a shorthand that covers it.
@@ -16,6 +13,8 @@ Should saving a full record over a base have a call of its own? `contract_over` 
 10. Saving never changes a value: the text `"80"` doesn't come back as a number, and a value that holds the separator doesn't come back in pieces.
 11. An entry of a merging map that my layer doesn't name is exactly as it was in the base.
 12. A map that I didn't declare to merge is still replaced whole.
+13. Contracting a layer never changes what it means over its base, however often I do it.
+14. A whole record that I save over a base expands, over that base, to exactly the full record that it means alone.
 
 ## Other rules
 - `[1, 1]` is ambiguous where two parts in any order both take a number, although both ways give the same record.
@@ -27,7 +26,7 @@ Should saving a full record over a base have a call of its own? `contract_over` 
 - Plain values are compared as they're written, so 1 isn't 1.0, and the order of an object's members counts inside one.
 - A map of sections keeps its names in the order that they were written, and the same sections in another order are another map.
 - A shorthand's brackets can nest a value one level deeper than it was, so a record that's at a JSON parser's depth limit may contract to one that's past it.
-- A base has to expand by itself, so it can't leave a required field for its layer to give.
+- A base has to expand by itself, so it can't leave a required field for its layer to give. A fault in it is reported before one in the layer or the whole record.
 - A contraction lists members in the order of the fields, with each shorthand before the first field that it fills or resets. Which of several equally short writings it returns isn't promised, but the same call always returns the same one.
 - A separator's "one character" is one Unicode code point.
 - A text's brackets have to pair up even if it has no separator in it, and a pair can't cross another, as in `([)]`.

@@ -80,8 +80,9 @@ A contraction writes a text, with one separator between pieces, only if it reads
 | `schema.expand(written)` | The full record, with its fields in the order declared |
 | `schema.expand_over(written, base)` | The same, inheriting from `base`. Sections and [merging maps](#maps-that-merge) are merged, and lists and other maps are replaced |
 | `schema.contract(record)` | The shortest writing of any record that `expand` accepts, within [the search's limit](#the-searchs-limit) |
-| `schema.contract_over(record, base)` | The shortest layer that gives that record over `base`, within the same limit |
-| `schema.contraction(record)`, `schema.contraction_over(record, base)` | A `Contraction`, with the same writing in `written`, and `is_shortest` |
+| `schema.contract_over(layer, base)` | The shortest layer that means the same over `base`, within the same limit |
+| `schema.contract_whole_over(record, base)` | The shortest layer that gives, over `base`, what [the record means alone](#saving-over-a-base), within the same limit |
+| `contraction`, `contraction_over` and `contraction_whole_over`, with the same arguments | A `Contraction`, with the same writing in `written`, and `is_shortest` |
 
 Each fails with an `Error`, which has a `path` and a `problem`, and prints as `font.size: expected a number` or `size: ambiguous: could mean (width = part 1) or (height = part 1)`, where parts are counted from 1. An error never holds a written or inherited value. It does hold names: those of fields, shorthands, unknown members and a map's entries.
 
@@ -120,7 +121,17 @@ base = json.parse(`{"services":{"db":"postgres","web":"nginx"}}`).tree()
 
 A contraction over a base names only the entries that were changed, added or removed, unless their order needs them all.
 
-`contract_over` and `contraction_over` take a full record or a layer. A record is full if it writes every field by name, at every depth. An entry that a full record lacks is removed, and one that any other record lacks is kept. So a layer that happens to write every field, as `{"services":{}}` does here, is taken as full. To be sure of what's saved, expand it first: a layer with `expand_over`, and a whole record with `expand`.
+### Saving over a base
+A record's shape can't tell whether it's a layer or the whole thing, so you say which by the call that you make.
+- Use `contract_over` for **a layer**, which says only what to change, such as a user's file of overrides or a layer that you saved before. It accepts what `expand_over` does. What it leaves out is inherited, so saving it again never changes what it means.
+- Use `contract_whole_over` for **a whole record**, which says all that there should be, such as a full record that your program has edited. It accepts what `expand` does. A field that it leaves out has its default, and an entry that it leaves out is removed.
+
+With the schema and the base above:
+
+| The record's `services` | Saved as a layer | Saved as a whole record |
+|-|-|-|
+| `{"web":"nginx","cache":"redis"}` | `{"cache":"redis"}` | `{"cache":"redis","db":null}` |
+| `{"web":{"replicas":3}}` | `{"web":{"replicas":3}}` | Refused, as it has no `image` |
 
 ### The search's limit
 No exact search is quick for every schema, so the search for each record stops after 200 million steps, or when it needs room for over 3 million items. For up to 200 fields and 50 shorthands with short values, that's a few seconds and a few hundred megabytes at most, however they overlap. The worst of 6,000 drawn schemas took 3.6 s and 350 MB, and none of 1,100 with separators took more. Steps and items are counted, not measured, so the same call returns the same writing on any machine.
@@ -140,11 +151,11 @@ A long value counts as many short ones, so a shorthand's part that holds a milli
 - A field that isn't written has what the narrowest shorthands give it, or else its value in the base, or else its default.
 - A merging map keeps, merges, removes, orders and refuses entries as [its rules](#maps-that-merge) say. So an entry that the layer doesn't name is exactly as it was in the base.
 - Any other map that's written has just the entries that were written, and they inherit nothing.
-- A record is accepted exactly when it's an object or a bare value, each name is known, each shorthand has one reading, each explicit value fits, and each other field has one agreed value. The calls that contract refuse the same records.
+- A record is accepted exactly when it's an object or a bare value, each name is known, each shorthand has one reading, each explicit value fits, and each other field has one agreed value. The calls that contract refuse the same records and bases: a layer as `expand_over` does, and a whole record as `expand` does.
 - A piece of a text is a number, a Boolean or null exactly when it spells one that its part accepts. Nothing but a shorthand's text is split or converted.
 - If a shorthand accepts a text, it also accepts the list of its pieces' values, and both mean the same.
 
-It's also proved that reordering the outermost record's members changes neither whether it's accepted nor what it means. For the members of a section, that's only tested.
+It's also proved that reordering the outermost record's members changes neither whether it's accepted nor what it means. For the members of a section, that's only tested. And in a schema with no merging map, a full record that's accepted both alone and as a layer is proved to mean the same either way.
 
 [expansion_specs.stet](expansion_specs.stet) and [reading_specs.stet](reading_specs.stet) have the exact terms.
 
@@ -155,12 +166,10 @@ It's also proved that reordering the outermost record's members changes neither 
 - They rely on [pieces.stet](pieces.stet) to find a text's pieces, whether its brackets pair up, and what a piece spells, which is only tested.
 - They start from a schema that `Schema(…)` accepted, and don't say which declarations it refuses. That, and the helpers that build declarations, such as `positional`, `four_sides`, `in_order`, `merging_map` and `section` with its default, are only tested.
 
-**Checked on every call:** a contraction expands to the same full record as the record that it was made from, whether or not the limit was reached. If a bug broke that, the call would panic and not return a wrong answer.
-
-**That check doesn't protect a merging map's entries when you contract a layer.** `contract_over` and `contraction_over` take any record that writes every field by name as a full record, and remove the base's entries that it lacks. A layer can look like that, even one that they returned, so contracting a saved layer again can delete entries with no warning. Expand a layer with `expand_over` before you contract it. It's proved that this can't happen in a schema with no merging map.
+**Checked on every call:** a contraction expands to the same full record as the record that it was made from, whether or not the limit was reached. Over a base, that's what a layer means over that base, or what a whole record means alone. If a bug broke that, the call would panic and not return a wrong answer.
 
 **Only tested:**
-- A full record expands to itself.
+- A full record expands to itself, and a contraction contracts to itself.
 - A contraction passes the check above, is the shortest when it's reported to be, and is never longer than the explicit fields.
 - Each part of a contraction is the real value of a field, a text is used wherever it's as short as a list, and members come in the order of the fields.
 - An error has the right path, problem and wording, and never holds a value.

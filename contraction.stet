@@ -11,28 +11,6 @@ fn contract_checked(schema: Schema, full: Tree, base: read Tree?, limit: Budget)
   Contraction { written: short, is_shortest: searches.are_all_finished }
 }
 
-fn has_every_field(schema: Schema, record: Tree) -> Bool {
-  claim result == is_full(schema, record)
-
-  record is :object(_) and schema.fields.all((name, declared) => {
-    record.get(name) is some(value) and has_full_sections(declared.content, value)
-  })
-}
-
-fn has_full_sections(content: Content, value: Tree) -> Bool {
-  claim result == content.is_filled_by(value)
-
-  match content {
-    :value(_) => true
-    :optional_section(_) if value is :null => true
-    :section(schema) | :optional_section(schema) => has_every_field(schema, value)
-    :section_list(schema) =>
-      value is :list(items) and items.all(item => has_every_field(schema, item))
-    :section_map(schema) | :merging_map(schema) =>
-      value is :object(items) and items.values.all(item => has_every_field(schema, item))
-  }
-}
-
 // There's a search for the record and one for each section, and each starts with the whole limit.
 data Searches { limit: Budget, are_all_finished: Bool = true }
 

@@ -77,10 +77,8 @@ pub fn Schema.contract(self, record: Tree) -> Tree fails Error {
   @contraction(record).written
 }
 
-// Returns the shortest layer that gives `record` over `base`, with the same limit.
-//
-// A full record, which writes every field by name at every depth, is given just as it is. So the
-// layer removes each entry of a merging map that it lacks. Any other record is read as a layer.
+// Returns the shortest layer that means what the layer `record` does over `base`, with the same
+// limit. So it keeps each entry of a merging map that `record` doesn't name.
 pub fn Schema.contract_over(self, record: Tree, base: Tree) -> Tree fails Error {
   claim succeeds
     == (is_acceptable(self, base, none) and is_acceptable(self, record, @expand_base(base)))
@@ -119,11 +117,7 @@ pub fn Schema.contraction_over(self, record: Tree, base: Tree) -> Contraction fa
   }
 
   inherited = @expand_base(base)
-  proof full_record_ignores_base(self, record, inherited)
-
-  // As a layer, a full record would get back the entries that were removed from it.
-  full = if has_every_field(self, record) { @expand(record) } else { @expand_over(record, base) }
-  contract_checked(self, full, inherited, search_limit)
+  contract_checked(self, expand_record(self, record, inherited), inherited, search_limit)
 }
 
 // Returns what `contract_whole_over` does, and whether that's known to be the shortest.
@@ -211,8 +205,8 @@ pub proof fn only_merging_maps_keep_entries(
   }
 }
 
-// With no merging map, a full record means the same as a layer as it does alone. So a contraction
-// over a base always means what its record does over that base.
+// With no merging map, a full record means the same as a layer as it does alone. So it can be
+// saved over a base as either.
 pub proof fn full_record_is_its_own_layer(schema: Schema, record: Tree, base: Tree) {
   require never_merges(schema), is_full(schema, record)
 

@@ -51,27 +51,19 @@ proof fn unnamed_entry_is_settled(
 }
 
 proof fn full_record_ignores_base(schema: Schema, written: Tree, base: read Tree?) {
-  claim if is_full(schema, written) {
-    is_acceptable(schema, written, base) == is_acceptable(schema, written, none)
-  }
-
   claim if is_full(schema, written) and never_merges(schema) {
     every full: Tree {
       is_expansion(schema, written, base, full) == is_expansion(schema, written, none, full)
     }
   }
 
-  if not is_full(schema, written) { return }
+  if not is_full(schema, written) or not never_merges(schema) { return }
   members = object_members(written)
   prove every name, declared in schema.fields {
-    declared.is_settled(schema, name, members, base)
-        == declared.is_settled(schema, name, members, none)
-      and if never_merges(schema) {
-        every value: Tree {
-          declared.holds(schema, name, members, base, value)
-            == declared.holds(schema, name, members, none, value)
-        }
-      }
+    every value: Tree {
+      declared.holds(schema, name, members, base, value)
+        == declared.holds(schema, name, members, none, value)
+    }
   } by {
     if written.member_named(name) is some(explicit) {
       full_value_ignores_base(declared.content, explicit, base?.member_named(name))
@@ -80,35 +72,13 @@ proof fn full_record_ignores_base(schema: Schema, written: Tree, base: read Tree
 }
 
 proof fn full_value_ignores_base(content: Content, written: Tree, inherited: read Tree?) {
-  require content.is_filled_by(written)
+  require content.is_filled_by(written), content.never_merges()
 
-  claim content.admits(written, inherited) == content.admits(written, none)
-  claim if content.never_merges() {
-    every full: Tree {
-      content.means(written, inherited, full) == content.means(written, none, full)
-    }
+  claim every full: Tree {
+    content.means(written, inherited, full) == content.means(written, none, full)
   }
 
-  match content {
-    :section(schema) | :optional_section(schema) =>
-      full_record_ignores_base(schema, written, inherited)
-    :merging_map(schema) if inherited is some(base) =>
-      full_entries_ignore_base(schema, written, base)
-    else => {}
-  }
-}
-
-proof fn full_entries_ignore_base(schema: Schema, written: Tree, base: Tree) {
-  spec entries = object_members(written)
-
-  require written is :object(_), every entry in entries.values { is_full(schema, entry) }
-
-  claim can_merge(schema, written, base)
-    == every entry in entries.values { is_acceptable(schema, entry, none) }
-
-  prove every at, name in entries.names {
-    can_merge_entry(schema, written, base, name) == is_acceptable(schema, entries.values[at], none)
-  } by {
-    full_record_ignores_base(schema, entries.values[at], base.member_named(name))
+  if content is :section(schema) | :optional_section(schema) {
+    full_record_ignores_base(schema, written, inherited)
   }
 }

@@ -119,9 +119,10 @@ fn long_merging_map(count: Size) {
   for (title, entries) in changes {
     layer = json.from_members([("boxes", entries)])
     start = Clock.monotonic()
-    short = schema.contraction_over(schema.expand_over(layer, base), base)
+    short = schema.contraction_whole_over(schema.expand_over(layer, base), base)
     elapsed = Clock.monotonic() - start
     if short.written != layer { panic("the layer changed") }
+    if schema.contraction_over(layer, base) != short { panic("saving it again changed it") }
     if not short.is_shortest { panic("the search reached its limit") }
     Console.print("{count} entries, {title}: {layer.json().size} bytes, in {elapsed}")
   }

@@ -101,7 +101,7 @@ test "a whole record can't inherit a required field, or remove an entry by null"
     == "services.db: expected a record"
 }
 
-test "a record that leaves out any field is contracted as a layer, and keeps the other entries" {
+test "a layer's contraction leaves out what it would inherit" {
   layer =
     each(`{"services":{"web":"caddy"}}`, `{"services":{"web":{"image":"caddy","replicas":2}}}`)
   expect contracted_over(site(), layer, base) == `{"services":{"web":"caddy"}}`
