@@ -1,11 +1,11 @@
 // Contracts records for which an exact search would take too long.
 import json { Tree }
 import shorthand {
-  Contraction, Schema, any_order, field, in_order, merging_map, optional, four_sides, section,
-  section_list,
+  Contraction, Field, Omitted, Schema, any_order, field, in_order, merging_map, optional,
+  four_sides, section, section_list,
 }
 import tasks
-import ./helpers { integers, separated, tree }
+import ./helpers { contracted_over, contracted_whole_over, integers, separated, tree }
 
 // A row's or a column's cells, which `cell` names.
 fn cells(size: Size, cell: fn(Int) -> Text) -> List<Text> { List.filled_by(size, at => cell(at)) }
@@ -14,10 +14,15 @@ fn cell_names(size: Size) -> List<Text> {
   List.filled_by(size * size, at => "r{at / size}c{at % size}")
 }
 
-fn grid(size: Size, separator: Char? = none) -> Schema {
-  rows = List.filled_by(size, row => in_order("row{row}", cells(size, at => "r{row}c{at}")))
-  columns =
-    List.filled_by(size, column => in_order("col{column}", cells(size, at => "r{at}c{column}")))
+fn grid(size: Size, separator: Char? = none, omitted: Omitted = :keep) -> Schema {
+  rows = List.filled_by(
+    size,
+    row => in_order("row{row}", cells(size, at => "r{row}c{at}"), omitted: omitted),
+  )
+  columns = List.filled_by(
+    size,
+    column => in_order("col{column}", cells(size, at => "r{at}c{column}"), omitted: omitted),
+  )
   Schema(integers(cell_names(size).join(" ")), separated(rows + columns, separator))
 }
 
@@ -27,11 +32,17 @@ fn filled_grid(size: Size, value: Int) -> Tree {
   record
 }
 
-fn labeled_flags(count: Size, separator: Char? = none) -> Schema {
+fn labeled_flags(
+  count: Size,
+  separator: Char? = none,
+  omitted: Omitted = :keep,
+  others: [Field] = [],
+) -> Schema {
   flags = List.filled_by(count, at => field("flag{at}", :word(["off", "on{at}"]), :text("off")))
   parts = List.filled_by(count, at => optional(["flag{at}"])) + [optional(["label"])]
-  shorthands = separated([any_order("flags", parts), any_order("style", parts)], separator)
-  Schema(flags + [field("label", :text, :text(""))], shorthands)
+  shorthands =
+    separated([any_order("flags", parts, omitted), any_order("style", parts, omitted)], separator)
+  Schema(flags + [field("label", :text, :text(""))] + others, shorthands)
 }
 
 fn flags_on(count: Size) -> Tree {
@@ -134,4 +145,43 @@ test "only the entries of a merging map that are written can reach the limit" {
   layer = json.from_members([("grids", json.from_members([("b", entry)]))])
   expect schema.contraction_over(schema.expand_over(layer, base), base)
     == Contraction { written: layer, is_shortest }
+}
+
+fn services(names: [Text], service: Tree) -> Tree {
+  json.from_members([("services", json.from_members(names.map(name => (name[..], service))))])
+}
+
+test "a small change to 100 services is saved at once, though their inherited flags reset" {
+  service = labeled_flags(12, omitted: :reset, others: [field("replicas", :integer, tree("1"))])
+  schema = Schema([merging_map("services", service)])
+  names = List.filled_by(100, at => "s{at}")
+  base = services(names, flags_on(12))
+  (layer, size) = each(
+    (services(names, tree(`{"replicas":2}`)), 2_104),
+    (services([names[1], names[0]] + names[2..], tree(`{}`)), 904),
+  )
+
+  expect layer.json().size == size
+  full = schema.expand_over(layer, base)
+  a_second = tasks.Limits { cpu: :total(1s) }
+  expected = Contraction { written: layer, is_shortest: true }
+  expect tasks.isolated(a_second, () => schema.contraction_over(full, base)) == expected
+  expect tasks.isolated(a_second, () => schema.contraction_whole_over(full, base)) == expected
+}
+
+test "a grid whose rows and columns reset contracts over itself to nothing" {
+  schema = grid(9, omitted: :reset)
+  full = filled_grid(9, 1).json()
+  expect contracted_over(schema, full, full) == `{}`
+  expect contracted_whole_over(schema, full, full) == `{}`
+}
+
+test "a bare digit is still shorter than writing nothing" {
+  margin = four_sides("margin", "top", "right", "bottom", "left")
+  box = Schema(integers("top right bottom left"), [margin], bare: "margin")
+  (record, short): (Text, Text) =
+    each((`{"top":1,"right":1,"bottom":1,"left":1}`, "1"), ("10", `{}`), ("[1,2]", `{}`))
+
+  expect contracted_over(box, record, record) == short
+  expect contracted_whole_over(box, record, record) == short
 }
