@@ -53,6 +53,7 @@ fn flags_on(count: Size) -> Tree {
 }
 
 const limits = tasks.Limits { cpu: :total(10s), memory: 1 << 30 }
+const a_second = tasks.Limits { cpu: :total(1s) }
 
 test "a large grid is contracted, and in the same way each time" {
   (size, most_bytes) = each((9, 730), (12, 1_345))
@@ -163,10 +164,33 @@ test "a small change to 100 services is saved at once, though their inherited fl
 
   expect layer.json().size == size
   full = schema.expand_over(layer, base)
-  a_second = tasks.Limits { cpu: :total(1s) }
   expected = Contraction { written: layer, is_shortest: true }
   expect tasks.isolated(a_second, () => schema.contraction_over(full, base)) == expected
   expect tasks.isolated(a_second, () => schema.contraction_whole_over(full, base)) == expected
+}
+
+// The limit doesn't count the work of preparing a search, so that has to be skipped too.
+test "no tangle of inherited fields slows down the entries that have it, even if it may be bare" {
+  names = List.filled_by(200, at => "field{at}")
+  is_any_order = each(false, true)
+  shorthands = List.filled_by(50, at => {
+    covered = copy names[..200 - at]
+    parts = covered.map(name => optional([name]))
+    if is_any_order {
+      any_order("s{at}", parts, :reset)
+    } else {
+      in_order("s{at}", covered, omitted: :reset)
+    }
+  })
+
+  service = Schema(integers(names.join(" ") + " replicas"), shorthands, bare: "s0")
+  schema = Schema([merging_map("services", service)])
+  entries = List.filled_by(100, at => "s{at}")
+  digits = List.filled_by(names.size, at => (names[at][..], json.from_int(at % 10)))
+  base = services(entries, json.from_members(digits))
+  layer = services(entries.reversed(), tree(each(`{}`, `{"replicas":2}`)))
+  expect tasks.isolated(a_second, () => schema.contraction_over(layer, base))
+    == Contraction { written: layer, is_shortest: true }
 }
 
 test "a grid whose rows and columns reset contracts over itself to nothing" {
