@@ -31,4 +31,5 @@
 - A separator's "one character" is one Unicode code point.
 - A text's brackets have to pair up even if it has no separator in it, and a pair can't cross another, as in `([)]`.
 - A shorthand that's separated by a space, and has no parts, contracts to `""`, which is as short as `[]`.
+- A record in which nothing changed contracts to `{}`, unless it can be written as one bare digit, which is shorter.
 - A contraction lists a merging map's entries in the record's order, and then those that it removes, in the base's order.

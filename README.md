@@ -138,6 +138,7 @@ No exact search is quick for every schema, so the search for each record stops a
 
 - Within the limit, a contraction is the shortest. The schemas above are within it, with separators or without, and so is a shorthand for each row and column of a 6 by 6 grid. A record that's near the limit with no separators may reach it with them. Parts whose kinds overlap can reach it much sooner: two shorthands over the same 12 flags and a label that takes any text do.
 - At the limit, the call still succeeds. That record is written with explicit fields alone, leaving out those that it gets from the defaults or the base. A 9 by 9 grid with every cell set reaches it.
+- Shorthands that are joined by shared fields, directly or through others, are a group. If all of a group's fields have the values that they'd get from the base or the defaults, it isn't searched. So however tangled it is, it can't slow a contraction or bring it to the limit. A group with even one changed field still can.
 - Each section has a limit of its own. So a long list of ordinary sections never reaches it, and a section that does leaves the others as short as ever, though each such section takes its own time.
 - `is_shortest` is true if neither the record nor any section in its writing reached the limit. If it's false, there may be a shorter writing.
 

@@ -24,8 +24,9 @@ fn contract_record(schema: Schema, full: Tree, base: read Tree?, edit searches: 
 
 fn shortest_writing(schema: Schema, edit goals: Map<Text, Goal>, edit budget: Budget) -> Tree {
   bare = shortest_bare(schema, goals, edit budget)
-  for name in contested_fields(schema, goals) { goals[name].is_contested = true }
-  object = object_with(schema, goals, choose_shorthands(schema, goals, edit budget))
+  rules = rules_to_search(schema, goals)
+  for name in contested_fields(rules, goals) { goals[name].is_contested = true }
+  object = object_with(schema, goals, choose_shorthands(schema, rules, goals, edit budget))
   if bare is some(value) and length(value) < length(object) { value } else { object }
 }
 
@@ -137,22 +138,26 @@ fn Goal.is_met_by(self, offers: [Offer]) -> Bool {
 }
 
 // Returns an object of just the shorthands to write.
-fn choose_shorthands(schema: Schema, goals: Map<Text, Goal>, edit budget: Budget) -> Tree {
+fn choose_shorthands(
+  schema: Schema,
+  rules: Map<Size, read Rule>,
+  goals: Map<Text, Goal>,
+  edit budget: Budget,
+) -> Tree {
   longhands =
     goals.map((_, goal) => Longhand { cost: goal.explicit_cost, is_changed: goal.is_changed })
-  writings = schema.rules.map((_, rule) => rule.writings(schema, goals, edit budget))
-  picks = planning.cheapest(longhands, choices_of(schema, goals, writings), edit budget)
+  writings = rules.map((_, rule) => rule.writings(schema, goals, edit budget))
+  picks = planning.cheapest(longhands, choices_of(rules, goals, writings), edit budget)
 
   var chosen = json.from_members([]), next_extra = writings.size
-  for at, name in schema.rules.keys() {
+  for at, rule in rules.values() {
     if picks[at] is some(pick) {
       var parts = copy writings[at].list[pick].parts
       for offset, extra in writings[at].extras {
         if picks[next_extra + offset] is not none { parts[extra.part] = extra.value }
       }
 
-      rule = schema.rules[name]
-      _ = chosen.put(name, rule.prefer_text(schema, parts, rule.listed(parts), edit budget))
+      _ = chosen.put(rule.name, rule.prefer_text(schema, parts, rule.listed(parts), edit budget))
     }
 
     next_extra += writings[at].extras.size
@@ -162,19 +167,26 @@ fn choose_shorthands(schema: Schema, goals: Map<Text, Goal>, edit budget: Budget
 }
 
 // Returns a choice for each shorthand, and then one for each of their extras in turn.
-fn choices_of(schema: Schema, goals: Map<Text, Goal>, writings: [Writings]) -> List<Choice> {
+fn choices_of(
+  rules: Map<Size, read Rule>,
+  goals: Map<Text, Goal>,
+  writings: [Writings],
+) -> List<Choice> {
   var shorthands = List<Choice>(), extras = List<Choice>()
-  for _, rule in schema.rules {
+  for _, rule in rules {
     at = shorthands.size
+    wider: List<Size> = rule.wider.map(
+      other => rules.position(other) else panic("a wider shorthand is in the same group")
+    )
     shorthands.push(Choice {
       fields: rule.covered.map(covered => goals[covered].position),
-      wider: rule.wider,
+      wider,
       options: writings[at].list.map(writing => writing.option),
     })
 
     extras += writings[at].extras.map(extra => Choice {
       fields: extra.options[0].right.keys(),
-      wider: rule.wider + [at],
+      wider: wider + [at],
       options: extra.options,
       extra_of: at,
     })
@@ -183,8 +195,8 @@ fn choices_of(schema: Schema, goals: Map<Text, Goal>, writings: [Writings]) -> L
   shorthands + extras
 }
 
-// Returns none if no bare value means this record. Nothing is written beside one, so no goal is
-// contested.
+// Returns none if no bare value means this record, and may if none is shorter than an object.
+// Nothing is written beside one, so no goal is contested.
 fn shortest_bare(schema: Schema, goals: Map<Text, Goal>, edit budget: Budget) -> Tree? {
   bare = try schema.bare
   if goals.get(bare) is some(goal) {
@@ -193,11 +205,32 @@ fn shortest_bare(schema: Schema, goals: Map<Text, Goal>, edit budget: Budget) ->
   }
 
   rule = schema.rules[bare]
+  if goals.any((name, goal) => goal.is_changed and not rule.covered.has(name)) { return none }
+  if goals.all((_, goal) => not goal.is_changed) { return rule.bare_digit(schema, goals) }
   writings = rule.writings(schema, goals, edit budget).list
   values = writings
     .filter(writing => writing.meets_all(goals))
     .map(writing => rule.prefer_text(schema, writing.parts, writing.bare_value(rule), edit budget))
   values.min_by(value => length(value))
+}
+
+// A record with no changed field can be written as `{}`, and only a lone digit is shorter.
+fn Rule.bare_digit(self, schema: Schema, goals: Map<Text, Goal>) -> Tree? {
+  parts = @form.lone_parts()
+  var digits = List<read Tree>()
+  for part in parts {
+    value = goals[part.fields[0]].value
+    if length(value) == 1 { digits.push_unique(value) }
+  }
+
+  for digit in digits {
+    // Reading would refuse such a digit too, but is slow to find out why.
+    if parts.count(part => part.accepts(schema, digit)) != 1 { continue }
+    offered = @read(schema, digit) catch _ { panic("a value that fits one lone part is accepted") }
+    if offered.all((name, given) => given == goals[name].value) { return digit }
+  }
+
+  none
 }
 
 fn Writing.meets_all(self, goals: Map<Text, Goal>) -> Bool {

@@ -3,6 +3,7 @@
 
 pub module
 
+import graph { UnionFind }
 import json { Tree }
 import ./assignment { Puzzle }
 import ./budget { Budget, LimitReached, search_limit, weight }
@@ -18,13 +19,19 @@ part reading
 part overlaps
 part expansion
 part contraction
+part groups
 part merging
 part writings
 part notations
 part reading_specs, expansion_specs, proofs/readings, proofs/records, proofs/order, proofs/entries
 
 // A record's fields, and the shorter ways in which they may be written.
-pub type Schema { fields: Map<Text, Field>, rules: Map<Text, Rule>, bare: Text? }
+pub type Schema {
+  fields: Map<Text, Field>,
+  rules: Map<Text, Rule>,
+  groups: List<Group>,
+  bare: Text?,
+}
 
 // If `bare` names a field or a shorthand, its value alone may be written in place of the whole
 // record. So with `bare: "image"`, "nginx" stands for {"image": "nginx"}.
@@ -42,7 +49,7 @@ pub fn Schema.new(fields: [Field], shorthands: [Shorthand] = [], take bare: Text
     fail SchemaError { name, mistake: :cannot_be_bare }
   }
 
-  Schema { fields: by_name, rules, bare }
+  Schema { fields: by_name, groups: groups_of(rules), rules, bare }
 }
 
 // Returns the full record, which has every field in the order that they were declared.

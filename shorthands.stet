@@ -72,6 +72,17 @@ fn Form.patterns(self) -> List<List<Part>> {
   }
 }
 
+// Returns the parts that can be written with no other.
+fn Form.lone_parts(self) -> List<Part> {
+  match self {
+    :positional(patterns) => patterns.filter(pattern => pattern.size == 1).join([])
+    :any_order(parts) => {
+      required_count = parts.count(part => part.is_required)
+      parts.filter(part => required_count == (if part.is_required { 1 } else { 0 }))
+    }
+  }
+}
+
 fn Form.can_omit(self, name: Str) -> Bool {
   claim result == not @always_fills(name)
 

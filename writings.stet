@@ -22,15 +22,10 @@ fn Rule.writings(self, schema: Schema, goals: Map<Text, Goal>, edit budget: Budg
 
   // A lone part saves the brackets, which the cost of each part by itself doesn't show. That's so
   // unless it would be split, and then it's one of the texts above.
-  for pattern in @form.patterns() {
-    required_count = pattern.count(part => part.is_required)
-    for part in pattern {
-      can_be_alone = required_count == (if part.is_required { 1 } else { 0 })
-      if not can_be_alone { continue }
-      writings.list += @values(:list, schema, goals, part, edit budget).filter_map(value => {
-        if @splits(value) { none } else { @writing(:list, schema, goals, [value], edit budget) }
-      })
-    }
+  for part in @form.lone_parts() {
+    writings.list += @values(:list, schema, goals, part, edit budget).filter_map(value => {
+      if @splits(value) { none } else { @writing(:list, schema, goals, [value], edit budget) }
+    })
   }
 
   writings
@@ -334,9 +329,9 @@ fn Part.is_contested(self, goals: Map<Text, Goal>) -> Bool {
 }
 
 // Returns the fields that several shorthands cover, and that something could give a wrong value.
-fn contested_fields(schema: Schema, goals: Map<Text, Goal>) -> List<Text> {
+fn contested_fields(rules: Map<Size, read Rule>, goals: Map<Text, Goal>) -> List<Text> {
   var cover_counts = Map<Text, Int>(), at_risk = Set<Text>()
-  for _, rule in schema.rules {
+  for _, rule in rules {
     for name in rule.covered { cover_counts.increment(name) }
     for name, default in rule.resets {
       if default != goals[name].value { at_risk.add(name) }
