@@ -70,7 +70,7 @@ When such a shorthand's value is a text, as a member or bare, it's split into pi
 - Nothing separates inside round or square brackets, which may nest, and which stay in the piece, as in `"solid rgb(1, 2, 3)"`. If they don't pair up, the problem is `:parts_do_not_fit`, which prints as `border: expected a text whose brackets pair up`. There's no quoting or escaping.
 - A piece that's exactly a JSON number, `true`, `false` or `null` has that value for a part whose fields all accept it, and is otherwise text. So `80` is a number for a port and text for a tag. Numbers keep their spelling. A piece is never a list or an object.
 
-From there, pieces follow the rules for parts. One that fits a part as a number and another as text can make the shorthand ambiguous. An error may give a piece's position, but never the piece.
+From there, pieces follow the rules for parts. One that fits a part as a number and another as text can make the shorthand ambiguous. An error may give a piece's position, but never the piece. A text with too many pieces is refused in about the time and memory that it takes to accept one of its size.
 
 A contraction writes a text, with one separator between pieces, only if it reads back in just one way, as the very values that it was made from. Otherwise it uses a list or explicit fields. Where the same parts are as short in a text as in a list, it writes the text.
 
@@ -164,7 +164,7 @@ It's also proved that reordering the outermost record's members changes neither 
 - They cover the calls that return a record or an error. That no call panics or runs forever is only tested.
 - They say whether a record is refused, but not with which error. That an ambiguous one is refused as `ambiguous`, at the right path, is only tested.
 - They rely on `Kind.accepts` to say which values a kind takes, which is only tested.
-- They rely on [pieces.stet](pieces.stet) to find a text's pieces, whether its brackets pair up, and what a piece spells, which is only tested.
+- They rely on [pieces.stet](pieces.stet) to find a text's pieces, up to one more than the shorthand can take, whether its brackets pair up, and what a piece spells, which is only tested.
 - They start from a schema that `Schema(…)` accepted, and don't say which declarations it refuses. That, and the helpers that build declarations, such as `positional`, `four_sides`, `in_order`, `merging_map` and `section` with its default, are only tested.
 
 **Checked on every call:** a contraction expands to the same full record as the record that it was made from, whether or not the limit was reached. Over a base, that's what a layer means over that base, or what a whole record means alone. If a bug broke that, the call would panic and not return a wrong answer.

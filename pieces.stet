@@ -1,8 +1,9 @@
 // Splits a text into the pieces that stand for a shorthand's parts, and joins values into one.
 import json { Number, Tree }
 
-// Returns none if the text's brackets don't pair up.
-pub fn split(text: Str, separator: Char) -> List<Text>? {
+// Returns the first `at_most` pieces, or none unless all of the text's brackets pair up. There's
+// always a limit, as a text's pieces can take many times the memory that it does.
+pub fn split(text: Str, separator: Char, at_most: Size) -> List<Text>? {
   var pieces = List<Text>(), piece = "", awaited = List<Char>()
   for c in text.chars {
     match c {
@@ -12,18 +13,20 @@ pub fn split(text: Str, separator: Char) -> List<Text>? {
       else => {}
     }
 
-    if awaited.is_empty() and separates(c, separator) {
-      pieces.push(replace(edit piece, ""))
-    } else {
+    if pieces.size == at_most { continue }
+    if not awaited.is_empty() or not separates(c, separator) {
       piece.push_char(c)
+    } else if is_piece(piece, separator) {
+      pieces.push(replace(edit piece, ""))
     }
   }
 
   if not awaited.is_empty() { return none }
-  pieces.push(piece)
-  if separator == ' ' { pieces.retain(kept => not kept.is_empty()) }
+  if pieces.size < at_most and is_piece(piece, separator) { pieces.push(piece) }
   pieces
 }
+
+fn is_piece(text: Str, separator: Char) -> Bool { separator != ' ' or not text.is_empty() }
 
 fn separates(c: Char, separator: Char) -> Bool {
   c == separator or (separator == ' ' and c is '\t' | '\n' | '\r')
@@ -44,7 +47,7 @@ pub fn join(values: [Tree], separator: Char) -> Text? {
   var pieces = List<Text>()
   for value in values { pieces.push(try spelling(value)) }
   text = pieces.join("{separator}")
-  if split(text, separator) == pieces { text } else { none }
+  if split(text, separator, pieces.size + 1) == pieces { text } else { none }
 }
 
 fn spelling(value: Tree) -> Text? {

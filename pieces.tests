@@ -1,6 +1,8 @@
 import ./tests/model { pieces_of }
 
-test split {
+fn split_all(text: Str, separator: Char) -> List<Text>? { split(text, separator, text.size + 1) }
+
+test split_all {
   " 4 \t\r\n8\n", ' '      => ["4", "8"]
   "a\u{c}b\u{a0}c", ' '    => ["a\u{c}b\u{a0}c"]
   " \t", ' '               => []
@@ -15,16 +17,20 @@ test split {
 }
 
 test "brackets have to pair up" {
-  expect split(each("(", "[", ")", "]", "(]", "[)", ")(", "([)]", "(()", "())"), ' ') is none
+  expect split_all(each("(", "[", ")", "]", "(]", "[)", ")(", "([)]", "(()", "())"), ' ') is none
 }
 
-test "every text of up to five awkward characters is split as in the model" {
+test "every text of up to five awkward characters is split as in the model, up to any limit" {
   separator: Char = each(' ', '×')
   var texts: List<Text> = [""]
   for _ in 0..5 {
     texts = texts.flat_map(text => "()[] \n×é".char_list().map(c => "{text}{c}"))
     for text in texts {
-      expect (text, split(text, separator)) == (text, pieces_of(text, separator))
+      expected = pieces_of(text, separator)
+      for at_most in 0..=6 {
+        expect (text, split(text, separator, at_most))
+          == (text, expected.map(all => copy all.first_items(at_most)))
+      }
     }
   }
 }

@@ -8,6 +8,10 @@ data Token { value: Tree, literal: Tree? = none }
 fn Rule.read(self, schema: Schema, written: Tree) -> Map<Text, Tree> fails Problem {
   claim succeeds == @can_read(schema, written)
   claim if succeeds {
+    @written_tokens(written) is some(all) and all.size <= @form.most_parts()
+  }
+
+  claim if succeeds {
     every name: Text {
       every value: Tree {
         (result.get(name) == value) == @gives(schema, written, name, value)
@@ -16,6 +20,8 @@ fn Rule.read(self, schema: Schema, written: Tree) -> Map<Text, Tree> fails Probl
   }
 
   tokens = @tokens_in(written) else fail :parts_do_not_fit("a text whose brackets pair up")
+  proof refuses_too_many(schema, @form, tokens)
+  proof refuses_too_many(schema, @form, @written_tokens(written) else [])
   proof count_patterns(schema, @form, tokens)
   parts = match @form {
     :positional(patterns) => matching_pattern(schema, patterns, tokens)
@@ -42,14 +48,19 @@ fn Rule.read(self, schema: Schema, written: Tree) -> Map<Text, Tree> fails Probl
   offered
 }
 
-// Returns none for a text whose brackets don't pair up.
+// Returns none for a text whose brackets don't pair up. A record can have millions of parts, and
+// one too many is enough to refuse it, so this stops there.
 fn Rule.tokens_in(self, written: Tree) -> List<Token>? {
-  claim result == @written_tokens(written)
+  claim (result is none) == (@written_tokens(written) is none)
+  claim if result is some(tokens) and @written_tokens(written) is some(all) {
+    if all.size <= @form.most_parts() { tokens == all } else { tokens.size > @form.most_parts() }
+  }
 
+  enough = @form.most_parts() + 1
   match written {
     :text(text) if @separator is some(separator) =>
-      (try pieces.split(text, separator)).map(piece => piece_token(piece))
-    :list(items) => items.map(value => Token { value })
+      (try pieces.split(text, separator, enough)).map(piece => piece_token(piece))
+    :list(items) => items.first_items(enough).map(value => Token { value })
     else => [Token { value: written }]
   }
 }

@@ -2,11 +2,16 @@
 part of shorthand
 
 // Only a text is split, and only if the shorthand has a separator. Nothing else has a literal.
+//
+// A text with too many pieces keeps just one too many. That changes nothing, since
+// `refuses_too_many` shows that it has no reading either way.
 spec fn Rule.written_tokens(self, written: Tree) -> List<Token>? {
   match written {
-    :text(text) if @separator is some(separator) => (try pieces.split(text, separator)).map(
-      piece => Token { value: :text(piece), literal: pieces.literal(piece) }
-    )
+    :text(text) if @separator is some(separator) => (try pieces.split(
+      text,
+      separator,
+      @form.most_parts() + 1,
+    )).map(piece => Token { value: :text(piece), literal: pieces.literal(piece) })
     :list(items) => items.map(value => Token { value })
     else => [Token { value: written }]
   }

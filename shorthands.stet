@@ -72,6 +72,13 @@ fn Form.patterns(self) -> List<List<Part>> {
   }
 }
 
+fn Form.most_parts(self) -> Size {
+  match self {
+    :positional(patterns) => patterns.max_by(pattern => pattern.size)?.size else 0
+    :any_order(parts) => parts.size
+  }
+}
+
 // Returns the parts that can be written with no other.
 fn Form.lone_parts(self) -> List<Part> {
   match self {

@@ -26,6 +26,14 @@ proof fn count_patterns(schema: Schema, form: Form, tokens: [Token]) {
   }
 }
 
+proof fn refuses_too_many(schema: Schema, form: Form, tokens: [Token]) {
+  claim every way: List<Size> {
+    if form.allows(schema, tokens, way) { tokens.size <= form.most_parts() }
+  } by {
+    if form is :any_order(parts) { pigeonhole_in_range(way, part => part, 0, parts.size) }
+  }
+}
+
 // The first `count` parts have been put over the resets.
 spec fn Rule.has_offered(
   self,
