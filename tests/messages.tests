@@ -1,7 +1,7 @@
 // Programs log errors, so each has to be one line that's fit to print.
 import json
-import shorthand { Schema, field, merging_map }
-import ./helpers { contracted, expanded }
+import shorthand { Schema, field, in_order, merging_map, section_map }
+import ./helpers { contracted, expanded, expanded_over, integers }
 
 fn site() -> Schema {
   Schema([merging_map("services", Schema([field("image", :text)], bare: "image"))])
@@ -22,4 +22,45 @@ test "an entry's name is escaped in an error, but not in a record" {
   (short, full) = (shape.replace("@", `"redis"`), shape.replace("@", `{"image":"redis"}`))
   expect expanded(site(), short) == full
   expect contracted(site(), full) == short
+}
+
+const escaped: List<(Int, Int)> = [
+  (0x7f, 0x9f),
+  (0x61c, 0x61c),
+  (0x200e, 0x200f),
+  (0x2028, 0x202e),
+  (0x2066, 0x2069),
+]
+
+test "a path escapes just the listed characters, and quotes every other as JSON does" {
+  set_time_limit(120s)
+  schema = site()
+  for block in 0..0x1100 {
+    var name = "", path = ""
+    for code in block * 256..(block + 1) * 256 {
+      c = Char.of(u32(code)) else continue
+      name.push_char(c)
+      quoted = json.quote("{c}")
+      is_escaped = escaped.any(((first, last)) => first <= code <= last)
+      if is_escaped { path += `\u` + code.hex(4) } else { path += quoted[1..quoted.size - 1] }
+    }
+
+    expect expanded(schema, `{` + json.quote(name) + `:1}`)
+      == "\"{path}\": no field or shorthand has this name"
+  }
+}
+
+test "every sort of name in a path is escaped" {
+  name = "\u{2028}"
+  empty = Schema([])
+  (schema, shape, path): (Schema, Text, Text) = each(
+    (Schema([field(name, :text, :text(""))]), `{"@":null}`, `"\u2028"`),
+    (Schema(integers("x"), [in_order(name, ["x"])]), `{"@":null}`, `"\u2028"`),
+    (Schema([section_map("m", empty)]), `{"m":{"@":null}}`, `m."\u2028"`),
+    (Schema([merging_map("m", empty)]), `{"m":{"@":{"@":1}}}`, `m."\u2028"."\u2028"`),
+  )
+
+  written = shape.replace("@", name)
+  expect expanded_over(schema, written, `{}`).starts_with("{path}: ")
+  expect expanded_over(schema, `{}`, written).starts_with("(base).{path}: ")
 }
