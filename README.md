@@ -86,6 +86,8 @@ A contraction writes a text, with one separator between pieces, only if it reads
 
 Each fails with an `Error`, which has a `path` and a `problem`, and prints as `font.size: expected a number` or `size: ambiguous: could mean (width = part 1) or (height = part 1)`, where parts are counted from 1. An error never holds a written or inherited value. It does hold names: those of fields, shorthands, unknown members and a map's entries.
 
+In a path, a name with anything but ASCII letters, digits, `_` and `-` is quoted as in JSON. So that it can't break or reverse a line of a log, U+007F to U+009F, U+061C, U+200E, U+200F, U+2028 to U+202E and U+2066 to U+2069 are escaped too, as in `services."a\u202eb".image`.
+
 Whatever the order of the members, a field takes the first of these that there is:
 1. Its explicit value.
 2. What the narrowest shorthands give it or reset it to. One is narrower than another if it covers only some of the other's fields. If those that are left disagree, the record is refused.
@@ -178,4 +180,4 @@ It's also proved that reordering the outermost record's members changes neither 
 
 Expansion and contraction are compared with an exhaustive model on thousands of small random schemas. Those have every kind, bare values, layers, separators, values that a text could split or confuse, and every sort of section up to three deep. Contraction is compared again under small limits, which stop its search at every stage. Splitting is compared on every text of up to five awkward characters.
 
-That an error holds no value is tested by changing the values and expecting the same error, and for texts by examples. Mistakes in shorthands are tested on generated declarations, and the time and memory at the limit on generated tangles of shorthands. The rest is tested by examples.
+That an error holds no value is tested by changing the values and expecting the same error, and for texts by examples. A path's quoting is tested on every character. Mistakes in shorthands are tested on generated declarations, and the time and memory at the limit on generated tangles of shorthands. The rest is tested by examples.

@@ -85,5 +85,17 @@ fn Error.under(take self, outer: Str) -> Error {
 fn member_path(name: Str) -> Text {
   is_plain =
     not name.is_empty() and name.bytes.all(c => c.is_letter() or c.is_digit() or c is '_' | '-')
-  if is_plain { name } else { json.quote(name) }
+  if is_plain { return name }
+
+  var quoted = ""
+  for c in json.quote(name).chars {
+    if can_disturb_line(c) { quoted.add("\\u{Int(c).hex(4)}") } else { quoted.push_char(c) }
+  }
+
+  quoted
+}
+
+// These are the controls, line breaks and marks of direction that JSON leaves as they are.
+fn can_disturb_line(c: Char) -> Bool {
+  Int(c) is 0x7f..=0x9f | 0x61c | 0x200e | 0x200f | 0x2028..=0x202e | 0x2066..=0x2069
 }
