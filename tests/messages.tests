@@ -64,3 +64,23 @@ test "every sort of name in a path is escaped" {
   expect expanded_over(schema, written, `{}`).starts_with("{path}: ")
   expect expanded_over(schema, `{}`, written).starts_with("(base).{path}: ")
 }
+
+fn words(count: Size) -> List<Text> { List.filled_by(count, at => "Region{at}") }
+
+fn spelled_out(count: Size) -> Text { words(count).map(word => "\"{word}\"").join(" or ") }
+
+fn place(zones: Size) -> Schema {
+  Schema([field("zone", :word(words(zones)))] + integers("x y"), [
+    in_order("at", ["zone", "x", "y"]),
+  ])
+}
+
+test "a misspelled word's error gives just the count of more than 20 words" {
+  misspelled = `{"zone":"Regoin"}`
+  expect expanded(place(600), misspelled) == "zone: expected one of 600 words"
+  expect expanded(place(21), misspelled) == "zone: expected one of 21 words"
+  expect expanded(place(20), misspelled) == "zone: expected {spelled_out(20)}"
+  expect expanded(place(600), `{"at":"Regoin"}`)
+    == "at: expected [one of 600 words] or [one of 600 words, an integer] "
+      + "or [one of 600 words, an integer, an integer]"
+}
