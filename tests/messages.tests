@@ -1,6 +1,6 @@
 // Programs log errors, so each has to be one line that's fit to print.
 import json
-import shorthand { Schema, field, in_order, merging_map, section_map }
+import shorthand { Kind, Schema, any_order, field, in_order, merging_map, optional, section_map }
 import ./helpers { contracted, expanded, expanded_over, integers }
 
 fn site() -> Schema {
@@ -83,4 +83,23 @@ test "a misspelled word's error gives just the count of more than 20 words" {
   expect expanded(place(600), `{"at":"Regoin"}`)
     == "at: expected [one of 600 words] or [one of 600 words, an integer] "
       + "or [one of 600 words, an integer, an integer]"
+}
+
+test "each list of words is counted or spelled out by its own length, wherever it's described" {
+  count = each(1, 19, 20, 21, 22, 1_000)
+  listed = Kind.word(words(count))
+  wording = if count > 20 { "one of {count} words" } else { spelled_out(count) }
+  (kind, expected): (Kind, Text) = each(
+    (listed, wording),
+    (Kind.list(listed), "a list (each item {wording})"),
+    (Kind.either([:null, :list(listed)]), "null or a list (each item {wording})"),
+    (Kind.either([listed, :word(["UTC"])]), "{wording} or \"UTC\""),
+  )
+
+  shorthands = [in_order("ordered", ["zone"]), any_order("unordered", [optional(["zone"])])]
+  schema = Schema([field("zone", kind)], shorthands)
+  expect expanded(schema, `{"zone":1}`) == "zone: expected {expected}"
+  expect expanded(schema, `{"ordered":1}`) == "ordered: expected [{expected}]"
+  expect expanded(schema, `{"unordered":1}`)
+    == "unordered: expected [optionally {expected}] in any order"
 }
