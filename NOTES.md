@@ -22,6 +22,8 @@
 - A name that's neither a field nor a shorthand is refused.
 - A shorthand that's ambiguous or doesn't fit is refused even if explicit fields override all of it.
 - A record with several faults is refused for just one. An unknown name, or a shorthand that's ambiguous or doesn't fit, is reported before any fault in that record's fields or sections.
+- In an error, each list of words is counted by itself and as it was declared, so an `:either` of two lists of 15 spells out all 30.
+- An error describes a part by its fields' kinds, and gives each wording once, so two different lists of 600 words are just `one of 600 words`.
 - Null is an ordinary value of a plain field, and never means "use the default".
 - Plain values are compared as they're written, so 1 isn't 1.0, and the order of an object's members counts inside one.
 - A map of sections keeps its names in the order that they were written, and the same sections in another order are another map.

@@ -84,7 +84,7 @@ A contraction writes a text, with one separator between pieces, only if it reads
 | `schema.contract_whole_over(record, base)` | The shortest layer that gives, over `base`, what [the record means alone](#saving-over-a-base), within the same limit |
 | `contraction`, `contraction_over` and `contraction_whole_over`, with the same arguments | A `Contraction`, with the same writing in `written`, and `is_shortest` |
 
-Each fails with an `Error`, which has a `path` and a `problem`, and prints as `font.size: expected a number` or `size: ambiguous: could mean (width = part 1) or (height = part 1)`, where parts are counted from 1. An error never holds a written or inherited value. It does hold names: those of fields, shorthands, unknown members and a map's entries.
+Each fails with an `Error`, which has a `path` and a `problem`, and prints as `font.size: expected a number` or `size: ambiguous: could mean (width = part 1) or (height = part 1)`, where parts are counted from 1. An error never holds a written or inherited value. It does hold names: those of fields, shorthands, unknown members and a map's entries. A kind with more than 20 words is described by their count, as in `zone: expected one of 600 words`.
 
 In a path, a name with anything but ASCII letters, digits, `_` and `-` is quoted as in JSON. So that it can't break or reverse a line of a log, U+007F to U+009F, U+061C, U+200E, U+200F, U+2028 to U+202E and U+2066 to U+2069 are escaped too, as in `services."a\u202eb".image`.
 

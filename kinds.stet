@@ -42,6 +42,8 @@ fn Kind.steps(self) -> Int {
   }
 }
 
+const most_words_spelled_out = 20
+
 fn Kind.description(self) -> Text {
   match self {
     :anything => "anything"
@@ -50,6 +52,7 @@ fn Kind.description(self) -> Text {
     :integer => "an integer"
     :number => "a number"
     :text => "text"
+    :word(words) if words.size > most_words_spelled_out => "one of {words.size} words"
     :word(words) => words.map(word => json.quote(word)).join(" or ")
     :list(kind) => "a list (each item {kind.description()})"
     :either(kinds) => kinds.map(kind => kind.description()).join(" or ")
