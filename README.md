@@ -180,4 +180,4 @@ It's also proved that reordering the outermost record's members changes neither 
 
 Expansion and contraction are compared with an exhaustive model on thousands of small random schemas. Those have every kind, bare values, layers, separators, values that a text could split or confuse, and every sort of section up to three deep. Contraction is compared again under small limits, which stop its search at every stage. Splitting is compared on every text of up to five awkward characters.
 
-That an error holds no value is tested by changing the values and expecting the same error, and for texts by examples. A path's quoting is tested on every character. Mistakes in shorthands are tested on generated declarations, and the time and memory at the limit on generated tangles of shorthands. The rest is tested by examples.
+That an error holds no value is tested by changing the values and expecting the same error, and for texts by examples. A path's quoting is tested on every character. Mistakes in shorthands are tested on generated declarations, and the time and memory at the limit on generated tangles of shorthands. For 14 of those that reach the limit, the work is also counted, in the same way on any machine, and a test fails if it grows by more than half. The rest is tested by examples.

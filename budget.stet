@@ -2,7 +2,8 @@
 // always stops at the same place.
 //
 // Whatever the search repeats has to be charged for its size, since one pass of a loop may handle
-// one field or hundreds. test/tangled.sh checks that the charges keep up with the real cost.
+// one field or hundreds. test/tangled.sh checks that the charges keep up with the real cost, and
+// stress/tangled.tests that a search at the limit does no more than its usual work.
 import json { Tree }
 
 // A step takes about 10 ns, and an item of a list, a set or a map takes about 30 bytes.

@@ -109,14 +109,21 @@ fn draw_record(edit rng: Rng, names: [Text], sharing: Sharing, chance: F64) -> T
   record
 }
 
-// Returns what's wrong with the contraction that this seed draws.
-fn fault_at(seed: Int, separator: Char?) -> Text? {
+data Tangle { names: List<Text>, schema: Schema, base: Tree, full: Tree }
+
+fn draw_tangle(seed: Int, separator: Char?) -> Tangle {
   var rng = random.new(seed)
   names = List.filled_by(one_of(edit rng, [30, 80, 200, 200]), at => "field{at}")
   sharing = Sharing.all[seed % Sharing.all.size]
   schema = draw_schema(edit rng, names, sharing, separator)
   base = draw_record(edit rng, names, sharing, one_of(edit rng, [0.0, 0.5]))
   full = draw_record(edit rng, names, sharing, one_of(edit rng, [0.1, 0.5, 1.0]))
+  Tangle { names, schema, base, full }
+}
+
+// Returns what's wrong with the contraction that this seed draws.
+fn fault_at(seed: Int, separator: Char?) -> Text? {
+  Tangle { names, schema, base, full } = draw_tangle(seed, separator)
   short = tasks.isolated(
     limits,
     () => schema.contract_over(full, base),
