@@ -11,7 +11,16 @@ import shorthand {
 }
 import tasks
 
-const limits = tasks.Limits { cpu: :total(8s), memory: 500 << 20 }
+fn limits(time: Duration) -> tasks.Limits { tasks.Limits { cpu: :total(time), memory: 500 << 20 } }
+
+// A slow machine gets longer, by the time that it takes for some work that isn't the package's.
+fn a_few_seconds() -> Duration {
+  start = Clock.monotonic()
+  var counts = Map<List<Int>, Int>()
+  for at in 0..5_000_000 { counts.increment(List.filled(8, at % 50_000)) }
+  if counts.size != 50_000 { panic("the lists were miscounted") }
+  max(8s, (Clock.monotonic() - start) * 60)
+}
 
 // The last is in some of the values.
 const separators: List<Char> = [' ', '→', '1']
@@ -122,10 +131,10 @@ fn draw_tangle(seed: Int, separator: Char?) -> Tangle {
 }
 
 // Returns what's wrong with the contraction that this seed draws.
-fn fault_at(seed: Int, separator: Char?) -> Text? {
+fn fault_at(seed: Int, separator: Char?, time: Duration) -> Text? {
   Tangle { names, schema, base, full } = draw_tangle(seed, separator)
   short = tasks.isolated(
-    limits,
+    limits(time),
     () => schema.contract_over(full, base),
   ) catch tasks.StopReport(stop) {
     return "{stop}"
@@ -143,7 +152,7 @@ fn fault_at(seed: Int, separator: Char?) -> Text? {
 
 // The record has to be read too. Here each value fits every part before its own, so it can't be
 // placed until all of those are taken, and 50 shorthands are written in that way.
-fn fault_in_reading() -> Text? {
+fn fault_in_reading(time: Duration) -> Text? {
   names = List.filled_by(200, at => "field{at}")
   fields = List.filled_by(names.size, at => field(names[at], Sharing.nested.kind(at)))
   parts = names.reversed().map(name => required([name]))
@@ -151,10 +160,7 @@ fn fault_in_reading() -> Text? {
   values = Tree.list(List.filled_by(names.size, at => Sharing.nested.values(at)[1]))
   var record = json.from_members([])
   for at in 0..50 { _ = record.put("s{at}", values) }
-  _ = tasks.isolated(
-    tasks.Limits { ..limits, cpu: :total(4s) },
-    () => schema.contract(record),
-  ) catch tasks.StopReport(stop) {
+  _ = tasks.isolated(limits(time), () => schema.contract(record)) catch tasks.StopReport(stop) {
     return "{stop}"
   }
 
@@ -163,19 +169,20 @@ fn fault_in_reading() -> Text? {
 
 fn main() -> u8 {
   count = Env.args().first()?.to_int() else 42
+  time = a_few_seconds()
   var status: u8 = 0
-  if fault_in_reading() is some(fault) {
+  if fault_in_reading(time / 2) is some(fault) {
     Console.print("written with every shorthand: {fault}")
     status = 1
   }
 
   for seed in 0..count {
-    if fault_at(seed, none) is some(fault) {
+    if fault_at(seed, none, time) is some(fault) {
       Console.print("seed {seed}: {fault}")
       status = 1
     }
 
-    if seed % 4 == 0 and fault_at(seed, separators[seed % separators.size]) is some(fault) {
+    if seed % 4 == 0 and fault_at(seed, separators[seed % separators.size], time) is some(fault) {
       Console.print("seed {seed}, with a separator: {fault}")
       status = 1
     }
