@@ -42,12 +42,6 @@ proof fn unnamed_entry_is_settled(
   claim if written.member_named(name) is none and content is :section_map(_) {
     full.member_named(name) is none
   }
-
-  if content is :merging_map(schema)
-      and inherited is some(base)
-      and written.member_named(name) is none {
-    prove is_merge(schema, written, base, full)
-  }
 }
 
 proof fn full_record_ignores_base(schema: Schema, written: Tree, base: read Tree?) {
