@@ -6,12 +6,11 @@ part of shorthand
 // A text with too many pieces keeps just one too many. That changes nothing, since
 // `refuses_too_many` shows that it has no reading either way.
 spec fn Rule.written_tokens(self, written: Tree) -> List<Token>? {
+  enough = @form.most_parts() + 1
   match written {
-    :text(text) if @separator is some(separator) => (try pieces.split(
-      text,
-      separator,
-      @form.most_parts() + 1,
-    )).map(piece => Token { value: :text(piece), literal: pieces.literal(piece) })
+    :text(text) if @separator is some(separator) => (try pieces.split(text, separator, enough)).map(
+      piece => Token { value: :text(piece), literal: pieces.literal(piece) }
+    )
     :list(items) => items.map(value => Token { value })
     else => [Token { value: written }]
   }
