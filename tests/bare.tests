@@ -1,7 +1,8 @@
 import shorthand {
-  Schema, SchemaError, field, four_sides, optional_section, section, section_list, section_map,
+  Omitted, Schema, SchemaError, field, four_sides, in_order, optional_section, section,
+  section_list, section_map,
 }
-import ./helpers { expanded, expanded_over, integers }
+import ./helpers { contracted_over, expanded, expanded_over, integers }
 
 fn plugin() -> Schema {
   Schema([field("name", :anything)] + integers("level"), bare: "name")
@@ -32,4 +33,11 @@ test "an unknown name or a section can't be bare" {
   declared =
     each(section("p", plugin()), optional_section("p", plugin()), section_map("p", plugin()))
   expect Schema([declared], bare: each("p", "q")) fails SchemaError { mistake: :cannot_be_bare, .. }
+}
+
+test "an empty layer contracts to a bare digit only if that resets nothing it inherited" {
+  (omitted, short): (Omitted, Text) = each((Omitted.keep, `1`), (Omitted.reset, `{}`))
+  schema = Schema(integers("a b c"), [in_order("ab", ["a", "b"], 1, omitted)], bare: "ab")
+  expect contracted_over(schema, `{}`, `[1,2]`) == short
+  expect contracted_over(schema, `{"c":3}`, `[1,2]`) == `{"c":3}`
 }

@@ -20,6 +20,12 @@ test "a number keeps its spelling" {
   expect contracted(Schema([field("a", :number, tree("1"))]), `{"a":1.0}`) == `{"a":1.0}`
 }
 
+test "an object is only its field's default if its members are in the same order" {
+  schema = Schema([field("extra", :anything, tree(`{"a":1,"b":2}`))])
+  expect contracted(schema, `{"extra":{"a":1,"b":2}}`) == `{}`
+  expect contracted(schema, `{"extra":{"b":2,"a":1}}`) == `{"extra":{"b":2,"a":1}}`
+}
+
 test "a bare value is used if it says everything" {
   expect contracted(plugin(), `{"name":"a","level":0}`) == `"a"`
   record = each(`{"name":"a","level":1}`, `{"name":null}`, `{"name":{"name":1}}`)

@@ -2,10 +2,10 @@
 import json { Tree }
 import shorthand {
   Contraction, Field, Omitted, Schema, any_order, field, in_order, merging_map, optional,
-  four_sides, section, section_list,
+  four_sides, positional, section, section_list,
 }
 import tasks
-import ./helpers { contracted_over, contracted_whole_over, integers, separated, tree }
+import ./helpers { contracted, contracted_over, contracted_whole_over, integers, separated, tree }
 
 // A row's or a column's cells, which `cell` names.
 fn cells(size: Size, cell: fn(Int) -> Text) -> List<Text> { List.filled_by(size, at => cell(at)) }
@@ -208,4 +208,17 @@ test "a bare digit is still shorter than writing nothing" {
 
   expect contracted_over(box, record, record) == short
   expect contracted_whole_over(box, record, record) == short
+}
+
+test "a narrow shorthand mends a wide one, whether or not the group before them changed" {
+  schema = Schema(integers("x y one two three four"), [
+    in_order("at", ["x", "y"]),
+    positional("all", [[["one", "two", "three", "four"]]]),
+    positional("end", [[["three", "four"]]]),
+  ])
+
+  record = `{"x":1,"y":2,"one":1,"two":1,"three":2,"four":2}`
+  expect contracted(schema, record) == `{"at":[1,2],"all":1,"end":2}`
+  expect contracted_over(schema, record, `{"at":[1,2]}`) == `{"all":1,"end":2}`
+  expect contracted_whole_over(schema, record, `{"at":[1,2]}`) == `{"all":1,"end":2}`
 }

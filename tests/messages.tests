@@ -1,6 +1,8 @@
 // Programs log errors, so each has to be one line that's fit to print.
 import json
-import shorthand { Kind, Schema, any_order, field, in_order, merging_map, optional, section_map }
+import shorthand {
+  Kind, Schema, any_order, field, in_order, merging_map, optional, positional, section_map,
+}
 import ./helpers { contracted, expanded, expanded_over, integers }
 
 fn site() -> Schema {
@@ -102,4 +104,16 @@ test "each list of words is counted or spelled out by its own length, wherever i
   expect expanded(schema, `{"ordered":1}`) == "ordered: expected [{expected}]"
   expect expanded(schema, `{"unordered":1}`)
     == "unordered: expected [optionally {expected}] in any order"
+}
+
+test "a part's error gives each wording once, even for two different lists of words" {
+  fields = [field("start", :word(words(600))), field("end", :word(copy words(1_200)[600..]))]
+  schema = Schema(fields, [positional("both", [[["start", "end"]]])])
+  expect expanded(schema, `{"both":"x"}`) == "both: expected [one of 600 words]"
+}
+
+test "either of two short lists of words is spelled out in full, in the order declared" {
+  kind = Kind.either(words(30).chunks(15).map(half => Kind.word(copy half)))
+  expect expanded(Schema([field("zone", kind)]), `{"zone":"x"}`)
+    == "zone: expected {spelled_out(30)}"
 }

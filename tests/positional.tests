@@ -1,5 +1,5 @@
-import shorthand { Schema, SchemaError, Shorthand, field, four_sides, in_order, positional }
-import ./helpers { contracted, contracted_over, expanded, integers, tree }
+import shorthand { Error, Schema, SchemaError, Shorthand, field, four_sides, in_order, positional }
+import ./helpers { contracted, contracted_over, contracted_whole_over, expanded, integers, tree }
 
 fn box() -> Schema {
   Schema(integers("t r b l"), [four_sides("margin", "t", "r", "b", "l")])
@@ -26,6 +26,25 @@ test "four sides contract to the fewest bytes" {
   expect contracted(box(), `{"margin":[100,100,100,0]}`) == `{"margin":100,"l":0}`
   expect contracted(box(), `{"margin":[0,0,0,1]}`) == `{"l":1}`
   expect contracted_over(box(), `{"margin":[0,0]}`, `{"margin":1}`) == `{"margin":0}`
+}
+
+fn margins() -> Schema {
+  sides = ["top", "right", "bottom", "left"].map(side => field(side, :number, tree("0")))
+  Schema(sides, [four_sides("margin", "top", "right", "bottom", "left")])
+}
+
+test "the shortest layer can pin values that it only inherited" {
+  (record, base) = (`{"top":5,"bottom":5}`, `{"margin":[1,2]}`)
+  expect contracted_over(margins(), record, base) == `{"margin":[5,2]}`
+  expect contracted_whole_over(margins(), record, base) == `{"margin":[5,0]}`
+}
+
+test "an unknown name, or parts that don't fit, are reported before a fault in a field" {
+  expect expanded(margins(), `{"top":"x","nope":1}`) == "nope: no field or shorthand has this name"
+  expect margins().expand(tree(`{"top":"x","margin":[]}`)) fails Error {
+    path: "margin",
+    problem: :parts_do_not_fit(_),
+  }
 }
 
 test "in_order takes from `at_least` parts up to one for each field" {

@@ -1,7 +1,7 @@
 import shorthand {
   Schema, SchemaError, field, in_order, optional_section, section, section_list, section_map,
 }
-import ./helpers { expanded, expanded_over, integers }
+import ./helpers { contracted_over, contracted_whole_over, expanded, expanded_over, integers }
 
 fn point() -> Schema { Schema(integers("x y"), [in_order("at", ["x", "y"])]) }
 
@@ -42,6 +42,15 @@ test "each section in a map is expanded, and inherits nothing" {
     == `{"ps":{"a":{"x":1,"y":0}}}`
   expect expanded(schema, `{"ps":{"a":{"y":""}}}`) == "ps.a.y: expected an integer"
   expect expanded(schema, `{"ps":[]}`) == "ps: expected a record"
+}
+
+test "a layer inherits the sections that it leaves out, and a whole record has their defaults" {
+  endpoint = Schema(integers("port"))
+  schema = Schema([optional_section("tls", endpoint), section_list("routes", endpoint)])
+  base = `{"tls":{"port":443},"routes":[{"port":80}]}`
+  expect contracted_over(schema, `{}`, base) == `{}`
+  expect contracted_whole_over(schema, `{}`, base) == `{"tls":null,"routes":[]}`
+  expect contracted_whole_over(schema, `{"tls":{}}`, base) == `{"tls":{"port":0},"routes":[]}`
 }
 
 test "a shorthand can't fill a section" {
