@@ -6,10 +6,10 @@ pub module
 import graph { UnionFind }
 import json { Tree }
 import ./assignment { Puzzle }
-import ./budget { Budget, LimitReached, search_limit, weight }
-import ./drafting { Pick, Slot }
 import ./pieces
-import ./planning { Choice, Longhand, Notation, Option }
+import ./search/budget { Budget, LimitReached, search_limit, weight }
+import ./search/drafting { Pick, Slot }
+import ./search/planning { Choice, Longhand, Notation, Option }
 
 part kinds
 part fields
@@ -19,10 +19,9 @@ part reading
 part overlaps
 part expansion
 part contraction
-part groups
 part merging
-part writings
-part notations
+part search/goals, search/shortest, search/bare, search/groups, search/choices
+part search/writings, search/notations
 part reading_specs, expansion_specs, proofs/readings, proofs/records, proofs/order, proofs/entries
 
 // A record's fields, and the shorter ways in which they may be written.
