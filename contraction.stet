@@ -17,8 +17,9 @@ fn contract_checked(schema: Schema, full: Tree, base: read Tree?, limit: Budget)
 data Searches { limit: Budget, are_all_finished: Bool = true }
 
 fn contract_record(schema: Schema, full: Tree, base: read Tree?, edit searches: Searches) -> Tree {
-  var goals = goals_of(schema, full, base, edit searches), budget = copy searches.limit
-  shortest_writing(schema, edit goals, edit budget) catch LimitReached(_) {
+  goals = goals_of(schema, full, base, edit searches)
+  var budget = copy searches.limit
+  shortest_writing(schema, goals, edit budget) catch LimitReached(_) {
     searches.are_all_finished = false
     object_with(schema, goals, chosen: json.from_members([]))
   }

@@ -20,7 +20,7 @@ part overlaps
 part expansion
 part contraction
 part merging
-part search/goals, search/shortest, search/bare, search/groups, search/choices
+part search/goals, search/shortest, search/bare, search/groups, search/contested, search/choices
 part search/writings, search/notations
 part reading_specs, expansion_specs, proofs/readings, proofs/records, proofs/order, proofs/entries
 

@@ -2,7 +2,6 @@
 part of shorthand
 
 // Returns none if no bare value means this record, and may if none is shorter than an object.
-// Nothing is written beside one, so no goal is contested.
 fn shortest_bare(schema: Schema, goals: Map<Text, Goal>, edit budget: Budget) -> Tree? {
   bare = try schema.bare
   if goals.get(bare) is some(goal) {
@@ -13,7 +12,10 @@ fn shortest_bare(schema: Schema, goals: Map<Text, Goal>, edit budget: Budget) ->
   rule = schema.rules[bare]
   if goals.any((name, goal) => goal.is_changed and not rule.covered.has(name)) { return none }
   if goals.all((_, goal) => not goal.is_changed) { return rule.bare_digit(schema, goals) }
-  writings = rule.writings(schema, goals, edit budget).list
+
+  // Nothing is written beside a bare value, so no field is contested.
+  contested = Set<Text>()
+  writings = Writer { rule, schema, goals, contested }.writings(edit budget).list
   values = writings
     .filter(writing => writing.meets_all(goals))
     .map(writing => rule.prefer_text(schema, writing.parts, writing.bare_value(rule), edit budget))

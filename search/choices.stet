@@ -2,15 +2,12 @@
 part of shorthand
 
 // Returns an object of just the shorthands to write.
-fn choose_shorthands(
-  schema: Schema,
-  rules: Map<Size, read Rule>,
-  goals: Map<Text, Goal>,
-  edit budget: Budget,
-) -> Tree {
+fn choose_shorthands(schema: Schema, goals: Map<Text, Goal>, edit budget: Budget) -> Tree {
+  rules = rules_to_search(schema, goals)
+  contested = contested_fields(rules, goals)
   longhands =
     goals.map((_, goal) => Longhand { cost: goal.explicit_cost, is_changed: goal.is_changed })
-  writings = rules.map((_, rule) => rule.writings(schema, goals, edit budget))
+  writings = rules.map((_, rule) => Writer { rule, schema, goals, contested }.writings(edit budget))
   picks = planning.cheapest(longhands, choices_of(rules, goals, writings), edit budget)
 
   var chosen = json.from_members([]), next_extra = writings.size

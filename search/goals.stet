@@ -10,8 +10,6 @@ data Goal {
   // The shortest way that was found to write the value explicitly.
   explicit: Tree,
   explicit_cost: Size,
-  // Whether the best way to write one shorthand for it can depend on another.
-  is_contested: Bool = false,
 }
 
 fn Goal.is_met_by(self, offers: [Offer]) -> Bool {

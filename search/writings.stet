@@ -14,17 +14,25 @@ data Extra { part: Size, value: read Tree, options: List<Option> }
 
 data Writings { list: List<Writing>, extras: List<Extra> = [] }
 
-fn Rule.writings(self, schema: Schema, goals: Map<Text, Goal>, edit budget: Budget) -> Writings {
-  var writings = @writings_in(:list, schema, goals, edit budget)
-  if @separator is not none {
-    writings = writings.merged_with(@writings_in(:text, schema, goals, edit budget))
+// A shorthand, and all that its writings for one record depend on.
+data Writer {
+  rule: read Rule,
+  schema: read Schema,
+  goals: read Map<Text, Goal>,
+  contested: read Set<Text>,
+}
+
+fn Writer.writings(self, edit budget: Budget) -> Writings {
+  var writings = @writings_in(:list, edit budget)
+  if @rule.separator is not none {
+    writings = writings.merged_with(@writings_in(:text, edit budget))
   }
 
   // A lone part saves the brackets, which the cost of each part by itself doesn't show. That's so
   // unless it would be split, and then it's one of the texts above.
-  for part in @form.lone_parts() {
-    writings.list += @values(:list, schema, goals, part, edit budget).filter_map(value => {
-      if @splits(value) { none } else { @writing(:list, schema, goals, [value], edit budget) }
+  for part in @rule.form.lone_parts() {
+    writings.list += @values(:list, part, edit budget).filter_map(value => {
+      if @rule.splits(value) { none } else { @writing(:list, [value], edit budget) }
     })
   }
 
@@ -44,25 +52,17 @@ fn Writings.merged_with(take self, take other: Writings) -> Writings {
   self
 }
 
-fn Rule.writings_in(
-  self,
-  notation: Notation,
-  schema: Schema,
-  goals: Map<Text, Goal>,
-  edit budget: Budget,
-) -> Writings {
-  match @form {
-    :positional(patterns) => @positional_writings(notation, schema, goals, patterns, edit budget)
-    :any_order(parts) => @any_order_writings(notation, schema, goals, parts, edit budget)
+fn Writer.writings_in(self, notation: Notation, edit budget: Budget) -> Writings {
+  match @rule.form {
+    :positional(patterns) => @positional_writings(notation, patterns, edit budget)
+    :any_order(parts) => @any_order_writings(notation, parts, edit budget)
   }
 }
 
 // Returns none if these parts can't be written in this notation, or expansion would refuse them.
-fn Rule.writing(
+fn Writer.writing(
   self,
   notation: Notation,
-  schema: Schema,
-  goals: Map<Text, Goal>,
   take parts: List<read Tree?>,
   edit budget: Budget,
   takes_extras: Bool = false,
@@ -71,13 +71,13 @@ fn Rule.writing(
   value: Tree = if takes_extras and notation is :list {
     :list(values_in(parts))
   } else {
-    try @written_in(notation, parts)
+    try @rule.written_in(notation, parts)
   }
 
-  offered = try @read_back(schema, parts, value, edit budget)
+  offered = try @rule.read_back(@schema, parts, value, edit budget)
   budget.keep(15 + parts.size / 2 + 2 * offered.size)
   var option = Option {
-    cost: member_cost(@name, value),
+    cost: member_cost(@rule.name, value),
     right: Set(),
     wrong: Set(),
     takes_extras,
@@ -85,7 +85,7 @@ fn Rule.writing(
   }
 
   for name, given in offered {
-    goal = goals[name]
+    goal = @goals[name]
     if given == goal.value {
       option.right.add(goal.position)
     } else {
@@ -128,40 +128,34 @@ fn Rule.steps_to_read(self, count: Size, total_weight: Int) -> Int {
   }
 }
 
-fn Rule.positional_writings(
+fn Writer.positional_writings(
   self,
   notation: Notation,
-  schema: Schema,
-  goals: Map<Text, Goal>,
   patterns: [List<Part>],
   edit budget: Budget,
 ) -> Writings {
   drafts = patterns.flat_map(pattern => {
     budget.spend(patterns.size)
     has_rival = patterns.count(other => other.size == pattern.size) > 1
-    @positional_drafts(notation, schema, goals, pattern, has_rival, edit budget)
+    @positional_drafts(notation, pattern, has_rival, edit budget)
   })
 
-  Writings {
-    list: drafts.filter_map(draft => @writing(notation, schema, goals, copy draft, edit budget)),
-  }
+  Writings { list: drafts.filter_map(draft => @writing(notation, copy draft, edit budget)) }
 }
 
 // Where another pattern has the same length, any part may be the one that tells them apart.
-fn Rule.positional_drafts(
+fn Writer.positional_drafts(
   self,
   notation: Notation,
-  schema: Schema,
-  goals: Map<Text, Goal>,
   pattern: [Part],
   has_rival: Bool,
   edit budget: Budget,
 ) -> List<List<read Tree?>> {
   var drafts: List<List<read Tree?>> = [[]]
   for part in pattern {
-    var values = @values(notation, schema, goals, part, edit budget)
-    values.sort_by_int(value => @cost_alone(notation, goals, part, value))
-    if not has_rival and not part.is_contested(goals) { values.truncate(1) }
+    var values = @values(notation, part, edit budget)
+    values.sort_by_int(value => @cost_alone(notation, part, value))
+    if not has_rival and not @is_contested(part) { values.truncate(1) }
     size = drafts.size * values.size * (2 + pattern.size / 2)
     budget.spend(size)
     budget.check_room(size)
@@ -172,24 +166,22 @@ fn Rule.positional_drafts(
   drafts
 }
 
-fn Rule.any_order_writings(
+fn Writer.any_order_writings(
   self,
   notation: Notation,
-  schema: Schema,
-  goals: Map<Text, Goal>,
   parts: [Part],
   edit budget: Budget,
 ) -> Writings {
-  slots = List.filled_by(parts.size, at => @slot(notation, schema, goals, parts, at, edit budget))
-  extra_picks = @extra_picks(schema, slots)
+  slots = List.filled_by(parts.size, at => @slot(notation, parts, at, edit budget))
+  extra_picks = @extra_picks(slots)
   var drafts = drafting.unambiguous_drafts(slots, extra_picks, edit budget), extras = List<Extra>()
   for part, pick in extra_picks {
     value = slots[part].picks[pick].value else panic("an extra has a value")
-    right = Set.of(parts[part].fields.map(name => goals[name].position))
+    right = Set.of(parts[part].fields.map(name => @goals[name].position))
     extras.push(Extra {
       part,
       value,
-      options: [Option { cost: @part_cost(notation, value), right, wrong: Set(), notation }],
+      options: [Option { cost: @rule.part_cost(notation, value), right, wrong: Set(), notation }],
     })
 
     // An extra is charged for a comma or a separator, which a first part doesn't need. So it also
@@ -200,7 +192,7 @@ fn Rule.any_order_writings(
   takes_extras = not extras.is_empty()
   list = drafts.filter_map(draft => {
     values = List.filled_by(parts.size, part => slots[part].picks[try draft[part]].value)
-    @writing(notation, schema, goals, values, edit budget, takes_extras)
+    @writing(notation, values, edit budget, takes_extras)
   })
 
   Writings { list, extras }
@@ -208,7 +200,7 @@ fn Rule.any_order_writings(
 
 // A contested part can be an extra if its value is right for all of its fields and fits no other
 // part, since adding it to a writing then spoils nothing.
-fn Rule.extra_picks(self, schema: Schema, slots: [Slot]) -> Map<Size, Size> {
+fn Writer.extra_picks(self, slots: [Slot]) -> Map<Size, Size> {
   var picks = Map<Size, Size>()
   for part, slot in slots {
     if slot.is_required or not slot.is_contested { continue }
@@ -221,57 +213,49 @@ fn Rule.extra_picks(self, schema: Schema, slots: [Slot]) -> Map<Size, Size> {
 
   // Without extras, the work doubles for each of these parts. With them, it doubles for each
   // shorthand that shares a field, from a higher start. The length is the same either way.
-  is_slower =
-    @covered.any(name => picks.size <= 4 + schema.rules.count((_, rule) => rule.covered.has(name)))
+  is_slower = @rule.covered.any(
+    name => picks.size <= 4 + @schema.rules.count((_, rule) => rule.covered.has(name))
+  )
   if is_slower { Map() } else { picks }
 }
 
 // What could be written for the part `own`, when the parts come in any order.
-fn Rule.slot(
-  self,
-  notation: Notation,
-  schema: Schema,
-  goals: Map<Text, Goal>,
-  parts: [Part],
-  own: Size,
-  edit budget: Budget,
-) -> Slot {
+fn Writer.slot(self, notation: Notation, parts: [Part], own: Size, edit budget: Budget) -> Slot {
   part = parts[own]
   var values: List<read Tree?> = if part.is_required { [] } else { [none] }
-  for value in @values(notation, schema, goals, part, edit budget) {
-    budget.spend(weight(value) * @covered.size * @test_steps)
+  for value in @values(notation, part, edit budget) {
+    budget.spend(weight(value) * @rule.covered.size * @rule.test_steps)
     values.push(value)
   }
 
   var picks = values.map(value => Pick {
     value,
-    cost: @cost_alone(notation, goals, part, value),
-    is_complete: @explicit_cost(goals, part, value) == 0,
-    also_fits: @also_fits(notation, schema, parts, own, value),
+    cost: @cost_alone(notation, part, value),
+    is_complete: @explicit_cost(part, value) == 0,
+    also_fits: @also_fits(notation, parts, own, value),
   })
 
   // A value that fits no other part never adds a reading, so nothing dearer is worth trying.
   picks.sort_by_int(pick => pick.cost)
   clear = picks.find_where(pick => pick.value is not none and pick.also_fits.is_empty())
-  is_contested = part.is_contested(goals)
+  is_contested = @is_contested(part)
   if clear is some(last) and not is_contested { picks.truncate(last + 1) }
   Slot { picks, is_required: part.is_required, is_contested }
 }
 
 // Returns the other parts that a pick for the part `own` could be taken for.
-fn Rule.also_fits(
+fn Writer.also_fits(
   self,
   notation: Notation,
-  schema: Schema,
   parts: [Part],
   own: Size,
   pick: read Tree?,
 ) -> List<Size> {
   value = pick else return []
-  token = @token_for(notation, value) else panic("each pick can be written")
+  token = @rule.token_for(notation, value) else panic("each pick can be written")
   var others = List<Size>()
   for at, part in parts {
-    if at != own and part.accepts_token(schema, token) { others.push(at) }
+    if at != own and part.accepts_token(@schema, token) { others.push(at) }
   }
 
   others
@@ -279,22 +263,16 @@ fn Rule.also_fits(
 
 // Counts the part and the explicit fields that it still needs, as if no other shorthand were
 // written.
-fn Rule.cost_alone(
-  self,
-  notation: Notation,
-  goals: Map<Text, Goal>,
-  part: Part,
-  pick: read Tree?,
-) -> Int {
-  own_cost = if pick is some(value) { @part_cost(notation, value) } else { 0 }
-  own_cost + @explicit_cost(goals, part, pick)
+fn Writer.cost_alone(self, notation: Notation, part: Part, pick: read Tree?) -> Int {
+  own_cost = if pick is some(value) { @rule.part_cost(notation, value) } else { 0 }
+  own_cost + @explicit_cost(part, pick)
 }
 
-fn Rule.explicit_cost(self, goals: Map<Text, Goal>, part: Part, pick: read Tree?) -> Int {
+fn Writer.explicit_cost(self, part: Part, pick: read Tree?) -> Int {
   var cost = 0
   for name in part.fields {
-    goal = goals[name]
-    offered = pick else @resets.get(name)
+    goal = @goals[name]
+    offered = pick else @rule.resets.get(name)
     is_wrong = if offered is some(value) { value != goal.value } else { goal.is_changed }
     if is_wrong { cost += goal.explicit_cost }
   }
@@ -302,49 +280,19 @@ fn Rule.explicit_cost(self, goals: Map<Text, Goal>, part: Part, pick: read Tree?
   cost
 }
 
-fn Rule.values(
-  self,
-  notation: Notation,
-  schema: Schema,
-  goals: Map<Text, Goal>,
-  part: Part,
-  edit budget: Budget,
-) -> List<read Tree> {
-  from goals
+fn Writer.values(self, notation: Notation, part: Part, edit budget: Budget) -> List<read Tree> {
+  from self
 
   var values = List<read Tree>()
-  for name in part.fields { values.push_unique(goals[name].value) }
-  budget.spend(values.sum(value => weight(value)) * part.fields.size * (@test_steps + 5))
-  values.retain(value => part.accepts(schema, value))
+  for name in part.fields { values.push_unique(@goals[name].value) }
+  budget.spend(values.sum(value => weight(value)) * part.fields.size * (@rule.test_steps + 5))
+  values.retain(value => part.accepts(@schema, value))
   if notation is :text {
     budget.spend(100 * values.sum(value => weight(value)))
-    values.retain(value => @survives_text(schema, part, value))
+    values.retain(value => @rule.survives_text(@schema, part, value))
   }
 
   values
 }
 
-fn Part.is_contested(self, goals: Map<Text, Goal>) -> Bool {
-  @fields.any(name => goals[name].is_contested)
-}
-
-// Returns the fields that several shorthands cover, and that something could give a wrong value.
-fn contested_fields(rules: Map<Size, read Rule>, goals: Map<Text, Goal>) -> List<Text> {
-  var cover_counts = Map<Text, Int>(), at_risk = Set<Text>()
-  for _, rule in rules {
-    for name in rule.covered { cover_counts.increment(name) }
-    for name, default in rule.resets {
-      if default != goals[name].value { at_risk.add(name) }
-    }
-
-    for pattern in rule.form.patterns() {
-      for part in pattern {
-        first = goals[part.fields[0]].value
-        if part.fields.any(name => goals[name].value != first) { at_risk.extend(part.fields) }
-      }
-    }
-  }
-
-  cover_counts.keys()
-    .filter(name => cover_counts[name] > 1 and (goals[name].is_changed or at_risk.has(name)))
-}
+fn Writer.is_contested(self, part: Part) -> Bool { part.fields.any(name => @contested.has(name)) }
