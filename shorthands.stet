@@ -109,8 +109,8 @@ type Rule {
   resets: Map<Text, Tree>,
   // The most steps that one of its fields takes to test a short value.
   test_steps: Int,
-  // The positions, among the schema's rules, of those that this one beats.
-  wider: List<Size> = [],
+  // The names of the shorthands that this one beats.
+  wider: List<Text> = [],
 }
   claim match @form {
     :positional(patterns) => every pattern in patterns { fills_once(pattern) }
@@ -171,11 +171,11 @@ fn check_shorthands(shorthands: [Shorthand], fields: Map<Text, Field>) -> Map<Te
     }
   }
 
-  for at, other in rules.values() {
+  for other in rules.values() {
     invariant has_rules(rules, shorthands, fields)
 
     for _, edit rule in rules {
-      if rule.is_narrower_than(other) { rule.wider.push(at) }
+      if rule.is_narrower_than(other) { rule.wider.push(other.name) }
     }
   }
 

@@ -1,57 +1,73 @@
-// Puts the ways of writing a record's shorthands to the planner, and reads its answer.
+// Puts the ways of writing a record's shorthands to the planner, and reads its answer. The planner
+// knows a shorthand by the position of its choice, and the rest of the package by its name.
 part of shorthand
+
+// A shorthand that may be written. Its position among the candidates is that of its choice.
+data Candidate {
+  rule: read Rule,
+  writings: Writings,
+  // The position of each extra's choice.
+  extra_choices: List<Size> = [],
+}
+
+// What the planner chooses among, and what each choice stands for.
+data Menu { choices: List<Choice>, candidates: List<Candidate> }
 
 // Returns an object of just the shorthands to write.
 fn choose_shorthands(schema: Schema, goals: Map<Text, Goal>, edit budget: Budget) -> Tree {
   rules = rules_to_search(schema, goals)
   contested = contested_fields(rules, goals)
+  candidates = rules.map(rule => Candidate {
+    rule,
+    writings: Writer { rule, schema, goals, contested }.writings(edit budget),
+  })
+
+  menu = menu_of(candidates, goals)
   longhands =
     goals.map((_, goal) => Longhand { cost: goal.explicit_cost, is_changed: goal.is_changed })
-  writings = rules.map((_, rule) => Writer { rule, schema, goals, contested }.writings(edit budget))
-  picks = planning.cheapest(longhands, choices_of(rules, goals, writings), edit budget)
+  picks = planning.cheapest(longhands, menu.choices, edit budget)
 
-  var chosen = json.from_members([]), next_extra = writings.size
-  for at, rule in rules.values() {
-    if picks[at] is some(pick) {
-      var parts = copy writings[at].list[pick].parts
-      for offset, extra in writings[at].extras {
-        if picks[next_extra + offset] is not none { parts[extra.part] = extra.value }
-      }
-
-      _ = chosen.put(rule.name, rule.prefer_text(schema, parts, rule.listed(parts), edit budget))
-    }
-
-    next_extra += writings[at].extras.size
+  var chosen = json.from_members([])
+  for at, candidate in menu.candidates {
+    pick = picks[at] else continue
+    rule = candidate.rule
+    parts = candidate.picked_parts(pick, picks)
+    _ = chosen.put(rule.name, rule.prefer_text(schema, parts, rule.listed(parts), edit budget))
   }
 
   chosen
 }
 
-// Returns a choice for each shorthand, and then one for each of their extras in turn.
-fn choices_of(
-  rules: Map<Size, read Rule>,
-  goals: Map<Text, Goal>,
-  writings: [Writings],
-) -> List<Choice> {
-  var shorthands = List<Choice>(), extras = List<Choice>()
-  for _, rule in rules {
-    at = shorthands.size
-    wider: List<Size> = rule.wider.map(
-      other => rules.position(other) else panic("a wider shorthand is in the same group")
-    )
-    shorthands.push(Choice {
-      fields: rule.covered.map(covered => goals[covered].position),
-      wider,
-      options: writings[at].list.map(writing => writing.option),
-    })
+fn menu_of(take candidates: List<Candidate>, goals: Map<Text, Goal>) -> Menu {
+  var positions = Map<Text, Size>()
+  for at, candidate in candidates { positions[candidate.rule.name] = at }
+  var choices = candidates.map(candidate => Choice {
+    fields: candidate.rule.covered.map(name => goals[name].position),
+    wider: candidate.rule.wider.map(name => positions[name]),
+    options: candidate.writings.list.map(writing => writing.option),
+  })
 
-    extras += writings[at].extras.map(extra => Choice {
-      fields: extra.options[0].right.keys(),
-      wider: wider + [at],
-      options: extra.options,
-      extra_of: at,
-    })
+  for owner, edit candidate in candidates {
+    for extra in candidate.writings.extras {
+      candidate.extra_choices.push(choices.size)
+      choices.push(Choice {
+        fields: extra.options[0].right.keys(),
+        wider: choices[owner].wider + [owner],
+        options: extra.options,
+        extra_of: owner,
+      })
+    }
   }
 
-  shorthands + extras
+  Menu { choices, candidates }
+}
+
+// Returns the parts of the writing that was picked, with each extra that was picked too.
+fn Candidate.picked_parts(self, writing: Size, picks: [Size?]) -> List<read Tree?> {
+  var parts = copy @writings.list[writing].parts
+  for at, extra in @writings.extras {
+    if picks[@extra_choices[at]] is not none { parts[extra.part] = extra.value }
+  }
+
+  parts
 }

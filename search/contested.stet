@@ -3,9 +3,9 @@
 part of shorthand
 
 // Returns the fields that several shorthands cover, and that something could give a wrong value.
-fn contested_fields(rules: Map<Size, read Rule>, goals: Map<Text, Goal>) -> Set<Text> {
+fn contested_fields(rules: [read Rule], goals: Map<Text, Goal>) -> Set<Text> {
   var cover_counts = Map<Text, Int>(), at_risk = Set<Text>()
-  for _, rule in rules {
+  for rule in rules {
     for name in rule.covered { cover_counts.increment(name) }
     for name, default in rule.resets {
       if default != goals[name].value { at_risk.add(name) }
