@@ -15,7 +15,7 @@ fn shortest_bare(schema: Schema, goals: Map<Text, Goal>, edit budget: Budget) ->
 
   // Nothing is written beside a bare value, so no field is contested.
   contested = Set<Text>()
-  writings = Writer { rule, schema, goals, contested }.writings(edit budget).list
+  writings = rule.writings(schema, goals, contested, edit budget).list
   values = writings
     .filter(writing => writing.meets_all(goals))
     .map(writing => rule.prefer_text(schema, writing.parts, writing.bare_value(rule), edit budget))

@@ -19,7 +19,7 @@ fn choose_shorthands(schema: Schema, goals: Map<Text, Goal>, edit budget: Budget
   contested = contested_fields(rules, goals)
   candidates = rules.map(rule => Candidate {
     rule,
-    writings: Writer { rule, schema, goals, contested }.writings(edit budget),
+    writings: rule.writings(schema, goals, contested, edit budget),
   })
 
   menu = menu_of(candidates, goals)

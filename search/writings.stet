@@ -14,32 +14,37 @@ data Extra { part: Size, value: read Tree, options: List<Option> }
 
 data Writings { list: List<Writing>, extras: List<Extra> = [] }
 
-// A shorthand, and all that its writings for one record depend on.
+// Writes one shorthand, in one notation, for one record.
 data Writer {
   rule: read Rule,
+  notation: Notation,
   schema: read Schema,
   goals: read Map<Text, Goal>,
   contested: read Set<Text>,
 }
 
-fn Writer.writings(self, edit budget: Budget) -> Writings {
-  var writings = @writings_in(:list, edit budget)
-  if @rule.separator is not none {
-    writings = writings.merged_with(@writings_in(:text, edit budget))
+fn Rule.writings(
+  self,
+  schema: Schema,
+  goals: Map<Text, Goal>,
+  contested: Set<Text>,
+  edit budget: Budget,
+) -> Writings {
+  list_writer = Writer { rule: self, notation: :list, schema, goals, contested }
+  var writings = list_writer.form_writings(edit budget)
+  if @separator is not none {
+    text_writer = Writer { ..list_writer, notation: :text }
+    writings = writings.merged_with(text_writer.form_writings(edit budget))
   }
 
-  // A lone part saves the brackets, which the cost of each part by itself doesn't show. That's so
-  // unless it would be split, and then it's one of the texts above.
-  for part in @rule.form.lone_parts() {
-    writings.list += @values(:list, part, edit budget).filter_map(value => {
-      if @rule.splits(value) { none } else { @writing(:list, [value], edit budget) }
-    })
+  for part in @form.lone_parts() {
+    writings.list += list_writer.lone_writings(part, edit budget)
   }
 
   writings
 }
 
-// A part that's an extra in both stays one extra, so that the plan takes no more steps.
+// A part that's an extra in both notations stays one extra, so that the plan takes no more steps.
 fn Writings.merged_with(take self, take other: Writings) -> Writings {
   @list += other.list
   for extra in take other.extras {
@@ -52,26 +57,35 @@ fn Writings.merged_with(take self, take other: Writings) -> Writings {
   self
 }
 
-fn Writer.writings_in(self, notation: Notation, edit budget: Budget) -> Writings {
+fn Writer.form_writings(self, edit budget: Budget) -> Writings {
   match @rule.form {
-    :positional(patterns) => @positional_writings(notation, patterns, edit budget)
-    :any_order(parts) => @any_order_writings(notation, parts, edit budget)
+    :positional(patterns) => @positional_writings(patterns, edit budget)
+    :any_order(parts) => @any_order_writings(parts, edit budget)
   }
+}
+
+// A lone part saves the brackets, which the cost of each part by itself doesn't show. That's so
+// unless it would be split, and then it's among the writings in a text.
+fn Writer.lone_writings(self, part: Part, edit budget: Budget) -> List<Writing> {
+  from self
+
+  @values(part, edit budget).filter_map(value => {
+    if @rule.splits(value) { none } else { @writing([value], edit budget) }
+  })
 }
 
 // Returns none if these parts can't be written in this notation, or expansion would refuse them.
 fn Writer.writing(
   self,
-  notation: Notation,
   take parts: List<read Tree?>,
   edit budget: Budget,
   takes_extras: Bool = false,
 ) -> Writing? {
   // Even a lone part needs brackets once another is added.
-  value: Tree = if takes_extras and notation is :list {
+  value: Tree = if takes_extras and @notation is :list {
     :list(values_in(parts))
   } else {
-    try @rule.written_in(notation, parts)
+    try @rule.written_in(@notation, parts)
   }
 
   offered = try @rule.read_back(@schema, parts, value, edit budget)
@@ -81,7 +95,7 @@ fn Writer.writing(
     right: Set(),
     wrong: Set(),
     takes_extras,
-    notation,
+    notation: @notation,
   }
 
   for name, given in offered {
@@ -128,143 +142,10 @@ fn Rule.steps_to_read(self, count: Size, total_weight: Int) -> Int {
   }
 }
 
-fn Writer.positional_writings(
-  self,
-  notation: Notation,
-  patterns: [List<Part>],
-  edit budget: Budget,
-) -> Writings {
-  drafts = patterns.flat_map(pattern => {
-    budget.spend(patterns.size)
-    has_rival = patterns.count(other => other.size == pattern.size) > 1
-    @positional_drafts(notation, pattern, has_rival, edit budget)
-  })
-
-  Writings { list: drafts.filter_map(draft => @writing(notation, copy draft, edit budget)) }
-}
-
-// Where another pattern has the same length, any part may be the one that tells them apart.
-fn Writer.positional_drafts(
-  self,
-  notation: Notation,
-  pattern: [Part],
-  has_rival: Bool,
-  edit budget: Budget,
-) -> List<List<read Tree?>> {
-  var drafts: List<List<read Tree?>> = [[]]
-  for part in pattern {
-    var values = @values(notation, part, edit budget)
-    values.sort_by_int(value => @cost_alone(notation, part, value))
-    if not has_rival and not @is_contested(part) { values.truncate(1) }
-    size = drafts.size * values.size * (2 + pattern.size / 2)
-    budget.spend(size)
-    budget.check_room(size)
-    drafts = drafts.flat_map(draft => values.map(value => draft + [some(value)]))
-  }
-
-  budget.keep(drafts.size * (2 + pattern.size / 2))
-  drafts
-}
-
-fn Writer.any_order_writings(
-  self,
-  notation: Notation,
-  parts: [Part],
-  edit budget: Budget,
-) -> Writings {
-  slots = List.filled_by(parts.size, at => @slot(notation, parts, at, edit budget))
-  extra_picks = @extra_picks(slots)
-  var drafts = drafting.unambiguous_drafts(slots, extra_picks, edit budget), extras = List<Extra>()
-  for part, pick in extra_picks {
-    value = slots[part].picks[pick].value else panic("an extra has a value")
-    right = Set.of(parts[part].fields.map(name => @goals[name].position))
-    extras.push(Extra {
-      part,
-      value,
-      options: [Option { cost: @rule.part_cost(notation, value), right, wrong: Set(), notation }],
-    })
-
-    // An extra is charged for a comma or a separator, which a first part doesn't need. So it also
-    // starts a draft.
-    drafts.push(List.filled_by(parts.size, at => if at == part { some(pick) } else { none }))
-  }
-
-  takes_extras = not extras.is_empty()
-  list = drafts.filter_map(draft => {
-    values = List.filled_by(parts.size, part => slots[part].picks[try draft[part]].value)
-    @writing(notation, values, edit budget, takes_extras)
-  })
-
-  Writings { list, extras }
-}
-
-// A contested part can be an extra if its value is right for all of its fields and fits no other
-// part, since adding it to a writing then spoils nothing.
-fn Writer.extra_picks(self, slots: [Slot]) -> Map<Size, Size> {
-  var picks = Map<Size, Size>()
-  for part, slot in slots {
-    if slot.is_required or not slot.is_contested { continue }
-    for at, pick in slot.picks {
-      if pick.value is not none and pick.is_complete and pick.also_fits.is_empty() {
-        picks[part] = at
-      }
-    }
-  }
-
-  // Without extras, the work doubles for each of these parts. With them, it doubles for each
-  // shorthand that shares a field, from a higher start. The length is the same either way.
-  is_slower = @rule.covered.any(
-    name => picks.size <= 4 + @schema.rules.count((_, rule) => rule.covered.has(name))
-  )
-  if is_slower { Map() } else { picks }
-}
-
-// What could be written for the part `own`, when the parts come in any order.
-fn Writer.slot(self, notation: Notation, parts: [Part], own: Size, edit budget: Budget) -> Slot {
-  part = parts[own]
-  var values: List<read Tree?> = if part.is_required { [] } else { [none] }
-  for value in @values(notation, part, edit budget) {
-    budget.spend(weight(value) * @rule.covered.size * @rule.test_steps)
-    values.push(value)
-  }
-
-  var picks = values.map(value => Pick {
-    value,
-    cost: @cost_alone(notation, part, value),
-    is_complete: @explicit_cost(part, value) == 0,
-    also_fits: @also_fits(notation, parts, own, value),
-  })
-
-  // A value that fits no other part never adds a reading, so nothing dearer is worth trying.
-  picks.sort_by_int(pick => pick.cost)
-  clear = picks.find_where(pick => pick.value is not none and pick.also_fits.is_empty())
-  is_contested = @is_contested(part)
-  if clear is some(last) and not is_contested { picks.truncate(last + 1) }
-  Slot { picks, is_required: part.is_required, is_contested }
-}
-
-// Returns the other parts that a pick for the part `own` could be taken for.
-fn Writer.also_fits(
-  self,
-  notation: Notation,
-  parts: [Part],
-  own: Size,
-  pick: read Tree?,
-) -> List<Size> {
-  value = pick else return []
-  token = @rule.token_for(notation, value) else panic("each pick can be written")
-  var others = List<Size>()
-  for at, part in parts {
-    if at != own and part.accepts_token(@schema, token) { others.push(at) }
-  }
-
-  others
-}
-
 // Counts the part and the explicit fields that it still needs, as if no other shorthand were
 // written.
-fn Writer.cost_alone(self, notation: Notation, part: Part, pick: read Tree?) -> Int {
-  own_cost = if pick is some(value) { @rule.part_cost(notation, value) } else { 0 }
+fn Writer.cost_alone(self, part: Part, pick: read Tree?) -> Int {
+  own_cost = if pick is some(value) { @rule.part_cost(@notation, value) } else { 0 }
   own_cost + @explicit_cost(part, pick)
 }
 
@@ -280,14 +161,15 @@ fn Writer.explicit_cost(self, part: Part, pick: read Tree?) -> Int {
   cost
 }
 
-fn Writer.values(self, notation: Notation, part: Part, edit budget: Budget) -> List<read Tree> {
+// Returns the values that the part could have, which are those of its fields that it can hold.
+fn Writer.values(self, part: Part, edit budget: Budget) -> List<read Tree> {
   from self
 
   var values = List<read Tree>()
   for name in part.fields { values.push_unique(@goals[name].value) }
   budget.spend(values.sum(value => weight(value)) * part.fields.size * (@rule.test_steps + 5))
   values.retain(value => part.accepts(@schema, value))
-  if notation is :text {
+  if @notation is :text {
     budget.spend(100 * values.sum(value => weight(value)))
     values.retain(value => @rule.survives_text(@schema, part, value))
   }
