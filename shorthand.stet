@@ -22,7 +22,7 @@ part contraction
 part merging
 part search/goals, search/shortest, search/bare, search/groups, search/contested, search/choices
 part search/writings, search/positional_writings, search/any_order_writings
-part search/notations
+part search/notations, search/charges
 part reading_specs, expansion_specs, proofs/readings, proofs/records, proofs/order, proofs/entries
 
 // A record's fields, and the shorter ways in which they may be written.

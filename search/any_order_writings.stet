@@ -56,7 +56,7 @@ fn Writer.slot(self, parts: [Part], own: Size, edit budget: Budget) -> Slot {
   part = parts[own]
   var values: List<read Tree?> = if part.is_required { [] } else { [none] }
   for value in @values(part, edit budget) {
-    budget.spend(weight(value) * @rule.covered.size * @rule.test_steps)
+    budget.spend(@rule.steps_to_test(weight(value)))  // This pays for `also_fits`.
     values.push(value)
   }
 

@@ -106,8 +106,11 @@ fn advance(
   var next = Map<Outlook, Draft>()
   for earlier, draft in drafts {
     for at, pick in slot.picks {
+      // A try has a fixed cost for its allocations, and then copies and updates the outlook.
       budget.spend(20 + 3 * earlier.size())
       outlook = (copy earlier).after(part, slot, at) else continue
+
+      // One that survives is hashed and stored, in an entry that takes 8 items before its lists.
       size = outlook.size() + draft.picks.size / 2
       budget.spend(size)
       budget.check_room(next.size * (8 + size))

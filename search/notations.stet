@@ -56,3 +56,20 @@ fn Rule.prefer_text(
   offered = @read_back(schema, parts, text, edit budget)
   if offered == @read_back(schema, parts, listed, edit budget) { text } else { listed }
 }
+
+// Returns what the parts offer when they're written as `written`, or none if that's refused.
+fn Rule.read_back(
+  self,
+  schema: Schema,
+  parts: [read Tree?],
+  written: Tree,
+  edit budget: Budget,
+) -> Map<Text, Tree>? {
+  count = parts.count(part => part is not none)
+  total_weight = parts.sum(part => part.map(value => weight(value)) else 0)
+  budget.spend(@steps_to_read(written, count, total_weight))
+  some(@read(schema, written)) catch _ {
+    if @form is :any_order(all) { budget.spend(steps_to_explain_refusal(all, count)) }
+    none
+  }
+}

@@ -143,6 +143,7 @@ fn keep_if_cheapest(
   longhands: [Longhand],
   edit budget: Budget,
 ) {
+  // A plan has a fixed cost for its allocations and its entry, and the rest grows with its state.
   size = state.flaws.size + state.extras.size / 3
   budget.spend(20 + size)
   budget.check_room(plans.size * (5 + size))

@@ -4,6 +4,7 @@ part of shorthand
 
 fn Writer.positional_writings(self, patterns: [List<Part>], edit budget: Budget) -> Writings {
   drafts = patterns.flat_map(pattern => {
+    // Looking for a rival takes a step for each pattern.
     budget.spend(patterns.size)
     has_rival = patterns.count(other => other.size == pattern.size) > 1
     @positional_drafts(pattern, has_rival, edit budget)
@@ -24,12 +25,14 @@ fn Writer.positional_drafts(
     var values = @values(part, edit budget)
     values.sort_by_int(value => @cost_alone(part, value))
     if not has_rival and not @is_contested(part) { values.truncate(1) }
-    size = drafts.size * values.size * (2 + pattern.size / 2)
+
+    // Building a draft takes about a step for each of its items.
+    size = drafts.size * values.size * items_in_draft(pattern)
     budget.spend(size)
     budget.check_room(size)
     drafts = drafts.flat_map(draft => values.map(value => draft + [some(value)]))
   }
 
-  budget.keep(drafts.size * (2 + pattern.size / 2))
+  budget.keep(drafts.size * items_in_draft(pattern))
   drafts
 }

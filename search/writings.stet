@@ -89,7 +89,7 @@ fn Writer.writing(
   }
 
   offered = try @rule.read_back(@schema, parts, value, edit budget)
-  budget.keep(15 + parts.size / 2 + 2 * offered.size)
+  budget.keep(items_in_writing(parts.size, offered.size))
   var option = Option {
     cost: member_cost(@rule.name, value),
     right: Set(),
@@ -108,38 +108,6 @@ fn Writer.writing(
   }
 
   Writing { parts, option }
-}
-
-// Returns what the parts offer when they're written as `written`, or none if that's refused.
-fn Rule.read_back(
-  self,
-  schema: Schema,
-  parts: [read Tree?],
-  written: Tree,
-  edit budget: Budget,
-) -> Map<Text, Tree>? {
-  count = parts.count(part => part is not none)
-  steps = @steps_to_read(count, parts.sum(part => part.map(value => weight(value)) else 0))
-
-  // A text is also joined and split, and a piece may be tested both as a literal and as text.
-  budget.spend(if @splits(written) { 2 * steps } else { steps })
-  some(@read(schema, written)) catch _ {
-    // Finding out why it's refused takes a matching of all the parts, for each value.
-    if @form is :any_order(all) { budget.spend((count + 1) * all.size * all.size) }
-    none
-  }
-}
-
-// About how long `read` takes to accept `count` values, which weigh this much in all.
-fn Rule.steps_to_read(self, count: Size, total_weight: Int) -> Int {
-  tests = total_weight * @covered.size * @test_steps
-  15 * (total_weight + @covered.size) + match @form {
-    // A field is tested with one of the values, in each pattern of the right length.
-    :positional(patterns) =>
-      patterns.size + patterns.count(pattern => pattern.size == count) * tests / max(count, 1)
-    // Each field is tested with each value, and then the values are placed one by one.
-    :any_order(parts) => tests + count * count * parts.size / 10
-  }
 }
 
 // Counts the part and the explicit fields that it still needs, as if no other shorthand were
@@ -167,10 +135,10 @@ fn Writer.values(self, part: Part, edit budget: Budget) -> List<read Tree> {
 
   var values = List<read Tree>()
   for name in part.fields { values.push_unique(@goals[name].value) }
-  budget.spend(values.sum(value => weight(value)) * part.fields.size * (@rule.test_steps + 5))
+  budget.spend(@rule.steps_to_find_values(part, values))
   values.retain(value => part.accepts(@schema, value))
   if @notation is :text {
-    budget.spend(100 * values.sum(value => weight(value)))
+    budget.spend(steps_to_try_in_text(values))
     values.retain(value => @rule.survives_text(@schema, part, value))
   }
 
