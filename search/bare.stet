@@ -18,7 +18,7 @@ fn shortest_bare(schema: Schema, goals: Map<Text, Goal>, edit budget: Budget) ->
   writings = rule.writings(schema, goals, contested, edit budget).list
   values = writings
     .filter(writing => writing.meets_all(goals))
-    .map(writing => rule.prefer_text(schema, writing.parts, writing.bare_value(rule), edit budget))
+    .map(writing => rule.as_text_or_list(schema, writing.parts, :bare, edit budget))
   values.min_by(value => length(value))
 }
 
@@ -44,10 +44,4 @@ fn Rule.bare_digit(self, schema: Schema, goals: Map<Text, Goal>) -> Tree? {
 fn Writing.meets_all(self, goals: Map<Text, Goal>) -> Bool {
   @option.wrong.is_empty()
     and goals.all((_, goal) => not goal.is_changed or @option.right.has(goal.position))
-}
-
-// A lone part gets its brackets back if it couldn't be bare without them.
-fn Writing.bare_value(self, rule: Rule) -> Tree {
-  value = rule.listed(@parts)
-  if is_bare_value(value) { value } else { :list([value]) }
 }

@@ -32,7 +32,7 @@ fn choose_shorthands(schema: Schema, goals: Map<Text, Goal>, edit budget: Budget
     pick = picks[at] else continue
     rule = candidate.rule
     parts = candidate.picked_parts(pick, picks)
-    _ = chosen.put(rule.name, rule.prefer_text(schema, parts, rule.listed(parts), edit budget))
+    _ = chosen.put(rule.name, rule.as_text_or_list(schema, parts, :member, edit budget))
   }
 
   chosen

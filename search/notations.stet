@@ -2,17 +2,40 @@
 // which values they can hold, what each costs, and which other parts it could be taken for.
 part of shorthand
 
-// Returns none if no text can hold these parts. A lone part is left out of its list if it can be.
-fn Rule.written_in(self, notation: Notation, parts: [read Tree?]) -> Tree? {
+// Where a shorthand's value goes.
+type Place =
+  | member
+  // A member, to which the plan may add more parts.
+  | member_with_extras
+  // It stands for the whole record.
+  | bare
+
+// Returns none if no text can hold these parts.
+fn Rule.written_in(self, notation: Notation, parts: [read Tree?], place: Place) -> Tree? {
   match notation {
-    :list => @listed(parts)
-    :text => Tree.text(try pieces.join(values_in(parts), try @separator))
+    :list => @as_list(parts, place)
+    :text => @as_text(parts)
   }
 }
 
-fn Rule.listed(self, parts: [read Tree?]) -> Tree {
+fn Rule.as_text(self, parts: [read Tree?]) -> Tree? {
+  separator = try @separator
+  Tree.text(try pieces.join(values_in(parts), separator))
+}
+
+fn Rule.as_list(self, parts: [read Tree?], place: Place) -> Tree {
   values = values_in(parts)
-  if values is [only] and only is not :list(_) and not @splits(only) { only } else { :list(values) }
+  if values is [only] and not @needs_brackets(only, place) { only } else { :list(values) }
+}
+
+// A lone part keeps its brackets if it would be taken for something else without them, or if others
+// may join it.
+fn Rule.needs_brackets(self, lone: Tree, place: Place) -> Bool {
+  lone is :list(_) or @splits(lone) or match place {
+    :member => false
+    :member_with_extras => true
+    :bare => not is_bare_value(lone)
+  }
 }
 
 fn Rule.splits(self, value: Tree) -> Bool { value is :text(_) and @separator is not none }
@@ -43,15 +66,16 @@ fn piece_length(value: Tree) -> Size {
   if value is :text(_) { length(value) - `""`.size } else { length(value) }
 }
 
-// Returns the parts as a text, if that means the same as `listed` and is no longer.
-fn Rule.prefer_text(
+// Returns the parts as a text, if that means the same as their list and is no longer.
+fn Rule.as_text_or_list(
   self,
   schema: Schema,
   parts: [read Tree?],
-  take listed: Tree,
+  place: Place,
   edit budget: Budget,
 ) -> Tree {
-  text = @written_in(:text, parts) else return listed
+  listed = @as_list(parts, place)
+  text = @as_text(parts) else return listed
   if length(text) > length(listed) { return listed }
   offered = @read_back(schema, parts, text, edit budget)
   if offered == @read_back(schema, parts, listed, edit budget) { text } else { listed }

@@ -64,8 +64,8 @@ fn Writer.form_writings(self, edit budget: Budget) -> Writings {
   }
 }
 
-// A lone part saves the brackets, which the cost of each part by itself doesn't show. That's so
-// unless it would be split, and then it's among the writings in a text.
+// Tries each of a part's values with no other part, since it may then cost less than `cost_alone`
+// says (see `needs_brackets`). A value that would be split is left to the writer of texts.
 fn Writer.lone_writings(self, part: Part, edit budget: Budget) -> List<Writing> {
   from self
 
@@ -81,13 +81,8 @@ fn Writer.writing(
   edit budget: Budget,
   takes_extras: Bool = false,
 ) -> Writing? {
-  // Even a lone part needs brackets once another is added.
-  value: Tree = if takes_extras and @notation is :list {
-    :list(values_in(parts))
-  } else {
-    try @rule.written_in(@notation, parts)
-  }
-
+  place: Place = if takes_extras { :member_with_extras } else { :member }
+  value = try @rule.written_in(@notation, parts, place)
   offered = try @rule.read_back(@schema, parts, value, edit budget)
   budget.keep(items_in_writing(parts.size, offered.size))
   var option = Option {
