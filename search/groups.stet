@@ -13,14 +13,16 @@ fn groups_of(rules: Map<Text, Rule>) -> List<Group> {
     }
   }
 
-  var groups = Map<Size, Group>()
+  var groups = List<Group>(), group_of_root = Map<Size, Size>()
   for at in 0..rules.size {
-    edit group = groups.get_or_insert(joined.find(at), Group {})
+    own = group_of_root.get_or_insert(joined.find(at), groups.size)
+    if own == groups.size { groups.push(Group {}) }
+    edit group = groups[own]
     group.shorthands.push(rules.key_at(at))
     group.fields.add_all(rules.value_at(at).covered)
   }
 
-  groups.values()
+  groups
 }
 
 fn rules_to_search(schema: Schema, goals: Map<Text, Goal>) -> List<read Rule> {
