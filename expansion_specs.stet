@@ -20,6 +20,12 @@ spec fn Members.get(self, name: Str) -> Tree? {
   @values.get(at)
 }
 
+// Anything but an object has no members.
+spec fn object_members(written: Tree) -> Members {
+  :object(members) = written else return Members { names: [], values: [] }
+  Members { names: members.names, values: members.values }
+}
+
 // A bare value counts as the one member that it stands for.
 spec fn members_of(schema: Schema, written: Tree) -> Members? {
   match written {
@@ -225,38 +231,6 @@ spec fn can_merge(schema: Schema, written: Tree, base: Tree) -> Bool {
 spec fn can_merge_entry(schema: Schema, written: Tree, base: Tree, name: Str) -> Bool {
   entry = written.member_named(name) else return true
   removes(written, base, name) or is_acceptable(schema, entry, base.member_named(name))
-}
-
-// Every field is written by its own name, at any depth.
-spec fn is_full(schema: Schema, written: Tree) -> Bool {
-  written is :object(_) and every name, declared in schema.fields {
-    written.member_named(name) is some(value) and declared.content.is_filled_by(value)
-  }
-}
-
-spec fn Content.is_filled_by(self, written: Tree) -> Bool {
-  match self {
-    :value(_) => true
-    :section(schema) => is_full(schema, written)
-    :optional_section(schema) => written is :null or is_full(schema, written)
-    :section_list(schema) => written is :list(items)
-      and every item in items { is_full(schema, item) }
-    :section_map(schema) | :merging_map(schema) => written is :object(items)
-      and every item in items.values { is_full(schema, item) }
-  }
-}
-
-spec fn never_merges(schema: Schema) -> Bool {
-  every _, declared in schema.fields { declared.content.never_merges() }
-}
-
-// A merging map that's inside a list, or a map that's replaced, has nothing to merge with.
-spec fn Content.never_merges(self) -> Bool {
-  match self {
-    :value(_) | :section_list(_) | :section_map(_) => true
-    :section(schema) | :optional_section(schema) => never_merges(schema)
-    :merging_map(_) => false
-  }
 }
 
 spec fn have_same_members(a: Tree, b: Tree) -> Bool {

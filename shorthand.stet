@@ -23,7 +23,8 @@ part merging
 part search/goals, search/shortest, search/bare, search/groups, search/contested, search/choices
 part search/writings, search/positional_writings, search/any_order_writings
 part search/notations, search/charges
-part reading_specs, expansion_specs, proofs/readings, proofs/records, proofs/order, proofs/entries
+part reading_specs, expansion_specs, laws, full_record_law
+part proofs/readings, proofs/records, proofs/order, proofs/entries
 
 // A record's fields, and the shorter ways in which they may be written.
 pub type Schema {
@@ -134,98 +135,6 @@ pub fn Schema.contraction_whole_over(self, record: Tree, base: Tree) -> Contract
 
   inherited = @expand_base(base)
   contract_checked(self, @expand(record), inherited, search_limit)
-}
-
-// The order of a record's members changes neither whether it's accepted nor what it means.
-pub proof fn member_order_is_ignored(schema: Schema, a: Tree, b: Tree, base: Tree) {
-  require have_same_members(a, b)
-
-  claim if is_acceptable(schema, a, none) { is_acceptable(schema, b, none) }
-  claim if is_acceptable(schema, a, base) { is_acceptable(schema, b, base) }
-  claim if schema.expand(a) returns first and schema.expand(b) returns second {
-    is_same_json(first, second)
-  }
-
-  claim if schema.expand_over(a, base) returns first
-      and schema.expand_over(b, base) returns second {
-    is_same_json(first, second)
-  }
-
-  specs_ignore_order(schema, a, b, none)
-  specs_ignore_order(schema, a, b, base)
-  if schema.expand(a) returns first and schema.expand(b) returns second {
-    expansion_is_unique(schema, b, none, first, second)
-  }
-
-  if schema.expand_over(a, base) returns first and schema.expand_over(b, base) returns second {
-    specs_ignore_order(schema, a, b, schema.expand_base(base))
-    expansion_is_unique(schema, b, schema.expand_base(base), first, second)
-  }
-}
-
-// If a shorthand accepts a text, it accepts the list of its pieces' values too, and the two give
-// each field the same.
-pub proof fn text_means_its_list(schema: Schema, name: Str, text: Text, values: List<Tree>) {
-  claim if schema.rules.get(name) is some(rule) and rule.reads_values(schema, :text(text), values) {
-    rule.can_read(schema, :list(values)) and rule.gives_alike(schema, :text(text), :list(values))
-  }
-
-  if schema.rules.get(name) is some(rule) and rule.reads_values(schema, :text(text), values) {
-    list_is_read_alike(rule, schema, :text(text), values)
-  }
-}
-
-// A layer loses no entry of a merging map that it doesn't name, and keeps none of any other map
-// that it writes.
-pub proof fn only_merging_maps_keep_entries(
-  schema: Schema,
-  layer: Tree,
-  base: Tree,
-  map: Str,
-  name: Str,
-) {
-  claim if schema.expand_over(layer, base) returns full
-      and schema.expand_base(base) returns inherited
-      and schema.fields.get(map) is some(declared)
-      and layer.member_named(map) is some(entries)
-      and entries.member_named(name) is none {
-    entry = full.member_named(map)?.member_named(name)
-    match declared.content {
-      :merging_map(_) => entry == inherited.member_named(map)?.member_named(name)
-      :section_map(_) => entry is none
-      else => true
-    }
-  }
-
-  if schema.expand_over(layer, base) returns full
-      and schema.fields.get(map) is some(declared)
-      and layer.member_named(map) is some(entries) {
-    member_is_found(layer, map)
-    inherited = schema.expand_base(base).member_named(map)
-    unnamed_entry_is_settled(
-      declared.content,
-      entries,
-      inherited,
-      full.member_named(map) else :null,
-      name,
-    )
-  }
-}
-
-// With no merging map, a full record means the same as a layer as it does alone. So it can be
-// saved over a base as either.
-pub proof fn full_record_is_its_own_layer(schema: Schema, record: Tree, base: Tree) {
-  require never_merges(schema), is_full(schema, record)
-
-  claim if schema.expand(record) returns alone
-      and schema.expand_over(record, base) returns layered {
-    is_same_json(alone, layered)
-  }
-
-  if schema.expand(record) returns alone and schema.expand_over(record, base) returns layered {
-    full_record_ignores_base(schema, record, schema.expand_base(base))
-    expansion_is_unique(schema, record, none, alone, layered)
-  }
 }
 
 fn Schema.expand_base(self, base: Tree) -> Tree {

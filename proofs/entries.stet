@@ -43,36 +43,3 @@ proof fn unnamed_entry_is_settled(
     full.member_named(name) is none
   }
 }
-
-proof fn full_record_ignores_base(schema: Schema, written: Tree, base: read Tree?) {
-  claim if is_full(schema, written) and never_merges(schema) {
-    every full: Tree {
-      is_expansion(schema, written, base, full) == is_expansion(schema, written, none, full)
-    }
-  }
-
-  if not is_full(schema, written) or not never_merges(schema) { return }
-  members = object_members(written)
-  prove every name, declared in schema.fields {
-    every value: Tree {
-      declared.holds(schema, name, members, base, value)
-        == declared.holds(schema, name, members, none, value)
-    }
-  } by {
-    if written.member_named(name) is some(explicit) {
-      full_value_ignores_base(declared.content, explicit, base?.member_named(name))
-    }
-  }
-}
-
-proof fn full_value_ignores_base(content: Content, written: Tree, inherited: read Tree?) {
-  require content.is_filled_by(written), content.never_merges()
-
-  claim every full: Tree {
-    content.means(written, inherited, full) == content.means(written, none, full)
-  }
-
-  if content is :section(schema) | :optional_section(schema) {
-    full_record_ignores_base(schema, written, inherited)
-  }
-}

@@ -1,11 +1,6 @@
 // Connects the offers that the code collects with what the specs say of a record's members.
 part of shorthand
 
-spec fn object_members(written: Tree) -> Members {
-  :object(members) = written else return Members { names: [], values: [] }
-  Members { names: members.names, values: members.values }
-}
-
 proof fn member_is_found(written: Tree, name: Str) {
   claim object_members(written).get(name) == written.member_named(name)
 }
