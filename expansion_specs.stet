@@ -4,15 +4,6 @@
 // claims.
 part of shorthand
 
-// Each plain field that was written by its own name has that value, whatever else was written.
-spec fn keeps_explicit_fields(schema: Schema, written: Tree, full: Tree) -> Bool {
-  every name, declared in schema.fields {
-    if declared.content is :value(_) and written.member_named(name) is some(value) {
-      full.has_member(name, value)
-    }
-  }
-}
-
 spec data Members { names: List<Text>, values: List<Tree> }
 
 spec fn Members.get(self, name: Str) -> Tree? {

@@ -3,6 +3,17 @@
 // with terms of its own, is in full_record_law.stet.
 part of shorthand
 
+// A plain field that's written by its own name has that value, whatever else is written. It follows
+// from `is_expansion`, but is stated without it, so that a slip in that spec can't lose the rule.
+pub proof fn explicit_field_wins(schema: Schema, written: Tree, base: Tree, name: Str) {
+  claim if schema.fields.get(name) is some(declared)
+      and declared.content is :value(_)
+      and written.member_named(name) is some(value) {
+    (if schema.expand(written) returns full { full.has_member(name, value) })
+      and (if schema.expand_over(written, base) returns full { full.has_member(name, value) })
+  }
+}
+
 // The order of a record's members changes neither whether it's accepted nor what it means.
 pub proof fn member_order_is_ignored(schema: Schema, a: Tree, b: Tree, base: Tree) {
   require have_same_members(a, b)

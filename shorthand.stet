@@ -55,7 +55,6 @@ pub fn Schema.new(fields: [Field], shorthands: [Shorthand] = [], take bare: Text
 
 // Returns the full record, which has every field in the order that they were declared.
 pub fn Schema.expand(self, written: Tree) -> Tree fails Error {
-  claim if succeeds { keeps_explicit_fields(self, written, result) }
   claim succeeds == is_acceptable(self, written, none)
   claim if succeeds { is_expansion(self, written, none, result) }
 
@@ -65,7 +64,6 @@ pub fn Schema.expand(self, written: Tree) -> Tree fails Error {
 // Expands a layer, such as a user's settings over a theme. What it leaves out comes from `base`,
 // which is a record that `expand` accepts.
 pub fn Schema.expand_over(self, written: Tree, base: Tree) -> Tree fails Error {
-  claim if succeeds { keeps_explicit_fields(self, written, result) }
   claim succeeds
     == (is_acceptable(self, base, none) and is_acceptable(self, written, @expand_base(base)))
   claim if succeeds { is_expansion(self, written, @expand_base(base), result) }
