@@ -10,6 +10,7 @@ import shorthand {
   required,
 }
 import tasks
+import /tests/helpers { one_of }
 
 fn limits(time: Duration) -> tasks.Limits { tasks.Limits { cpu: :total(time), memory: 500 << 20 } }
 
@@ -89,8 +90,6 @@ fn Form.draw(self, edit rng: Rng, name: Str, covered: List<Text>, width: Int) ->
 
   any_order(name, parts, omitted)
 }
-
-fn one_of<T: Owned + Copy>(edit rng: Rng, items: [T]) -> T { items[rng.below(items.size)] }
 
 fn draw_schema(edit rng: Rng, names: [Text], sharing: Sharing, separator: Char?) -> Schema {
   fields =

@@ -5,6 +5,7 @@
 import json { Tree }
 import random { Rng }
 import shorthand { Omitted, Schema, any_order, field, optional }
+import /tests/helpers { one_of }
 
 // In a text, these are shorter, as long, and impossible.
 type Sort = word | number | unpaired
@@ -18,8 +19,6 @@ fn Sort.value(self, at: Int) -> Tree {
 }
 
 fn is_same(value: Tree, other: Tree) -> Bool { value == other }
-
-fn one_of<T: Owned + Copy>(edit rng: Rng, items: [T]) -> T { items[rng.below(items.size)] }
 
 fn is_within_limit(seed: Int) -> Bool {
   var rng = random.new(seed), fields = List<shorthand.Field>(), record = json.from_members([])

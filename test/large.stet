@@ -5,6 +5,7 @@ import shorthand {
   Field, Schema, Shorthand, any_order, field, four_sides, merging_map, optional, positional,
   section_list,
 }
+import /tests/helpers { integers, separated }
 
 const sides: List<Text> = ["top", "right", "bottom", "left"]
 const aspects: List<Text> = ["width", "style", "color"]
@@ -19,10 +20,6 @@ fn round_trip(title: Str, schema: Schema, record: Tree) {
   Console.print("{title}: {full.json().size} bytes to {short.written.json().size}, in {elapsed}")
 }
 
-fn separated(shorthands: [Shorthand], separator: Char?) -> List<Shorthand> {
-  shorthands.map(declared => if separator is some(c) { declared.separated_by(c) } else { declared })
-}
-
 fn record_of(names: [Text], value_at: fn(Int, Str) -> Tree) -> Tree {
   var record = json.from_members([])
   for at, name in names { _ = record.put(name, value_at(at, name)) }
@@ -35,10 +32,6 @@ fn has_prefix(value: Tree, prefix: Str) -> Bool {
 
 fn sides_of(name: Str) -> Shorthand {
   four_sides(name, "{name}_top", "{name}_right", "{name}_bottom", "{name}_left")
-}
-
-fn integers(names: [Text]) -> List<Field> {
-  names.map(name => field(name, :integer, json.from_int(0)))
 }
 
 // Twelve fields that all differ, under CSS's eight crossing shorthands.
@@ -91,20 +84,20 @@ fn boxes(count: Size, separator: Char?) {
   groups = List.filled_by(count, at => "box{at}")
   names = groups.flat_map(group => sides.map(side => "{group}_{side}"))
   shorthands = groups.map(group => sides_of(group)) + [positional("all", [[names]])]
-  schema = Schema(integers(names), separated(shorthands, separator))
+  schema = Schema(integers(names.join(" ")), separated(shorthands, separator))
   round_trip("{count} boxes", schema, record_of(names, (at, _) => json.from_int(at / 6 % 7)))
 }
 
 fn long_list(count: Size, separator: Char?) {
   all = four_sides("all", "top", "right", "bottom", "left")
-  box = Schema(integers(sides), separated([all], separator), bare: "all")
+  box = Schema(integers(sides.join(" ")), separated([all], separator), bare: "all")
   items = List.filled_by(count, item => record_of(sides, (at, _) => json.from_int(item * at % 4)))
   round_trip("{count} sections", Schema([section_list("boxes", box)], bare: "boxes"), :list(items))
 }
 
 // Matching entries in a time that grew with the square of their number wouldn't finish either.
 fn long_merging_map(count: Size) {
-  schema = Schema([merging_map("boxes", Schema(integers(sides)))])
+  schema = Schema([merging_map("boxes", Schema(integers(sides.join(" "))))])
   names = List.filled_by(count, at => "box{at}")
   plain = json.from_members([])
   raised = json.from_members([("top", json.from_int(1))])

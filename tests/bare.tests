@@ -3,10 +3,7 @@ import shorthand {
   section_list, section_map,
 }
 import ./helpers { contracted_over, expanded, expanded_over, integers }
-
-fn plugin() -> Schema {
-  Schema([field("name", :anything)] + integers("level"), bare: "name")
-}
+import ./schemas { plugin }
 
 test "a bare name stands for a whole section" {
   schema = Schema([section_list("plugins", plugin())], bare: "plugins")

@@ -1,10 +1,7 @@
 import json
 import shorthand { Schema, field, in_order, optional_section, section, section_list, section_map }
 import ./helpers { contracted, contracted_over, integers, tree }
-
-fn plugin() -> Schema {
-  Schema([field("name", :anything)] + integers("level"), bare: "name")
-}
+import ./schemas { plugin }
 
 test "what's default or inherited is left out" {
   schema = Schema(integers("a b"))

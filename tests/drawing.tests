@@ -2,7 +2,7 @@
 import json { Tree }
 import random { Rng }
 import shorthand { Kind }
-import ./helpers { tree }
+import ./helpers { one_of, tree }
 import ./model {
   Content, Field, Model, Part, Record, Shorthand, Written, list_of, object_of, text_of,
 }
@@ -32,8 +32,6 @@ pub fn built_in_kinds() -> List<(Kind, List<Text>)> {
 const field_names: List<Text> = ["a", "bb", "third", "the_fourth", "the_fifth_field"]
 const shorthand_names: List<Text> = ["s", "t", "uuuu"]
 
-fn pick(edit rng: Rng, items: [Text]) -> Text { items[rng.below(items.size)] }
-
 fn random_pattern(edit rng: Rng, names: [Text], is_any_order: Bool) -> List<Part> {
   var parts = List<Part>()
   for name in rng.sample(names, rng.between(1, names.size)) {
@@ -51,7 +49,7 @@ fn plain_field(edit rng: Rng, name: Str, allowed: List<Text>) -> Field {
   Field {
     name,
     content: :plain(allowed),
-    default: if rng.chance(0.9) { pick(edit rng, allowed) } else { none },
+    default: if rng.chance(0.9) { one_of(edit rng, allowed) } else { none },
   }
 }
 
@@ -68,7 +66,7 @@ pub fn random_model(edit rng: Rng) -> Model {
 pub fn any_order_model(edit rng: Rng) -> Model {
   fields = field_names.map(name => {
     allowed = rng.sample(all_values[..7], rng.between(2, 3))
-    Field { name, content: :plain(allowed), default: pick(edit rng, allowed) }
+    Field { name, content: :plain(allowed), default: one_of(edit rng, allowed) }
   })
 
   var parts = List<Part>()
@@ -181,7 +179,7 @@ pub fn with_separators(edit rng: Rng, take model: Model) -> Model {
     }
 
     if field.default is none { continue }
-    if field.content is :plain(allowed) { field.default = pick(edit rng, allowed) }
+    if field.content is :plain(allowed) { field.default = one_of(edit rng, allowed) }
     if field.content is :section(inner) { field.default = inner.expand(`{}`, Record()) }
   }
 
@@ -210,7 +208,7 @@ pub fn random_texts(edit rng: Rng, model: Model) -> Tree {
 // `record` draws each record that's in a section.
 fn random_value(edit rng: Rng, content: Content, record: fn(edit Rng, Model) -> Text) -> Text {
   match content {
-    :plain(allowed) => pick(edit rng, allowed)
+    :plain(allowed) => one_of(edit rng, allowed)
     :section(inner) => record(edit rng, inner)
     :optional_section(inner) => if rng.chance(0.3) { `null` } else { record(edit rng, inner) }
     :list(inner) => list_of(List.filled_by(rng.below(3), _ => record(edit rng, inner)))
@@ -231,7 +229,7 @@ fn random_full(edit rng: Rng, model: Model) -> Text { object_of(random_record(ed
 
 // Writes a record as an author might, with shorthands, bare values and a few slips at every level.
 pub fn random_source(edit rng: Rng, model: Model) -> Text {
-  if rng.chance(0.02) { return pick(edit rng, all_values) }
+  if rng.chance(0.02) { return one_of(edit rng, all_values) }
   var written = random_written(edit rng, model)
   written.shorthands.retain((_, _) => rng.chance(0.6))
   for field in model.fields {
@@ -245,8 +243,8 @@ pub fn random_source(edit rng: Rng, model: Model) -> Text {
   }
 
   if rng.chance(0.05) {
-    name = pick(edit rng, field_names)
-    written.explicit[name] = pick(edit rng, all_values)
+    name = one_of(edit rng, field_names)
+    written.explicit[name] = one_of(edit rng, all_values)
   }
 
   object = shuffled(edit rng, tree(written.json()))

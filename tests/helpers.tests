@@ -1,5 +1,5 @@
 import json { Tree }
-import shorthand { Contraction, Field, Schema, Shorthand, field }
+import shorthand { Contraction, Schema }
 
 pub fn tree(source: Str) -> Tree {
   json.parse(source).tree() catch e { panic("bad JSON: {e}") }
@@ -36,12 +36,3 @@ pub fn contracted_whole_over(schema: Schema, record: Str, base: Str) -> Text {
 }
 
 pub fn is_color(value: Tree) -> Bool { value is :text(text) and text.starts_with("#") }
-
-// An integer field for each word, whose default is 0.
-pub fn integers(names: Str) -> List<Field> {
-  names.words().map(name => field(name, :integer, tree("0")))
-}
-
-pub fn separated(shorthands: [Shorthand], separator: Char?) -> List<Shorthand> {
-  shorthands.map(declared => if separator is some(c) { declared.separated_by(c) } else { declared })
-}

@@ -148,18 +148,18 @@ test "only the entries of a merging map that are written can reach the limit" {
     == Contraction { written: layer, is_shortest }
 }
 
-fn services(names: [Text], service: Tree) -> Tree {
-  json.from_members([("services", json.from_members(names.map(name => (name[..], service))))])
+fn same_entries(names: [Text], entry: Tree) -> Tree {
+  json.from_members([("services", json.from_members(names.map(name => (name[..], entry))))])
 }
 
 test "a small change to 100 services is saved at once, though their inherited flags reset" {
-  service = labeled_flags(12, omitted: :reset, others: [field("replicas", :integer, tree("1"))])
-  schema = Schema([merging_map("services", service)])
+  flagged = labeled_flags(12, omitted: :reset, others: [field("replicas", :integer, tree("1"))])
+  schema = Schema([merging_map("services", flagged)])
   names = List.filled_by(100, at => "s{at}")
-  base = services(names, flags_on(12))
+  base = same_entries(names, flags_on(12))
   (layer, size) = each(
-    (services(names, tree(`{"replicas":2}`)), 2_104),
-    (services([names[1], names[0]] + names[2..], tree(`{}`)), 904),
+    (same_entries(names, tree(`{"replicas":2}`)), 2_104),
+    (same_entries([names[1], names[0]] + names[2..], tree(`{}`)), 904),
   )
 
   expect layer.json().size == size
@@ -183,12 +183,12 @@ test "no tangle of inherited fields slows down the entries that have it, even if
     }
   })
 
-  service = Schema(integers(names.join(" ") + " replicas"), shorthands, bare: "s0")
-  schema = Schema([merging_map("services", service)])
+  tangled = Schema(integers(names.join(" ") + " replicas"), shorthands, bare: "s0")
+  schema = Schema([merging_map("services", tangled)])
   entries = List.filled_by(100, at => "s{at}")
   digits = List.filled_by(names.size, at => (names[at][..], json.from_int(at % 10)))
-  base = services(entries, json.from_members(digits))
-  layer = services(entries.reversed(), tree(each(`{}`, `{"replicas":2}`)))
+  base = same_entries(entries, json.from_members(digits))
+  layer = same_entries(entries.reversed(), tree(each(`{}`, `{"replicas":2}`)))
   expect tasks.isolated(a_second, () => schema.contraction_over(layer, base))
     == Contraction { written: layer, is_shortest: true }
 }

@@ -3,6 +3,7 @@ import json { Tree }
 import random
 import shorthand { Schema, any_order, field, in_order, optional }
 import tasks
+import ./schemas { image }
 
 fn refusal(schema: Schema, written: Tree, megabytes: Int) -> Text {
   tasks.isolated(tasks.Limits { memory: megabytes * 1_000_000 }, () => {
@@ -11,14 +12,12 @@ fn refusal(schema: Schema, written: Tree, megabytes: Int) -> Text {
 }
 
 test "an image of 30 million colons is refused within 300 MB" {
-  fields = [field("name", :text), field("tag", :text, :text("latest"))]
-  schema = Schema(fields, [in_order("image", ["name", "tag"]).separated_by(':')], bare: "image")
   (ending, message): (Text, Text) = each(
     ("", "image: expected [text] or [text, text]"),
     ("(", "image: expected a text whose brackets pair up"),
   )
 
-  expect refusal(schema, :text(":".repeat(30_000_000) + ending), megabytes: 300) == message
+  expect refusal(image(), :text(":".repeat(30_000_000) + ending), megabytes: 300) == message
 }
 
 test "forty flags refuse 10 million commas within a second and 100 MB" {

@@ -5,7 +5,7 @@ import shorthand {
 }
 import ./helpers { contracted, expanded, expanded_over, integers }
 
-fn site() -> Schema {
+fn image_map() -> Schema {
   Schema([merging_map("services", Schema([field("image", :text)], bare: "image"))])
 }
 
@@ -13,17 +13,18 @@ test "an unknown name can't break or reverse its line" {
   (name, path): (Text, Text) =
     each(("a\u{202e}b", `"a\u202eb"`), ("a\u{85}b", `"a\u0085b"`), ("aéb", `"aéb"`))
 
-  expect expanded(site(), `{"` + name + `":1}`) == "{path}: no field or shorthand has this name"
+  expect expanded(image_map(), `{"` + name + `":1}`)
+    == "{path}: no field or shorthand has this name"
 }
 
 test "an entry's name is escaped in an error, but not in a record" {
   shape = `{"services":{"` + "a\u{202e}b" + `":@}}`
-  expect expanded(site(), shape.replace("@", `{}`))
+  expect expanded(image_map(), shape.replace("@", `{}`))
     == `services."a\u202eb".image: a value is required`
 
   (short, full) = (shape.replace("@", `"redis"`), shape.replace("@", `{"image":"redis"}`))
-  expect expanded(site(), short) == full
-  expect contracted(site(), full) == short
+  expect expanded(image_map(), short) == full
+  expect contracted(image_map(), full) == short
 }
 
 const escaped: List<(Int, Int)> = [
@@ -36,7 +37,7 @@ const escaped: List<(Int, Int)> = [
 
 test "a path escapes just the listed characters, and quotes every other as JSON does" {
   set_time_limit(120s)
-  schema = site()
+  schema = image_map()
   for block in 0..0x1100 {
     var name = "", path = ""
     for code in block * 256..(block + 1) * 256 {

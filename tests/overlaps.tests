@@ -1,7 +1,7 @@
 import shorthand { Schema, positional }
 import ./helpers { contracted, expanded, integers }
 
-fn row() -> Schema {
+fn crossing_row() -> Schema {
   Schema(integers("a b c"), [
     positional("ab", [[["a", "b"]]]),
     positional("all", [[["a", "b", "c"]]]),
@@ -12,18 +12,18 @@ fn row() -> Schema {
 
 test "the narrower shorthand wins, wherever it's written" {
   written = each(`{"all":1,"ab":2}`, `{"ab":2,"all":1}`)
-  expect expanded(row(), written) == `{"a":2,"b":2,"c":1}`
+  expect expanded(crossing_row(), written) == `{"a":2,"b":2,"c":1}`
 }
 
 test "shorthands that cross have to agree" {
-  expect expanded(row(), `{"ab":1,"bc":1}`) == `{"a":1,"b":1,"c":1}`
-  expect expanded(row(), `{"ab":1,"bc":2,"all":1}`)
+  expect expanded(crossing_row(), `{"ab":1,"bc":1}`) == `{"a":1,"b":1,"c":1}`
+  expect expanded(crossing_row(), `{"ab":1,"bc":2,"all":1}`)
     == "b: ab and bc disagree, so write this field explicitly"
 }
 
 test "an explicit field or a narrower shorthand settles a disagreement" {
   written = each(`{"ab":1,"bc":2,"b":3}`, `{"ab":1,"bc":2,"middle":3}`)
-  expect expanded(row(), written) == `{"a":1,"b":3,"c":2}`
+  expect expanded(crossing_row(), written) == `{"a":1,"b":3,"c":2}`
 }
 
 test "a contraction can mend a wide shorthand with a narrow one" {

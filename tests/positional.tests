@@ -1,47 +1,43 @@
 import shorthand { Error, Schema, SchemaError, Shorthand, field, four_sides, in_order, positional }
 import ./helpers { contracted, contracted_over, contracted_whole_over, expanded, integers, tree }
+import ./schemas { box }
 
-fn box() -> Schema {
+fn terse_box() -> Schema {
   Schema(integers("t r b l"), [four_sides("margin", "t", "r", "b", "l")])
 }
 
 test "one to four values fill four sides" {
-  expect expanded(box(), `{"margin":1}`) == `{"t":1,"r":1,"b":1,"l":1}`
-  expect expanded(box(), `{"margin":[1]}`) == `{"t":1,"r":1,"b":1,"l":1}`
-  expect expanded(box(), `{"margin":[1,2]}`) == `{"t":1,"r":2,"b":1,"l":2}`
-  expect expanded(box(), `{"margin":[1,2,3]}`) == `{"t":1,"r":2,"b":3,"l":2}`
-  expect expanded(box(), `{"margin":[1,2,3,4]}`) == `{"t":1,"r":2,"b":3,"l":4}`
+  expect expanded(terse_box(), `{"margin":1}`) == `{"t":1,"r":1,"b":1,"l":1}`
+  expect expanded(terse_box(), `{"margin":[1]}`) == `{"t":1,"r":1,"b":1,"l":1}`
+  expect expanded(terse_box(), `{"margin":[1,2]}`) == `{"t":1,"r":2,"b":1,"l":2}`
+  expect expanded(terse_box(), `{"margin":[1,2,3]}`) == `{"t":1,"r":2,"b":3,"l":2}`
+  expect expanded(terse_box(), `{"margin":[1,2,3,4]}`) == `{"t":1,"r":2,"b":3,"l":4}`
 }
 
 test "an explicit field beats a shorthand, before it or after it" {
   written = each(`{"margin":1,"l":0}`, `{"l":0,"margin":1}`)
-  expect expanded(box(), written) == `{"t":1,"r":1,"b":1,"l":0}`
+  expect expanded(terse_box(), written) == `{"t":1,"r":1,"b":1,"l":0}`
 }
 
 test "four sides contract to the fewest bytes" {
-  expect contracted(box(), `{"t":1,"r":1,"b":1,"l":1}`) == `{"margin":1}`
-  expect contracted(box(), `{"t":1,"r":2,"b":1,"l":2}`) == `{"margin":[1,2]}`
-  expect contracted(box(), `{"t":1,"r":2,"b":3,"l":2}`) == `{"margin":[1,2,3]}`
-  expect contracted(box(), `{"t":1,"r":2,"b":3,"l":4}`) == `{"margin":[1,2,3,4]}`
-  expect contracted(box(), `{"margin":[100,100,100,0]}`) == `{"margin":100,"l":0}`
-  expect contracted(box(), `{"margin":[0,0,0,1]}`) == `{"l":1}`
-  expect contracted_over(box(), `{"margin":[0,0]}`, `{"margin":1}`) == `{"margin":0}`
-}
-
-fn margins() -> Schema {
-  sides = ["top", "right", "bottom", "left"].map(side => field(side, :number, tree("0")))
-  Schema(sides, [four_sides("margin", "top", "right", "bottom", "left")])
+  expect contracted(terse_box(), `{"t":1,"r":1,"b":1,"l":1}`) == `{"margin":1}`
+  expect contracted(terse_box(), `{"t":1,"r":2,"b":1,"l":2}`) == `{"margin":[1,2]}`
+  expect contracted(terse_box(), `{"t":1,"r":2,"b":3,"l":2}`) == `{"margin":[1,2,3]}`
+  expect contracted(terse_box(), `{"t":1,"r":2,"b":3,"l":4}`) == `{"margin":[1,2,3,4]}`
+  expect contracted(terse_box(), `{"margin":[100,100,100,0]}`) == `{"margin":100,"l":0}`
+  expect contracted(terse_box(), `{"margin":[0,0,0,1]}`) == `{"l":1}`
+  expect contracted_over(terse_box(), `{"margin":[0,0]}`, `{"margin":1}`) == `{"margin":0}`
 }
 
 test "the shortest layer can pin values that it only inherited" {
   (record, base) = (`{"top":5,"bottom":5}`, `{"margin":[1,2]}`)
-  expect contracted_over(margins(), record, base) == `{"margin":[5,2]}`
-  expect contracted_whole_over(margins(), record, base) == `{"margin":[5,0]}`
+  expect contracted_over(box(), record, base) == `{"margin":[5,2]}`
+  expect contracted_whole_over(box(), record, base) == `{"margin":[5,0]}`
 }
 
 test "an unknown name, or parts that don't fit, are reported before a fault in a field" {
-  expect expanded(margins(), `{"top":"x","nope":1}`) == "nope: no field or shorthand has this name"
-  expect margins().expand(tree(`{"top":"x","margin":[]}`)) fails Error {
+  expect expanded(box(), `{"top":"x","nope":1}`) == "nope: no field or shorthand has this name"
+  expect box().expand(tree(`{"top":"x","margin":[]}`)) fails Error {
     path: "margin",
     problem: :parts_do_not_fit(_),
   }

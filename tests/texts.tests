@@ -5,12 +5,7 @@ import shorthand {
   section_list,
 }
 import ./helpers { contracted, contracted_over, expanded, expanded_over, integers, separated, tree }
-
-fn box(separator: Char? = ' ') -> Schema {
-  sides = ["top", "right", "bottom", "left"].map(side => field(side, :number, tree("0")))
-  margin = four_sides("margin", "top", "right", "bottom", "left")
-  Schema(sides, separated([margin], separator))
-}
+import ./schemas { box, image }
 
 fn is_pixels(value: Tree) -> Bool { value is :text(text) and text.ends_with("px") }
 
@@ -29,7 +24,7 @@ fn border() -> Schema {
   Schema(fields, [any_order("border", parts, :reset).separated_by(' ')])
 }
 
-fn service() -> Schema {
+fn port_list() -> Schema {
   fields = [
     field("host", :text, :text("0.0.0.0")),
     field("published", :either([:null, :integer]), Tree.null),
@@ -43,11 +38,6 @@ fn service() -> Schema {
   ])
 
   Schema([section_list("ports", Schema(fields, [port.separated_by(':')], bare: "port"))])
-}
-
-fn image() -> Schema {
-  fields = [field("name", :text), field("tag", :text, :text("latest"))]
-  Schema(fields, [in_order("image", ["name", "tag"]).separated_by(':')], bare: "image")
 }
 
 fn setting() -> Schema {
@@ -67,17 +57,18 @@ fn pair(separator: Char?) -> Schema {
 }
 
 test "a margin is split at whitespace, and its numbers keep their spelling" {
-  expect expanded(box(), `{"left":0,"margin":" 4 \t 8 "}`)
+  expect expanded(box(' '), `{"left":0,"margin":" 4 \t 8 "}`)
     == `{"top":4,"right":8,"bottom":4,"left":0}`
-  expect expanded(box(), `{"margin":"1.50"}`)
+  expect expanded(box(' '), `{"margin":"1.50"}`)
     == `{"top":1.50,"right":1.50,"bottom":1.50,"left":1.50}`
-  expect expanded(box(), each(`{"margin":""}`, `{"margin":"04"}`)).starts_with("margin: expected [")
+  expect expanded(box(' '), each(`{"margin":""}`, `{"margin":"04"}`))
+    .starts_with("margin: expected [")
 }
 
 test "nothing is split or converted in a list, in a field, or with no separator" {
-  expect expanded(box(), each(`{"margin":["4 8"]}`, `{"margin":["4"]}`))
+  expect expanded(box(' '), each(`{"margin":["4 8"]}`, `{"margin":["4"]}`))
     .starts_with("margin: expected [")
-  expect expanded(box(), `{"top":"4"}`) == "top: expected a number"
+  expect expanded(box(' '), `{"top":"4"}`) == "top: expected a number"
   expect expanded(box(none), each(`{"margin":"4 8"}`, `{"margin":"4"}`))
     .starts_with("margin: expected [")
   expect expanded(pair(none), `{"pair":"("}`) == `{"a":"(","b":""}`
@@ -98,16 +89,16 @@ test "a border's pieces come in any order, and those left out are reset" {
 test "a text whose brackets don't pair up is refused, and isn't quoted" {
   expect expanded(border(), each(`{"border":"solid rgb(1, 2"}`, `{"border":"solid rgb(1]"}`))
     == "border: expected a text whose brackets pair up"
-  expect expanded(service(), `{"ports":[80,"[::1:80"]}`)
+  expect expanded(port_list(), `{"ports":[80,"[::1:80"]}`)
     == "ports[1].port: expected a text whose brackets pair up"
 }
 
 test "a bare text's pieces choose a pattern, and aren't trimmed" {
-  expect expanded(service(), `{"ports":["80","8080:80","[::1]:8080:80"]}`)
+  expect expanded(port_list(), `{"ports":["80","8080:80","[::1]:8080:80"]}`)
     == `{"ports":[{"host":"0.0.0.0","published":null,"target":80},`
       + `{"host":"0.0.0.0","published":8080,"target":80},`
       + `{"host":"[::1]","published":8080,"target":80}]}`
-  expect expanded(service(), `{"ports":["8080: 80"]}`).starts_with("ports[0].port: expected [")
+  expect expanded(port_list(), `{"ports":["8080: 80"]}`).starts_with("ports[0].port: expected [")
 }
 
 test "a piece is text for a part that doesn't take its number, and may be empty" {
@@ -162,8 +153,8 @@ test "a shorthand has just its last separator" {
 }
 
 test "a margin contracts to a text, or to a lone number" {
-  expect contracted(box(), `{"top":4,"right":8,"bottom":4,"left":0}`) == `{"margin":"4 8 4 0"}`
-  expect contracted(box(), `{"margin":"1.50"}`) == `{"margin":1.50}`
+  expect contracted(box(' '), `{"top":4,"right":8,"bottom":4,"left":0}`) == `{"margin":"4 8 4 0"}`
+  expect contracted(box(' '), `{"margin":"1.50"}`) == `{"margin":1.50}`
 }
 
 test "a border contracts to a text, which may hold brackets, or to a lone number" {
@@ -180,7 +171,7 @@ test "no parts are a blank text only if a space separates" {
 }
 
 test "bare values contract to texts" {
-  expect contracted(service(), `{"ports":["80","8080:80","[::1]:8080:80"]}`)
+  expect contracted(port_list(), `{"ports":["80","8080:80","[::1]:8080:80"]}`)
     == `{"ports":[80,"8080:80","[::1]:8080:80"]}`
   for text in [`"python:3.10"`, `"redis"`, `"redis:"`] { expect contracted(image(), text) == text }
   for text in [`"n=80"`, `"n=true"`, `"n=080"`, `"n=[1]"`] {
