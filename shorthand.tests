@@ -3,7 +3,7 @@
 import random { Rng }
 import ./tests/comparison { check_limited_contraction, schema_of }
 import ./tests/drawing {
-  nested_model, overlapping_model, random_model, random_record, with_separators,
+  nested_model, overlapping_model, random_base, random_model, random_record, with_separators,
 }
 import ./tests/helpers { tree }
 import ./tests/model { Model, Record, object_of }
@@ -35,7 +35,7 @@ test "wherever a search stops, its writing is permitted, and only called the sho
     var rng = random.new(seed)
     model = any_model(edit rng, seed, has_separators)
     full = random_record(edit rng, model)
-    inherited = if rng.chance(0.5) { random_record(edit rng, model) } else { Record() }
+    inherited = random_base(edit rng, model) else Record()
     base = if inherited.is_empty() { none } else { some(tree(object_of(inherited))) }
     short = contract_checked(schema_of(model), tree(object_of(full)), base, random_limit(edit rng))
     check_limited_contraction(seed, model, short, full, inherited)

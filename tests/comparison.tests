@@ -1,7 +1,8 @@
 // Makes the same calls on the package and on the model. Each check reports its seed if it fails.
 import json { Tree }
+import random { Rng }
 import shorthand { Contraction, Error, Kind, Omitted, Schema }
-import ./drawing { built_in_kinds }
+import ./drawing { built_in_kinds, random_base, random_record }
 import ./helpers { tree }
 import ./model { Fault, Model, Part, Reason, Record, Shorthand, members_of, object_of }
 
@@ -144,9 +145,23 @@ pub fn check_whole_contraction(seed: Int, model: Model, record: Tree, base: Reco
   check_shortest(seed, model, short.written.json(), model.expand(record.json(), Record()), base)
 }
 
-pub fn check_padded_contraction(seed: Int, model: Model, full: Record, base: Record?) {
-  short = contract(padded_schema_of(model), tree(object_of(full)), base).json()
-  check_shortest(seed, model, short, object_of(full), base else Record())
+pub fn check_padded_contraction(seed: Int, model: Model, full: Tree, base: Record?) {
+  short = contract(padded_schema_of(model), full, base).json()
+  check_shortest(seed, model, short, full.json(), base else Record())
+}
+
+// For each seed, draws a model, perhaps a base, and a full record, and passes them to `check`.
+pub fn check_drawn_records<E>(
+  seeds: Int,
+  check: fn(Int, Model, Tree, Record?) fails E,
+  draw_model: fn(edit Rng, Int) -> Model fails E,
+) {
+  for seed in 0..seeds {
+    var rng = random.new(seed)
+    model = draw_model(edit rng, seed)
+    base = random_base(edit rng, model)
+    check(seed, model, tree(object_of(random_record(edit rng, model))), base)
+  }
 }
 
 pub fn check_limited_contraction(

@@ -225,6 +225,11 @@ pub fn random_record(edit rng: Rng, model: Model) -> Record {
   Map.of(model.fields, field => (field.name, random_value(edit rng, field.content, random_full)))
 }
 
+// Returns a full record half of the time, and otherwise no base.
+pub fn random_base(edit rng: Rng, model: Model) -> Record? {
+  if rng.chance(0.5) { random_record(edit rng, model) } else { none }
+}
+
 fn random_full(edit rng: Rng, model: Model) -> Text { object_of(random_record(edit rng, model)) }
 
 // Writes a record as an author might, with shorthands, bare values and a few slips at every level.

@@ -1,9 +1,11 @@
 // Compares the package with the model, on small schemas whose kinds and shorthands often overlap.
 import random
-import ./comparison { check_contraction, check_expansion, check_padded_contraction }
+import ./comparison {
+  check_contraction, check_drawn_records, check_expansion, check_padded_contraction,
+}
 import ./drawing {
-  any_order_model, built_in_model, overlapping_model, random_model, random_record, random_written,
-  shuffled,
+  any_order_model, built_in_model, overlapping_model, random_base, random_model, random_record,
+  random_written, shuffled,
 }
 import ./helpers { tree }
 import ./model { object_of }
@@ -42,7 +44,7 @@ test "the built-in kinds agree with the model, with objects and lists among thei
   for seed in 0..3_000 {
     var rng = random.new(seed)
     model = built_in_model(edit rng)
-    base = if rng.chance(0.5) { some(random_record(edit rng, model)) } else { none }
+    base = random_base(edit rng, model)
     _ = check_expansion(seed, model, tree(random_written(edit rng, model).json()), base)
     check_contraction(seed, model, tree(object_of(random_record(edit rng, model))), base)
   }
@@ -50,20 +52,10 @@ test "the built-in kinds agree with the model, with objects and lists among thei
 
 test "parts that share values are contracted as in the model" {
   set_time_limit(120s)
-  for seed in 0..2_000 {
-    var rng = random.new(seed)
-    model = any_order_model(edit rng)
-    base = if rng.chance(0.5) { some(random_record(edit rng, model)) } else { none }
-    check_contraction(seed, model, tree(object_of(random_record(edit rng, model))), base)
-  }
+  check_drawn_records(2_000, check_contraction, (edit rng, _) => any_order_model(edit rng))
 }
 
 test "shorthands that are too long for the model are contracted as well as short ones" {
   set_time_limit(120s)
-  for seed in 0..2_000 {
-    var rng = random.new(seed)
-    model = overlapping_model(edit rng)
-    base = if rng.chance(0.5) { some(random_record(edit rng, model)) } else { none }
-    check_padded_contraction(seed, model, random_record(edit rng, model), base)
-  }
+  check_drawn_records(2_000, check_padded_contraction, (edit rng, _) => overlapping_model(edit rng))
 }

@@ -1,11 +1,11 @@
 // Compares the package with the model, on small schemas whose shorthands have separators.
 import random
-import ./comparison { check_contraction, check_expansion, check_padded_contraction }
-import ./drawing {
-  any_order_model, overlapping_model, random_model, random_record, random_texts, with_separators,
+import ./comparison {
+  check_contraction, check_drawn_records, check_expansion, check_padded_contraction,
 }
-import ./helpers { tree }
-import ./model { object_of }
+import ./drawing {
+  any_order_model, overlapping_model, random_base, random_model, random_texts, with_separators,
+}
 
 test "texts expand, or are refused, as in the model" {
   set_time_limit(120s)
@@ -14,7 +14,7 @@ test "texts expand, or are refused, as in the model" {
     var rng = random.new(seed)
     shape = random_model(edit rng)
     model = with_separators(edit rng, shape)
-    base = if rng.chance(0.5) { some(random_record(edit rng, model)) } else { none }
+    base = random_base(edit rng, model)
     written = random_texts(edit rng, model)
     fault = check_expansion(seed, model, written, base)
     if fault is none and written.get("s") is some(:text(_)) { accepted += 1 }
@@ -30,22 +30,16 @@ test "texts expand, or are refused, as in the model" {
 
 test "a contraction is the shortest with texts or without, and has a text wherever that's as short" {
   set_time_limit(120s)
-  for seed in 0..6_000 {
-    var rng = random.new(seed)
+  check_drawn_records(6_000, check_contraction, (edit rng, seed) => {
     shape = if seed % 3 == 0 { any_order_model(edit rng) } else { random_model(edit rng) }
-    model = with_separators(edit rng, shape)
-    base = if rng.chance(0.5) { some(random_record(edit rng, model)) } else { none }
-    check_contraction(seed, model, tree(object_of(random_record(edit rng, model))), base)
-  }
+    with_separators(edit rng, shape)
+  })
 }
 
 test "shorthands that are too long for the model choose between texts and lists as short ones do" {
   set_time_limit(120s)
-  for seed in 0..2_000 {
-    var rng = random.new(seed)
+  check_drawn_records(2_000, check_padded_contraction, (edit rng, _) => {
     shape = overlapping_model(edit rng)
-    model = with_separators(edit rng, shape)
-    base = if rng.chance(0.5) { some(random_record(edit rng, model)) } else { none }
-    check_padded_contraction(seed, model, random_record(edit rng, model), base)
-  }
+    with_separators(edit rng, shape)
+  })
 }
