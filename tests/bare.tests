@@ -2,8 +2,8 @@ import shorthand {
   Omitted, Schema, SchemaError, field, four_sides, in_order, optional_section, section,
   section_list, section_map,
 }
-import ./helpers { contracted_over, expanded, expanded_over, integers }
-import ./schemas { plugin }
+import ./helpers { contracted_over, contracted_whole_over, expanded, expanded_over, integers }
+import ./schemas { box, plugin }
 
 test "a bare name stands for a whole section" {
   schema = Schema([section_list("plugins", plugin())], bare: "plugins")
@@ -30,6 +30,15 @@ test "an unknown name or a section can't be bare" {
   declared =
     each(section("p", plugin()), optional_section("p", plugin()), section_map("p", plugin()))
   expect Schema([declared], bare: each("p", "q")) fails SchemaError { mistake: :cannot_be_bare, .. }
+}
+
+test "a bare digit is still shorter than writing nothing" {
+  schema = box(kind: :integer, bare: "margin")
+  (record, short): (Text, Text) =
+    each((`{"top":1,"right":1,"bottom":1,"left":1}`, "1"), ("10", `{}`), ("[1,2]", `{}`))
+
+  expect contracted_over(schema, record, record) == short
+  expect contracted_whole_over(schema, record, record) == short
 }
 
 test "an empty layer contracts to a bare digit only if that resets nothing it inherited" {

@@ -2,6 +2,7 @@
 import json { Tree }
 import random { Rng }
 import shorthand { Kind }
+import /search/budget { Budget, search_limit }
 import ./helpers { one_of, tree }
 import ./model {
   Content, Field, Model, Part, Record, Shorthand, Written, list_of, object_of, text_of,
@@ -284,4 +285,23 @@ pub fn shuffled(edit rng: Rng, object: Tree) -> Tree {
   var pairs = List.filled_by(members.names.size, at => (members.names[at][..], members.values[at]))
   rng.shuffle(edit pairs)
   json.from_members(pairs)
+}
+
+pub fn any_model(edit rng: Rng, seed: Int, has_separators: Bool) -> Model {
+  model = match seed % 3 {
+    0 => random_model(edit rng)
+    1 => overlapping_model(edit rng)
+    else => nested_model(edit rng, depth: 2)
+  }
+
+  if has_separators { with_separators(edit rng, model) } else { model }
+}
+
+// Is short of either steps or items, by any order of magnitude.
+pub fn random_limit(edit rng: Rng) -> Budget {
+  if rng.chance(0.5) {
+    Budget { ..search_limit, steps: rng.below(1 << rng.between(6, 15)) }
+  } else {
+    Budget { ..search_limit, items: rng.below(1 << rng.between(4, 10)) }
+  }
 }
