@@ -14,13 +14,19 @@ import /tests/helpers { one_of }
 
 fn limits(time: Duration) -> tasks.Limits { tasks.Limits { cpu: :total(time), memory: 500 << 20 } }
 
+const least_time = 8s
+
+// A contraction may take this many times as long as the work below. That comes to `least_time` on a
+// machine that does the work in 133 ms, so only a slower one is given more.
+const times_reference_work = 60
+
 // A slow machine gets longer, by the time that it takes for some work that isn't the package's.
 fn a_few_seconds() -> Duration {
   start = Clock.monotonic()
   var counts = Map<List<Int>, Int>()
   for at in 0..5_000_000 { counts.increment(List.filled(8, at % 50_000)) }
   if counts.size != 50_000 { panic("the lists were miscounted") }
-  max(8s, (Clock.monotonic() - start) * 60)
+  max(least_time, (Clock.monotonic() - start) * times_reference_work)
 }
 
 // The last is in some of the values.
