@@ -6,7 +6,7 @@
 import json { Tree }
 import random { Rng }
 import shorthand {
-  Field, Kind, Omitted, Part, Schema, Shorthand, any_order, field, in_order, optional, positional,
+  Kind, Omitted, Part, Schema, Shorthand, any_order, field, in_order, optional, positional,
   required,
 }
 import tasks

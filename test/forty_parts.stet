@@ -3,7 +3,7 @@
 //
 // To draw more of them, pass a count.
 import json { Tree }
-import random { Rng }
+import random
 import shorthand { Omitted, Schema, any_order, field, optional }
 import /tests/helpers { one_of }
 

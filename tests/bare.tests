@@ -1,6 +1,6 @@
 import shorthand {
-  Omitted, Schema, SchemaError, field, four_sides, in_order, optional_section, section,
-  section_list, section_map,
+  Omitted, Schema, SchemaError, four_sides, in_order, optional_section, section, section_list,
+  section_map,
 }
 import ./helpers { contracted_over, contracted_whole_over, expanded, expanded_over, integers }
 import ./schemas { box, plugin }

@@ -1,8 +1,7 @@
 // Shorthands whose parts may be written in one text.
 import json { Tree }
 import shorthand {
-  Error, Schema, SeparatorError, any_order, field, four_sides, in_order, optional, positional,
-  section_list,
+  Error, Schema, SeparatorError, any_order, field, in_order, optional, positional, section_list,
 }
 import ./helpers { contracted, contracted_over, expanded, expanded_over, integers, separated, tree }
 import ./schemas { box, image }
