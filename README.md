@@ -172,7 +172,7 @@ No exact search is quick for every schema, so the search for each record stops a
 A `:custom` kind's test is counted as a quick one, so a slow test makes the search take longer. Expansion has no such search.
 
 ## What's proved, checked and tested
-What a record expands to, and whether it's refused, is proved. That a contraction keeps a record's meaning is checked on every call. That it's the shortest is only tested.
+What a record expands to, and whether it's refused, is proved, apart from the gaps that are listed below. That a contraction keeps a record's meaning is checked on every call. That it's the shortest is only tested.
 
 **These are proved** of `expand` and `expand_over`, for members and bare values, with separators or without, and at any depth of sections, lists and maps:
 - A field that's written explicitly has that value, whatever shorthands are beside it.
